@@ -1,0 +1,117 @@
+// Steps the flows forward under a set of outages.
+import ./flow { Basin }
+import ./minutes { Minute }
+import ./network { Network, Rate, StationId }
+import ./timeline { Timeline }
+
+// A period of reduced pumping, which doesn't include `until`.
+pub data Outage { station: StationId, from: Minute, until: Minute, pump_rate: Rate }
+
+// A station's basin at some minute, and what has happened there so far.
+pub data Progress { stored: Size = 0, timeline: Timeline = Timeline {} }
+
+// The network as a minute begins. A station that isn't listed has been running normally.
+pub data Snapshot {
+  minute: Minute,
+  stations: Map<Text, Progress> = Map(),
+  work: Int = 0,  // about how many times a station or an outage was looked at to get here
+}
+
+pub fn Snapshot.timeline(self, station: Str) -> Timeline {
+  @stations.get(station)?.timeline else Timeline {}
+}
+
+// Returns the network as it is at `until`. Running in two parts gives the same stations as running
+// at once. An outage at a station that has left the network has no effect.
+pub fn Snapshot.run(self, network: Network, outages: [Outage], until: Minute) -> Snapshot {
+  nodes = network.nodes
+  positions = Map.of_pairs(List.filled_by(nodes.size, at => (nodes[at].id, at)))
+  placed = outages.filter_map(outage => (try positions.get(outage.station), outage))
+
+  var run = Run.new(network, self)
+  while run.minute < until {
+    next_edge = run.set_conditions(network, placed, until)
+    if run.is_at_rest(network) {
+      run.minute = next_edge
+    } else {
+      run.step_until(network, min(next_edge, minutes.next_hour(run.minute)))
+    }
+  }
+
+  var stations = Map<Text, Progress>()
+  for at, node in nodes {
+    stations[node.id] = Progress { stored: run.basins[at].stored, timeline: run.timelines[at] }
+  }
+
+  Snapshot { minute: run.minute, stations, work: run.work }
+}
+
+// The lists are in the order of the network's nodes.
+type Run { minute: Minute, basins: List<Basin>, timelines: List<Timeline>, work: Int }
+
+fn Run.new(network: Network, start: Snapshot) -> Run {
+  basins = network.nodes.map(node => Basin {
+    capacity: node.station.capacity,
+    stored: start.stations.get(node.id)?.stored else 0,
+    inflow: 0,
+    pump_limit: 0,
+    downstream: node.downstream,
+  })
+
+  timelines = network.nodes.map(node => start.timeline(node.id))
+  Run { minute: start.minute, basins, timelines, work: start.work }
+}
+
+// Sets each basin's inflow and pump limit for this minute. Where outages overlap, the lowest rate
+// applies. Returns the next minute at which one starts or ends, or `until` if that's sooner.
+fn Run.set_conditions(
+  edit self,
+  network: Network,
+  outages: [(Int, Outage)],
+  until: Minute,
+) -> Minute {
+  hour = minutes.hour_of_day(@minute)
+  for at, node in network.nodes {
+    @basins[at].inflow = node.station.inflow_in(hour)
+    @basins[at].pump_limit = node.station.pump_rate
+  }
+
+  var next_edge = until
+  for (at, outage) in outages {
+    if @minute < outage.from {
+      next_edge = min(next_edge, outage.from)
+    } else if @minute < outage.until {
+      next_edge = min(next_edge, outage.until)
+      @basins[at].pump_limit = min(@basins[at].pump_limit, outage.pump_rate)
+    }
+  }
+
+  @work += @basins.size + outages.size
+  next_edge
+}
+
+// Every pump is faster than its busiest hour, so from here the flows are normal until an outage.
+fn Run.is_at_rest(self, network: Network) -> Bool {
+  every at in 0..@basins.size {
+    @basins[at].stored == 0 and @basins[at].pump_limit == network.nodes[at].station.pump_rate
+  }
+}
+
+// The conditions have to hold until `until`.
+fn Run.step_until(edit self, network: Network, until: Minute) {
+  hour = minutes.hour_of_day(@minute)
+  while @minute < until {
+    flows = flow.step(@basins)
+
+    // If no level has moved, each later step would be the same as this one.
+    is_steady = every at in 0..flows.size { flows[at].stored == @basins[at].stored }
+    end = if is_steady { until } else { @minute + 1 }
+    for at, node in network.nodes {
+      @timelines[at].record(@minute, end, @basins[at], flows[at], node.normal_flow[hour])
+      @basins[at].stored = flows[at].stored
+    }
+
+    @minute = end
+    @work += flows.size
+  }
+}

@@ -1,0 +1,84 @@
+// When, and how, one station's flows differ from those of a day without outages.
+import ./flow { Basin, Flow }
+import ./minutes { Minute }
+
+// A run of minutes, which doesn't include `until`. Each minute has an amount, in liters.
+pub data Spell { from: Minute, until: Minute, least: Int, most: Int, total: Int }
+
+// Each list is in order of time.
+pub data Timeline {
+  holds: List<Spell> = [],           // The next basin is full, so it pumps less than usual.
+  paced_releases: List<Spell> = [],  // It pumps at least as usual, but the next basin limits it.
+  storing: List<Spell> = [],         // Its basin isn't empty. The amount is what's stored.
+  full: List<Spell> = [],
+  overflows: List<Spell> = [],
+  surges: List<Spell> = [],  // It receives more than usual.
+  lulls: List<Spell> = [],   // It receives less than usual.
+}
+
+// Records that each minute of `from..until` began as `basin` and went as `flow`. `normal` is what
+// the station pumps at that time when there's no outage.
+pub fn Timeline.record(
+  edit self,
+  from: Minute,
+  until: Minute,
+  basin: Basin,
+  flow: Flow,
+  normal: Int,
+) {
+  if flow.is_held and flow.pumped < normal { extend(edit @holds, from, until, flow.pumped) }
+  if flow.is_held and flow.pumped >= normal {
+    extend(edit @paced_releases, from, until, flow.pumped)
+  }
+
+  if basin.stored > 0 or flow.stored > 0 { extend(edit @storing, from, until, flow.stored) }
+  if is_full(basin, flow) { extend(edit @full, from, until, flow.stored) }
+  if flow.overflowed > 0 { extend(edit @overflows, from, until, flow.overflowed) }
+
+  usually_received = normal - basin.inflow
+  if flow.received > usually_received { extend(edit @surges, from, until, flow.received) }
+  if flow.received < usually_received { extend(edit @lulls, from, until, flow.received) }
+}
+
+// The minute in which a basin fills only counts if it overflows, since otherwise the storage lasted
+// through that minute.
+fn is_full(basin: Basin, flow: Flow) -> Bool {
+  flow.overflowed > 0 or (basin.stored == basin.capacity and flow.stored == basin.capacity)
+}
+
+fn extend(edit spells: List<Spell>, from: Minute, until: Minute, amount: Int) {
+  total = amount * (until - from)
+  if spells.is_empty() or spells[spells.size - 1].until < from {
+    spells.push(Spell { from, until, least: amount, most: amount, total })
+    return
+  }
+
+  edit last = spells[spells.size - 1]
+  last.until = until
+  last.least = min(last.least, amount)
+  last.most = max(last.most, amount)
+  last.total += total
+}
+
+// Returns the spells that aren't over by `now`.
+pub fn Timeline.ahead_of(self, now: Minute) -> Timeline {
+  Timeline {
+    holds: unfinished(@holds, now),
+    paced_releases: unfinished(@paced_releases, now),
+    storing: unfinished(@storing, now),
+    full: unfinished(@full, now),
+    overflows: unfinished(@overflows, now),
+    surges: unfinished(@surges, now),
+    lulls: unfinished(@lulls, now),
+  }
+}
+
+fn unfinished(spells: [Spell], now: Minute) -> List<Spell> {
+  spells.filter(spell => spell.until > now)
+}
+
+pub fn Timeline.is_normal(self) -> Bool { self == Timeline {} }
+
+pub fn Timeline.overflows_at(self, minute: Minute) -> Bool {
+  @overflows.any(spell => spell.from <= minute < spell.until)
+}
