@@ -4,7 +4,7 @@ import json { Json }
 import server/http { Request, Response, SignedIn, Staff }
 import server/verbs { Verbs }
 import ./network { Capacity, DailyInflow, Flaw, InvalidNetwork, Network, Rate, Station, StationId }
-import ./state { database, State }
+import ./state { database, Operator, State }
 
 pub fn add_routes(edit router: http.Router<Text>) {
   router.read("GET /network", show)
@@ -53,11 +53,22 @@ fn record(planner: Staff<Text>, request: Request, new: NetworkJson) -> Response 
   _ = Network(stations) catch e { fail refusal(e) }
 
   database.write(request, planner, (state, _) => {
-    state.stations.clear()
-    for (id, station) in stations { state.stations.insert(id, station) }
-
+    replace_stations(edit state, stations)
     http.json_of(200, network_json(state))
   })
+}
+
+fn replace_stations(edit state: State, stations: [(StationId, Station)]) {
+  state.stations.clear()
+  for (id, station) in stations { state.stations.insert(id, station) }
+
+  // Otherwise, a later station with the same id would be theirs.
+  for (id, operator) in state.operators.all().to_list() {
+    kept = operator.stations.filter(station => state.stations.has(station))
+    if kept != operator.stations {
+      state.operators.put(id, Operator { ..operator, stations: kept })
+    }
+  }
 }
 
 fn refusal(invalid: InvalidNetwork) -> error.Error {

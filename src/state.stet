@@ -5,7 +5,13 @@ import ./network { Station, StationId }
 
 pub const planner_role = 1
 
-pub type State { pub stations: store.Table<StationId, Station> = store.Table() }
+pub data Operator { name: Text, stations: List<StationId> }
+
+pub type State {
+  pub stations: store.Table<StationId, Station> = store.Table(),
+  pub operators: store.Table<Text, Operator> = store.Table(),  // by member id
+}
+
 pub State is store.Tables
 
 pub const database = saved_state.Database<State>.new()
@@ -16,10 +22,11 @@ pub State is saved_state.Stored {
   // The routes refuse these changes themselves. The rules are for the day that one forgets.
   fn rules(before: State, after: State, edit tx: Tx) {
     // A new table won't compile until it's listed here.
-    State { stations } = after
+    State { stations, operators } = after
 
     is_planner = tx.role >= planner_role
     by_planner = stations.all_changes(before.stations, (_, _, _) => is_planner)
-    tx.guard_rule("only a planner changes the network", by_planner)
+      and operators.all_changes(before.operators, (_, _, _) => is_planner)
+    tx.guard_rule("only a planner changes the network or its operators", by_planner)
   }
 }

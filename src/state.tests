@@ -4,6 +4,7 @@
 fn is_allowed(user_id: Str, make_edit: fn(edit State)) -> Bool {
   var before = State {}
   before.stations.put("mill", Station { capacity: 9, pump_rate: 9, inflow: [1], pumps_to: none })
+  before.operators.put("ann", Operator { name: "ann", stations: ["mill"] })
 
   role = if user_id == "planner" { planner_role } else { 0 }
   var after = copy before, tx = saved_state.fake_tx(user_id, Moment.epoch(), role)
@@ -12,7 +13,9 @@ fn is_allowed(user_id: Str, make_edit: fn(edit State)) -> Bool {
   tx.broken_rule is none
 }
 
-test "only a planner changes the network" {
+test "only a planner changes the network or its operators" {
   expect is_allowed("planner", state => state.stations.remove("mill"))
   expect not is_allowed("ann", state => state.stations.remove("mill"))
+  expect is_allowed("planner", state => state.operators.remove("ann"))
+  expect not is_allowed("ann", state => state.operators.remove("ann"))
 }
