@@ -13,11 +13,11 @@ pub data Progress { stored: Size = 0, timeline: Timeline = Timeline {} }
 // The network as a minute begins. A station that isn't listed has been running normally.
 pub data Snapshot {
   minute: Minute,
-  stations: Map<Text, Progress> = Map(),
+  stations: Map<StationId, Progress> = Map(),
   work: Int = 0,  // about how many times a station or an outage was looked at to get here
 }
 
-pub fn Snapshot.timeline(self, station: Str) -> Timeline {
+pub fn Snapshot.timeline(self, station: StationId) -> Timeline {
   @stations.get(station)?.timeline else Timeline {}
 }
 
@@ -38,7 +38,7 @@ pub fn Snapshot.run(self, network: Network, outages: [Outage], until: Minute) ->
     }
   }
 
-  var stations = Map<Text, Progress>()
+  var stations = Map<StationId, Progress>()
   for at, node in nodes {
     stations[node.id] = Progress { stored: run.basins[at].stored, timeline: run.timelines[at] }
   }

@@ -12,12 +12,14 @@ import server/saved_state
 import ./accounts
 import ./network_routes
 import ./operators
+import ./outages
 import ./state { database, planner_role }
 
 fn add_routes(edit router: http.Router<Text>) {
   accounts.add_routes(edit router)
   network_routes.add_routes(edit router)
   operators.add_routes(edit router)
+  outages.add_routes(edit router)
   router.health("/healthz", () => true)
 }
 

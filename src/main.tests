@@ -1,7 +1,7 @@
 // These tests run the real server on a simulated network, disk and clock. It starts on 2027-03-01,
 // just after 09:00.
 import json
-import server/scenarios { Reply, TestClient, anonymous, as_user, kill, start }
+import server/scenarios { Reply, TestClient, anonymous, as_user, day, kill, move_clock, start }
 
 fn with_server(scenario: fn()) {
   settings = ["PLANNER_NAME=pat", "PLANNER_PASSWORD=pat password"]
@@ -110,5 +110,82 @@ test "an operator replaces the password that the planner chose" with scenarios {
     expect as_user("mill").with_login(changed).get("/network").status() == 200
     expect mill.get("/network").status() == 401
     expect anonymous().post("/login", `{"name":"mill","password":"mill password"}`).status() == 401
+  })
+}
+
+// A time on the day that the server starts.
+fn at(clock: Str) -> Text { "2027-03-01T{clock}:00Z" }
+
+fn post_outage(client: TestClient, station: Str, from: Str, until: Str, rate: Int = 0) -> Reply {
+  body =
+    json.object().put("starts_at", from).put("ends_at", until).put("pump_liters_per_minute", rate)
+  client.post("/stations/{station}/outages", body.finish())
+}
+
+// Has an operator from `operator` stop their own station.
+fn stop(client: TestClient, from: Str, until: Str) -> Reply {
+  reply = post_outage(client, client.name, at(from), at(until))
+  expect reply.status() == 201
+  reply
+}
+
+test "a post gives each station its own forecast, which counts down" with scenarios {
+  with_server(() => {
+    works = operator(plan_town(), "works")
+    expect stop(works, "10:00", "12:00").text_at("forecast.full_at") == at("10:30")
+    expect works.get("/outages").text_at("outages.0.posted_by") == "works"
+
+    mill = works.get("/stations/mill/forecast")
+    expect mill.text_at("hold_at") == at("10:30") and mill.text_at("full_at") == at("11:00")
+    expect mill.int_at("storage_lasts_minutes") == 30 and mill.int_at("minutes_until_full") == 120
+    expect mill.int_at("overflows.0.liters") == 6000 and mill.text_at("surge_at") == at("12:00")
+
+    move_clock(90m)
+    expect works.get("/stations/mill/forecast").int_at("minutes_until_full") == 30
+    move_clock(day)
+    expect works.get("/stations/mill/forecast").json_at("full_at") == "null"
+    expect works.get("/stations/nowhere/forecast").status() == 404
+  })
+}
+
+test "a post is for the caller's own station, at a reduced rate and a time in range"
+    with scenarios {
+  with_server(() => {
+    planner = plan_town()
+    mill = operator(planner, "mill")
+    expect post_outage(mill, "hill", at("10:00"), at("11:00")).status() == 403
+    expect post_outage(planner, "mill", at("10:00"), at("11:00")).status() == 403
+    expect post_outage(mill, "nowhere", at("10:00"), at("11:00")).status() == 404
+    expect post_outage(mill, "mill", at("10:00"), at("11:00"), 400).text_at("error")
+      == "not_reduced"
+    for (from, until, code) in [
+      ("2027-03-01T10:00:30Z", "2027-03-01T10:00:30Z", "ends_too_soon"),
+      ("2027-02-22T08:59:00Z", "2027-03-01T10:00:00Z", "too_long_ago"),
+      ("0000-01-01T00:00:00Z", "2027-03-01T10:00:00Z", "too_long_ago"),
+      ("2027-03-01T10:00:00Z", "2027-04-30T09:01:00Z", "too_far_ahead"),
+      ("2027-03-01T10:00:00Z", "9999-12-31T23:59:59Z", "too_far_ahead"),
+    ] {
+      expect post_outage(mill, "mill", from, until).text_at("error") == code
+    }
+
+    expect mill.get("/outages").int_at("outages.size") == 0
+    from_now = `{"ends_at":"2027-03-01T11:10:01+01:00","pump_liters_per_minute":399}`
+    posted = mill.post("/stations/mill/outages", from_now)
+    expect posted.text_at("outage.starts_at") == at("09:00")
+    expect posted.text_at("outage.ends_at") == at("10:11")
+  })
+}
+
+test "a new network changes the forecasts, and keeps a station that has an outage" with scenarios {
+  with_server(() => {
+    planner = plan_town()
+    _ = stop(operator(planner, "island"), "10:00", "12:00")
+    expect planner.put("/network", town.replace("island", "reef")).text_at("error") == "has_outages"
+    expect planner.put("/network", town.replace("500", "600")).status() == 200
+    expect planner.get("/stations/island/forecast").text_at("full_at") == at("11:00")
+
+    move_clock(3h)
+    expect planner.put("/network", town.replace("island", "reef")).status() == 200
+    expect planner.get("/stations/island/forecast").status() == 404
   })
 }

@@ -3,12 +3,17 @@ import error
 import json { Json }
 import server/http { Request, Response, SignedIn, Staff }
 import server/verbs { Verbs }
+import ./minutes
 import ./network { Capacity, DailyInflow, Flaw, InvalidNetwork, Network, Rate, Station, StationId }
+import ./outlooks
 import ./state { database, Operator, State }
 
 pub fn add_routes(edit router: http.Router<Text>) {
   router.read("GET /network", show)
-  router.with(http.Options { max_body: 1 << 20 }, group => group.write("PUT /network", record))
+  router.with(
+    http.Options { ..outlooks.slow, max_body: 1 << 20 },
+    group => group.write("PUT /network", record),
+  )
 }
 
 data StationJson is Json {
@@ -52,8 +57,15 @@ fn record(planner: Staff<Text>, request: Request, new: NetworkJson) -> Response 
   stations = new.stations.map(station => station.to_row())
   _ = Network(stations) catch e { fail refusal(e) }
 
-  database.write(request, planner, (state, _) => {
+  database.write(request, planner, (state, tx) => {
+    now = minutes.floor(tx.now)
     replace_stations(edit state, stations)
+    if state.posts_ending_after(now)
+        .any(((_, post)) => not state.stations.has(post.outage.station)) {
+      fail error.conflict("a station can't be removed until its outages end", code: "has_outages")
+    }
+
+    outlooks.refresh(edit state, now)
     http.json_of(200, network_json(state))
   })
 }

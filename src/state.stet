@@ -1,20 +1,51 @@
 // The stored data, and the rules that every change to it follows.
 import server/saved_state { Tx }
 import server/store
+import ./forecast { Outage, Progress }
+import ./minutes { Minute }
 import ./network { Station, StationId }
+import ./timeline { Timeline }
 
 pub const planner_role = 1
 
 pub data Operator { name: Text, stations: List<StationId> }
 
+pub type Note = Text where it.size <= 1000
+pub data Post { outage: Outage, note: Note, posted_by: Text }
+
+pub data PostIndexes { until: store.Index<Minute> }
+
+pub PostIndexes is store.Indexes<Text, Post> {
+  fn add_keys(edit self, _id: Text, post: Post) { @until.add(post.outage.until) }
+}
+
+// A station's forecast, and where the next one starts from.
+pub data Outlook { settled: Progress, timeline: Timeline }
+
 pub type State {
   pub stations: store.Table<StationId, Station> = store.Table(),
   pub operators: store.Table<Text, Operator> = store.Table(),  // by member id
+  pub posts: store.Table<Text, Post, store.InMemory, PostIndexes> = store.Table(),
+  pub outlooks: store.Table<StationId, Outlook> = store.Table(),
+  pub settled_until: Minute = 0,  // the minute of each outlook's `settled`
 }
 
 pub State is store.Tables
 
 pub const database = saved_state.Database<State>.new()
+
+pub fn State.is_operator(self, member_id: Str, station: Str) -> Bool {
+  @operators.get(member_id) is some(operator) and operator.stations.has(station)
+}
+
+pub fn State.posts_ending_after(self, minute: Minute) -> List<(Text, Post)> {
+  @posts.all_by(it => it.until).after(minute).to_list()
+}
+
+// A station that has only just been added has no outlook yet.
+pub fn State.timeline(self, station: Str) -> Timeline {
+  @outlooks.get(station)?.timeline else Timeline {}
+}
 
 pub State is saved_state.Stored {
   keeps_members = true
@@ -22,11 +53,22 @@ pub State is saved_state.Stored {
   // The routes refuse these changes themselves. The rules are for the day that one forgets.
   fn rules(before: State, after: State, edit tx: Tx) {
     // A new table won't compile until it's listed here.
-    State { stations, operators } = after
+    State { stations, operators, posts, outlooks: _, settled_until: _ } = after
 
     is_planner = tx.role >= planner_role
     by_planner = stations.all_changes(before.stations, (_, _, _) => is_planner)
       and operators.all_changes(before.operators, (_, _, _) => is_planner)
     tx.guard_rule("only a planner changes the network or its operators", by_planner)
+
+    own_posts = posts.all_old_rows(
+      before.posts,
+      post => before.is_operator(tx.user_id, post.outage.station),
+    )
+      and posts.all_new_values(
+        before.posts,
+        post => post.outage.station,
+        station => before.is_operator(tx.user_id, station),
+      )
+    tx.guard_rule("only a station's operators post for it", own_posts)
   }
 }

@@ -1,10 +1,15 @@
 // These tests break each rule in `State.rules` on purpose. The routes never do, so nothing else
 // would notice if a rule were weakened or removed.
 
+fn post_at(station: StationId) -> Post {
+  Post { outage: Outage { station, from: 0, until: 9, pump_rate: 0 }, note: "", posted_by: "ann" }
+}
+
 fn is_allowed(user_id: Str, make_edit: fn(edit State)) -> Bool {
   var before = State {}
   before.stations.put("mill", Station { capacity: 9, pump_rate: 9, inflow: [1], pumps_to: none })
   before.operators.put("ann", Operator { name: "ann", stations: ["mill"] })
+  before.posts.put("first", post_at("mill"))
 
   role = if user_id == "planner" { planner_role } else { 0 }
   var after = copy before, tx = saved_state.fake_tx(user_id, Moment.epoch(), role)
@@ -18,4 +23,11 @@ test "only a planner changes the network or its operators" {
   expect not is_allowed("ann", state => state.stations.remove("mill"))
   expect is_allowed("planner", state => state.operators.remove("ann"))
   expect not is_allowed("ann", state => state.operators.remove("ann"))
+}
+
+test "only a station's operators post for it" {
+  expect is_allowed("ann", state => state.posts.put("second", post_at("mill")))
+  expect not is_allowed("ann", state => state.posts.put("second", post_at("hill")))
+  expect not is_allowed("ann", state => state.posts.put("first", post_at("hill")))
+  expect not is_allowed("bo", state => state.posts.remove("first"))
 }

@@ -77,6 +77,14 @@ fn unfinished(spells: [Spell], now: Minute) -> List<Spell> {
   spells.filter(spell => spell.until > now)
 }
 
+// Returns how long the basin takes to be full for the first time, from when it was last empty.
+pub fn Timeline.minutes_to_fill(self) -> Int? {
+  full = try @full.first()
+  storing =
+    @storing.first_where(spell => spell.until > full.from) else panic("a full basin is empty")
+  full.from - storing.from
+}
+
 pub fn Timeline.is_normal(self) -> Bool { self == Timeline {} }
 
 pub fn Timeline.overflows_at(self, minute: Minute) -> Bool {

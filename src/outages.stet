@@ -1,0 +1,99 @@
+// The routes for posting outages, and for the forecasts that follow from them.
+import error
+import json { Json }
+import time { Timestamp }
+import server/http { Created, Reply, Request, Response, SignedIn }
+import server/verbs { Verbs }
+import ./access
+import ./forecast { Outage }
+import ./minutes { Minute }
+import ./network { Rate, StationId }
+import ./outlooks
+import ./state { database, Note, Post, State }
+import ./views { ForecastJson, PostJson }
+
+const max_open_posts = 1000
+
+pub fn add_routes(edit router: http.Router<Text>) {
+  router.read("GET /outages", list)
+  router.read("GET /stations/:id/forecast", show_forecast)
+  router.with(outlooks.slow, group => { group.write("POST /stations/:id/outages", create) })
+}
+
+data PostsJson is Json { outages: List<PostJson> }
+
+fn list(_: SignedIn<Text>, request: Request) -> PostsJson {
+  now = minutes.floor(Clock.now())
+  database.read(request, state => {
+    open =
+      state.posts_ending_after(outlooks.earliest(now)).sorted_by(((_, post)) => post.outage.from)
+    PostsJson { outages: open.map(((id, post)) => views.post_json(id, post)) }
+  })
+}
+
+fn show_forecast(_: SignedIn<Text>, request: Request, id: StationId) -> ForecastJson {
+  now = minutes.floor(Clock.now())
+  database.read(request, state => {
+    views.forecast_json(error.found(state.outlooks.get(id)).timeline, now)
+  })
+}
+
+data NewPost is Json {
+  starts_at: Timestamp?,
+  ends_at: Timestamp,
+  pump_liters_per_minute: Rate,
+  note: Note = "",
+}
+
+// `forecast` is for the station that has the outage.
+data PostedJson is Json { outage: PostJson, forecast: ForecastJson }
+
+fn create(caller: SignedIn<Text>, request: Request, id: StationId, new: NewPost) -> Response {
+  database.write(request, caller, (state, tx) => {
+    operator = access.operator_of(state, tx, id)
+    now = minutes.floor(tx.now)
+    outage = new_outage(state, id, new, now)
+    if state.posts_ending_after(outlooks.earliest(now)).size >= max_open_posts {
+      fail error.conflict("{max_open_posts} posts are open already", code: "too_many_posts")
+    }
+
+    post_id = tx.new_id()
+    post = Post { outage, note: new.note, posted_by: operator.name }
+    state.posts.insert(post_id, post)
+    outlooks.refresh(edit state, now)
+    Created(PostedJson {
+      outage: views.post_json(post_id, post),
+      forecast: views.forecast_json(state.timeline(id), now),
+    }).respond()
+  })
+}
+
+// Part of a minute counts as all of it.
+fn new_outage(state: State, station: StationId, new: NewPost, now: Minute) -> Outage {
+  start = (new.starts_at else minutes.timestamp(now)).moment()
+  from = minutes.floor(start)
+  error.check(
+    from >= outlooks.earliest(now),
+    "starts_at can't be more than {outlooks.days_back} days ago",
+    code: "too_long_ago",
+  )
+  error.check(
+    new.pump_liters_per_minute < error.found(state.stations.get(station)).pump_rate,
+    "pump_liters_per_minute has to be less than the station's usual rate",
+    code: "not_reduced",
+  )
+
+  until = checked_end(new.ends_at, start, now)
+  Outage { station, from, until, pump_rate: new.pump_liters_per_minute }
+}
+
+fn checked_end(ends_at: Timestamp, start: Moment, now: Minute) -> Minute {
+  error.check(ends_at.moment() > start, "ends_at has to be after the start", code: "ends_too_soon")
+  until = minutes.ceil(ends_at.moment())
+  error.check(
+    until <= outlooks.latest(now),
+    "ends_at can't be more than {outlooks.days_ahead} days from now",
+    code: "too_far_ahead",
+  )
+  until
+}

@@ -1,0 +1,51 @@
+// Keeps each station's saved outlook in step with the network and the posts.
+import server/http
+import ./forecast { Snapshot }
+import ./minutes { Minute }
+import ./network { Network }
+import ./state { Outlook, State }
+
+// How far back a post may reach. What happened before that is settled, and isn't run again.
+pub const days_back = 7
+
+// How far ahead a post may reach.
+pub const days_ahead = 60
+
+// How much further the forecast goes, to show the basins emptying.
+const days_to_drain = 7
+
+// For the routes that call `refresh`.
+pub const slow = http.Options { cpu: 1s }
+
+pub fn earliest(now: Minute) -> Minute { now - days_back * minutes.per_day }
+pub fn latest(now: Minute) -> Minute { now + days_ahead * minutes.per_day }
+
+// Call this in each change that edits the network or a post, after the edit.
+pub fn refresh(edit state: State, now: Minute) {
+  net = Network(state.stations.all().to_list()) catch _ { panic("the saved network is invalid") }
+  saved = last_settled(state, now)
+  outages = state.posts_ending_after(saved.minute).map(((_, post)) => post.outage)
+  settled = saved.run(net, outages, earliest(now))
+  ahead = settled.run(net, outages, latest(now) + days_to_drain * minutes.per_day)
+
+  state.settled_until = settled.minute
+  state.outlooks.clear()
+  for id, progress in settled.stations {
+    // A spell that lasts right up to that minute may go on.
+    timeline = progress.timeline.ahead_of(settled.minute - 1)
+    outlook = Outlook {
+      settled: forecast.Progress { ..progress, timeline },
+      timeline: ahead.timeline(id).ahead_of(now),
+    }
+
+    state.outlooks.insert(id, outlook)
+  }
+}
+
+fn last_settled(state: State, now: Minute) -> Snapshot {
+  // The clock was far ahead, and has been put right. What was settled then hasn't happened yet.
+  if state.settled_until > now { return Snapshot { minute: earliest(now) } }
+
+  stations = Map.of(state.outlooks.all().to_list(), ((id, outlook)) => (id, outlook.settled))
+  Snapshot { minute: state.settled_until, stations }
+}
