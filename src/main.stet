@@ -10,6 +10,7 @@ import server/http
 import server/members
 import server/saved_state
 import ./accounts
+import ./inbox
 import ./network_routes
 import ./operators
 import ./outages
@@ -20,6 +21,7 @@ fn add_routes(edit router: http.Router<Text>) {
   network_routes.add_routes(edit router)
   operators.add_routes(edit router)
   outages.add_routes(edit router)
+  inbox.add_routes(edit router)
   router.health("/healthz", () => true)
 }
 

@@ -189,3 +189,67 @@ test "a new network changes the forecasts, and keeps a station that has an outag
     expect planner.get("/stations/island/forecast").status() == 404
   })
 }
+
+fn inbox_size(client: TestClient) -> Int { client.get("/inbox").int_at("notices.size") }
+
+test "a post notifies the other stations that it affects, and no others" with scenarios {
+  with_server(() => {
+    planner = plan_town()
+    (hill, mill) = (operator(planner, "hill"), operator(planner, "mill"))
+    (works, island) = (operator(planner, "works"), operator(planner, "island"))
+
+    // Works fills after half an hour, but mill can store the rest, so hill pumps as usual.
+    posted = stop(works, "10:00", "10:45")
+    expect posted.json_at("notified") == `["mill"]`
+    expect [hill, mill, works, island, planner].map(inbox_size) == [0, 1, 0, 0, 1]
+
+    inbox = mill.get("/inbox")
+    expect inbox.text_at("notices.0.outage.id") == posted.text_at("outage.id")
+    expect inbox.text_at("notices.0.forecast.holds.0.from") == at("10:30")
+    expect inbox.text_at("notices.0.forecast.holds.0.until") == at("10:45")
+    expect inbox.json_at("notices.0.forecast.full_at") == "null"
+
+    // Neither a post elsewhere nor the same network again is news to mill.
+    expect stop(island, "10:00", "12:00").json_at("notified") == "[]"
+    expect planner.put("/network", town).status() == 200
+    expect mill.get("/inbox").body == inbox.body
+
+    move_clock(3h)
+    expect inbox_size(mill) == 0
+  })
+}
+
+test "the stations downstream are told when the surge arrives" with scenarios {
+  with_server(() => {
+    planner = plan_town()
+    works = operator(planner, "works")
+    expect stop(operator(planner, "hill"), "10:00", "10:20").json_at("notified")
+      == `["mill","works"]`
+
+    inbox = works.get("/inbox")
+    expect inbox.text_at("notices.0.forecast.surge_at") == at("10:20")
+    expect inbox.int_at("notices.0.forecast.surges.0.max_liters_per_minute") == 300
+    expect inbox.json_at("notices.0.forecast.hold_at") == "null"
+  })
+}
+
+test "a larger basin turns a notice into an all-clear, and a removed station has none"
+    with scenarios {
+  with_server(() => {
+    planner = plan_town()
+    mill = operator(planner, "mill")
+    _ = stop(operator(planner, "works"), "10:00", "10:45")
+
+    roomy = town.replace("9000", "90000")
+    expect planner.put("/network", roomy).status() == 200
+    expect mill.get("/inbox").json_at("notices.0.is_all_clear") == "true"
+    expect mill.get("/inbox").text_at("notices.0.reason") == "network_changed"
+
+    expect planner.put("/network", roomy.replace("mill", "weir")).status() == 200
+    expect planner.put("/network", roomy).status() == 200
+
+    // The notice that's left is from when the basin at works grew.
+    expect inbox_size(planner) == 1
+      and planner.get("/inbox").text_at("notices.0.station") == "works"
+  })
+}

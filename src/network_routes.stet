@@ -65,7 +65,7 @@ fn record(planner: Staff<Text>, request: Request, new: NetworkJson) -> Response 
       fail error.conflict("a station can't be removed until its outages end", code: "has_outages")
     }
 
-    outlooks.refresh(edit state, now)
+    _ = outlooks.refresh(edit state, :network_changed, now)
     http.json_of(200, network_json(state))
   })
 }

@@ -46,7 +46,7 @@ data NewPost is Json {
 }
 
 // `forecast` is for the station that has the outage.
-data PostedJson is Json { outage: PostJson, forecast: ForecastJson }
+data PostedJson is Json { outage: PostJson, forecast: ForecastJson, notified: List<StationId> }
 
 fn create(caller: SignedIn<Text>, request: Request, id: StationId, new: NewPost) -> Response {
   database.write(request, caller, (state, tx) => {
@@ -60,10 +60,11 @@ fn create(caller: SignedIn<Text>, request: Request, id: StationId, new: NewPost)
     post_id = tx.new_id()
     post = Post { outage, note: new.note, posted_by: operator.name }
     state.posts.insert(post_id, post)
-    outlooks.refresh(edit state, now)
+    notified = outlooks.refresh(edit state, :posted(post_id), now)
     Created(PostedJson {
       outage: views.post_json(post_id, post),
       forecast: views.forecast_json(state.timeline(id), now),
+      notified,
     }).respond()
   })
 }

@@ -1,8 +1,9 @@
-// Keeps each station's saved outlook in step with the network and the posts.
+// Keeps each station's saved outlook and notice in step with the network and the posts.
 import server/http
 import ./forecast { Snapshot }
 import ./minutes { Minute }
-import ./network { Network }
+import ./network { Network, StationId }
+import ./notices { Notice, Reason, Revision, Shift }
 import ./state { Outlook, State }
 
 // How far back a post may reach. What happened before that is settled, and isn't run again.
@@ -20,14 +21,55 @@ pub const slow = http.Options { cpu: 1s }
 pub fn earliest(now: Minute) -> Minute { now - days_back * minutes.per_day }
 pub fn latest(now: Minute) -> Minute { now + days_ahead * minutes.per_day }
 
-// Call this in each change that edits the network or a post, after the edit.
-pub fn refresh(edit state: State, now: Minute) {
+// Call this in each change that edits the network or a post, after the edit. Returns the stations
+// that got a notice, or had theirs revised.
+pub fn refresh(edit state: State, reason: Reason, now: Minute) -> List<StationId> {
   net = Network(state.stations.all().to_list()) catch _ { panic("the saved network is invalid") }
   saved = last_settled(state, now)
   outages = state.posts_ending_after(saved.minute).map(((_, post)) => post.outage)
   settled = saved.run(net, outages, earliest(now))
   ahead = settled.run(net, outages, latest(now) + days_to_drain * minutes.per_day)
 
+  notified = revise_notices(edit state, ahead, reason, now)
+  save_outlooks(edit state, settled, ahead, now)
+  notified
+}
+
+// The saved outlooks have to be those from before the change.
+fn revise_notices(
+  edit state: State,
+  ahead: Snapshot,
+  reason: Reason,
+  now: Minute,
+) -> List<StationId> {
+  state.last_revision += 1
+  revision = Revision { number: state.last_revision, at: now, reason }
+  posting_station = if reason.post_id() is some(id) {
+    state.posts.get(id)?.outage.station
+  } else {
+    none
+  }
+
+  var kept = List<(StationId, Notice)>()
+  for id in state.stations.all().keys() {
+    shift = Shift {
+      before: state.timeline(id).ahead_of(now),
+      after: ahead.timeline(id).ahead_of(now),
+      is_own_post: posting_station == id,
+    }
+
+    if notices.revise(state.live_notice(id, now), shift, revision) is some(notice) {
+      kept.push((id, notice))
+    }
+  }
+
+  state.notices.clear()
+  for (id, notice) in kept { state.notices.insert(id, notice) }
+
+  kept.filter(((_, notice)) => notice.revision == revision).map(((id, _)) => id)
+}
+
+fn save_outlooks(edit state: State, settled: Snapshot, ahead: Snapshot, now: Minute) {
   state.settled_until = settled.minute
   state.outlooks.clear()
   for id, progress in settled.stations {

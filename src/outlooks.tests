@@ -13,7 +13,7 @@ fn planned(net: Network) -> State {
 
 fn post(edit state: State, id: Str, outage: Outage, now: Minute) {
   state.posts.put(id, Post { outage, note: "", posted_by: "" })
-  refresh(edit state, now)
+  _ = refresh(edit state, :posted(id), now)
 }
 
 test "what was stored long ago is still there, once its post is settled" {
@@ -24,7 +24,7 @@ test "what was stored long ago is still there, once its post is settled" {
   expect first.full[0].from == 50 and first.full[0].until == 30 * day
 
   for now in [7 * day, 7 * day + 55, 20 * day] {
-    refresh(edit state, now)
+    expect refresh(edit state, :network_changed, now).is_empty()
     expect state.timeline("island") == first.ahead_of(now)
   }
 
@@ -35,7 +35,7 @@ test "what was stored long ago is still there, once its post is settled" {
 test "posts still count after a clock that was far ahead is put right" {
   var state = planned(town())
   post(edit state, "before", stop("island", 100, 200), 0)
-  refresh(edit state, 400 * day)
+  _ = refresh(edit state, :network_changed, 400 * day)
   post(edit state, "after", stop("hill", 100, 200), 10)
   expect state.timeline("island").overflows_at(150) and state.timeline("hill").overflows_at(130)
 }

@@ -4,6 +4,7 @@ import server/store
 import ./forecast { Outage, Progress }
 import ./minutes { Minute }
 import ./network { Station, StationId }
+import ./notices { Notice }
 import ./timeline { Timeline }
 
 pub const planner_role = 1
@@ -28,6 +29,8 @@ pub type State {
   pub posts: store.Table<Text, Post, store.InMemory, PostIndexes> = store.Table(),
   pub outlooks: store.Table<StationId, Outlook> = store.Table(),
   pub settled_until: Minute = 0,  // the minute of each outlook's `settled`
+  pub notices: store.Table<StationId, Notice> = store.Table(),
+  pub last_revision: Int = 0,
 }
 
 pub State is store.Tables
@@ -47,13 +50,26 @@ pub fn State.timeline(self, station: Str) -> Timeline {
   @outlooks.get(station)?.timeline else Timeline {}
 }
 
+pub fn State.live_notice(self, station: Str, now: Minute) -> Notice? {
+  notice = try @notices.get(station)
+  if notice.is_live(now) { notice } else { none }
+}
+
 pub State is saved_state.Stored {
   keeps_members = true
 
   // The routes refuse these changes themselves. The rules are for the day that one forgets.
   fn rules(before: State, after: State, edit tx: Tx) {
     // A new table won't compile until it's listed here.
-    State { stations, operators, posts, outlooks: _, settled_until: _ } = after
+    State {
+      stations,
+      operators,
+      posts,
+      outlooks: _,
+      settled_until: _,
+      notices: _,
+      last_revision: _,
+    } = after
 
     is_planner = tx.role >= planner_role
     by_planner = stations.all_changes(before.stations, (_, _, _) => is_planner)

@@ -87,6 +87,13 @@ pub fn Timeline.minutes_to_fill(self) -> Int? {
 
 pub fn Timeline.is_normal(self) -> Bool { self == Timeline {} }
 
+// Returns when the last spell ends, or none if there aren't any.
+pub fn Timeline.end(self) -> Minute? {
+  Timeline { holds, paced_releases, storing, full, overflows, surges, lulls } = self
+  kinds = [holds, paced_releases, storing, full, overflows, surges, lulls]
+  kinds.filter_map(spells => spells.last()?.until).max()
+}
+
 pub fn Timeline.overflows_at(self, minute: Minute) -> Bool {
   @overflows.any(spell => spell.from <= minute < spell.until)
 }
