@@ -6,7 +6,7 @@ import ./network { StationId }
 import ./state { Operator, planner_role, State }
 
 // Returns whoever the change is for, and fails unless they operate this station.
-pub fn operator_of(state: State, tx: Tx, station: Str) -> Operator {
+pub fn operator_of(state: State, tx: Tx, station: StationId) -> Operator {
   claim succeeds == (state.stations.has(station) and state.is_operator(tx.user_id, station))
 
   if not state.stations.has(station) { fail error.not_found() }

@@ -1,31 +1,40 @@
 // The routes for an operator's notices.
+import error
 import json { Json }
 import time { Timestamp }
-import server/http { Request, SignedIn }
+import server/http { Request, Response, SignedIn }
 import server/verbs { Verbs }
 import ./access
 import ./minutes { Minute }
-import ./notices { Notice }
+import ./network { StationId }
+import ./notices { Notice, Outdated, Status }
 import ./state { database, State }
 import ./views { ForecastJson, PostJson }
 
-pub fn add_routes(edit router: http.Router<Text>) { router.read("GET /inbox", list) }
+pub fn add_routes(edit router: http.Router<Text>) {
+  router.read("GET /inbox", list)
+  router.write("POST /stations/:id/acknowledgment", acknowledge)
+}
 
 data InboxJson is Json { notices: List<NoticeJson> }
 
+data AcknowledgmentJson { by: Text, at: Timestamp, revision: Int }
+
 data NoticeJson {
-  station: Text,
+  station: StationId,
   revision: Int,
   revised_at: Timestamp,
   reason: Text,
   outage: PostJson?,  // the post that the reason is about
+  status: Status,
+  acknowledgment: AcknowledgmentJson?,
   is_all_clear: Bool,
   forecast: ForecastJson,
 }
 
 NoticeJson is Json { writes_null = true }
 
-fn notice_json(state: State, station: Str, notice: Notice, now: Minute) -> NoticeJson {
+fn notice_json(state: State, station: StationId, notice: Notice, now: Minute) -> NoticeJson {
   (reason, outage) = match notice.revision.reason {
     :posted(id) => ("posted", some(post_json(state, id)))
     :network_changed => ("network_changed", none)
@@ -38,6 +47,12 @@ fn notice_json(state: State, station: Str, notice: Notice, now: Minute) -> Notic
     revised_at: minutes.timestamp(notice.revision.at),
     reason,
     outage,
+    status: notice.status(),
+    acknowledgment: notice.acknowledgment.map(given => AcknowledgmentJson {
+      by: given.by,
+      at: minutes.timestamp(given.at),
+      revision: given.revision,
+    }),
     is_all_clear: ahead.is_normal(),
     forecast: views.forecast_json(ahead, now),
   }
@@ -53,5 +68,21 @@ fn list(caller: SignedIn<Text>, request: Request) -> InboxJson {
     notices: access.inbox_stations(state, caller).filter_map(station => {
       notice_json(state, station, try state.live_notice(station, now), now)
     }),
+  })
+}
+
+data Seen is Json { revision: Int }
+
+fn acknowledge(caller: SignedIn<Text>, request: Request, id: StationId, seen: Seen) -> Response {
+  database.write(request, caller, (state, tx) => {
+    operator = access.operator_of(state, tx, id)
+    now = minutes.floor(tx.now)
+    var notice = error.found(state.live_notice(id, now))
+    notice.acknowledge(seen.revision, operator.name, now) catch Outdated(_) {
+      fail error.conflict("the notice has been revised, so read it again", code: "outdated")
+    }
+
+    state.notices.put(id, notice)
+    http.json_of(200, notice_json(state, id, notice, now))
   })
 }

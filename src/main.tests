@@ -1,6 +1,7 @@
 // These tests run the real server on a simulated network, disk and clock. It starts on 2027-03-01,
 // just after 09:00.
 import json
+import tasks
 import server/scenarios { Reply, TestClient, anonymous, as_user, day, kill, move_clock, start }
 
 fn with_server(scenario: fn()) {
@@ -251,5 +252,53 @@ test "a larger basin turns a notice into an all-clear, and a removed station has
     // The notice that's left is from when the basin at works grew.
     expect inbox_size(planner) == 1
       and planner.get("/inbox").text_at("notices.0.station") == "works"
+  })
+}
+
+fn revision(client: TestClient) -> Int { client.get("/inbox").int_at("notices.0.revision") }
+fn status(client: TestClient) -> Text { client.get("/inbox").text_at("notices.0.status") }
+
+fn acknowledge(client: TestClient, station: Str, seen: Int) -> Reply {
+  client.post("/stations/{station}/acknowledgment", json.object().put("revision", seen).finish())
+}
+
+test "an acknowledgment stands until the overflow is brought forward" with scenarios {
+  with_server(() => {
+    planner = plan_town()
+    (hill, works) = (operator(planner, "hill"), operator(planner, "works"))
+    expect acknowledge(hill, "hill", 1).status() == 404
+
+    _ = stop(works, "10:00", "12:00")
+    seen = revision(hill)
+    expect status(hill) == "unacknowledged"
+    expect acknowledge(works, "hill", seen).status() == 403
+    expect acknowledge(hill, "hill", seen).text_at("acknowledgment.by") == "hill"
+    expect status(hill) == "acknowledged"
+
+    // The overflow lasts longer, but starts when it did.
+    _ = stop(works, "12:00", "12:30")
+    expect status(hill) == "changed_since_acknowledged"
+    expect acknowledge(hill, "hill", seen).text_at("error") == "outdated"
+    expect acknowledge(hill, "hill", revision(hill)).text_at("status") == "acknowledged"
+
+    _ = stop(works, "09:50", "10:00")
+    inbox = hill.get("/inbox")
+    expect inbox.text_at("notices.0.forecast.overflow_at") == at("11:20")
+    expect inbox.json_at("notices.0.acknowledgment") == "null" and status(hill) == "unacknowledged"
+  })
+}
+
+test "an acknowledgment that races with a post never covers the sooner overflow" with scenarios {
+  with_server(() => {
+    planner = plan_town()
+    (hill, works) = (operator(planner, "hill"), operator(planner, "works"))
+    _ = stop(works, "10:00", "12:00")
+    seen = revision(hill)
+
+    simulate(only: [], () => {
+      _ = tasks.all(() => acknowledge(hill, "hill", seen), () => stop(works, "09:50", "10:00"))
+    })
+
+    expect status(hill) == "unacknowledged"
   })
 }

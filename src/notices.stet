@@ -1,6 +1,7 @@
-// When a station gets a notice. It has one at most, which is revised as its forecast changes.
+// When a station gets a notice, and when its acknowledgment is cleared. A station has one notice at
+// most, which is revised as its forecast changes.
 import ./minutes { Minute }
-import ./timeline { Timeline }
+import ./timeline { Spell, Timeline }
 
 // Why the forecast was made again. A case holds a post's id.
 pub type Reason = posted(Text) | network_changed
@@ -15,7 +16,9 @@ pub fn Reason.post_id(self) -> Text? {
 // Each change to the forecast has a higher number than the last.
 pub data Revision { number: Int, at: Minute, reason: Reason }
 
-pub data Notice { revision: Revision, expires: Minute }
+pub data Acknowledgment { by: Text, at: Minute, revision: Int }
+
+pub data Notice { revision: Revision, expires: Minute, acknowledgment: Acknowledgment? }
 
 // What's ahead for one station, before and after a change.
 pub data Shift {
@@ -24,11 +27,36 @@ pub data Shift {
   is_own_post: Bool,  // The change was to a post at this very station.
 }
 
+// Returns the first overflow that begins at a time when none was expected. So a second overflow
+// counts too, even though the first is where it was.
+pub fn Shift.brought_forward(self) -> Spell? {
+  @after.overflows.first_where(spell => not @before.overflows_at(spell.from))
+}
+
+spec fn Shift.has_surprise(self) -> Bool {
+  any new in @after.overflows {
+    every expected in @before.overflows { new.from < expected.from or new.from >= expected.until }
+  }
+}
+
 // Returns the notice that a station has after a change, given the one that it had.
 pub fn revise(earlier: Notice?, shift: Shift, revision: Revision) -> Notice? {
   // A station whose forecast is the same hears nothing, and any neighbor whose forecast isn't does.
   claim if shift.before == shift.after { result == earlier }
   claim if shift.before != shift.after and not shift.is_own_post { result?.revision == revision }
+
+  // An acknowledgment is cleared by an overflow that it didn't cover, and otherwise it stands.
+  claim if shift.before != shift.after and shift.has_surprise() { result?.acknowledgment is none }
+  claim if earlier is some(notice) and not shift.before.is_normal() and not shift.has_surprise() {
+    result?.acknowledgment == notice.acknowledgment
+  }
+
+  // Nobody counts as having agreed to an overflow that's sooner than any they were told of.
+  claim if result?.acknowledgment is not none {
+    every new in shift.after.overflows {
+      any told in shift.before.overflows { told.from <= new.from }
+    }
+  }
 
   if shift.before == shift.after { return earlier }
 
@@ -38,7 +66,32 @@ pub fn revise(earlier: Notice?, shift: Shift, revision: Revision) -> Notice? {
 
   // If the trouble is called off, the notice stays as an all-clear until it would have ended.
   expires = max(shift.before.end() else revision.at, shift.after.end() else revision.at)
-  Notice { revision, expires }
+  acknowledgment = if shift.brought_forward() is none { standing?.acknowledgment } else { none }
+  Notice { revision, expires, acknowledgment }
 }
 
 pub fn Notice.is_live(self, now: Minute) -> Bool { now < @expires }
+
+pub data Outdated {}
+
+// `seen` is the revision that the operator read. The first to acknowledge it stays on record.
+pub fn Notice.acknowledge(edit self, seen: Int, by: Str, now: Minute) {
+  claim fails == (seen != old @revision.number)
+  claim if succeeds { @status() is :acknowledged } else { self == old self }
+
+  if seen != @revision.number { fail Outdated {} }
+  if @status() is not :acknowledged {
+    @acknowledgment = Acknowledgment { by, at: now, revision: seen }
+  }
+}
+
+pub type Status = unacknowledged | acknowledged | changed_since_acknowledged
+
+pub fn Notice.status(self) -> Status {
+  acknowledgment = @acknowledgment else return :unacknowledged
+  if acknowledgment.revision == @revision.number {
+    :acknowledged
+  } else {
+    :changed_since_acknowledged
+  }
+}

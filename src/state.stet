@@ -37,7 +37,7 @@ pub State is store.Tables
 
 pub const database = saved_state.Database<State>.new()
 
-pub fn State.is_operator(self, member_id: Str, station: Str) -> Bool {
+pub fn State.is_operator(self, member_id: Str, station: StationId) -> Bool {
   @operators.get(member_id) is some(operator) and operator.stations.has(station)
 }
 
@@ -46,11 +46,11 @@ pub fn State.posts_ending_after(self, minute: Minute) -> List<(Text, Post)> {
 }
 
 // A station that has only just been added has no outlook yet.
-pub fn State.timeline(self, station: Str) -> Timeline {
+pub fn State.timeline(self, station: StationId) -> Timeline {
   @outlooks.get(station)?.timeline else Timeline {}
 }
 
-pub fn State.live_notice(self, station: Str, now: Minute) -> Notice? {
+pub fn State.live_notice(self, station: StationId, now: Minute) -> Notice? {
   notice = try @notices.get(station)
   if notice.is_live(now) { notice } else { none }
 }
@@ -61,15 +61,8 @@ pub State is saved_state.Stored {
   // The routes refuse these changes themselves. The rules are for the day that one forgets.
   fn rules(before: State, after: State, edit tx: Tx) {
     // A new table won't compile until it's listed here.
-    State {
-      stations,
-      operators,
-      posts,
-      outlooks: _,
-      settled_until: _,
-      notices: _,
-      last_revision: _,
-    } = after
+    State { stations, operators, posts, outlooks: _, settled_until: _, notices, last_revision: _ } =
+      after
 
     is_planner = tx.role >= planner_role
     by_planner = stations.all_changes(before.stations, (_, _, _) => is_planner)
@@ -86,5 +79,13 @@ pub State is saved_state.Stored {
         station => before.is_operator(tx.user_id, station),
       )
     tx.guard_rule("only a station's operators post for it", own_posts)
+
+    own_acknowledgments = notices.all_changes(before.notices, (station, earlier, later) => {
+      later?.acknowledgment is none
+        or later?.acknowledgment == earlier?.acknowledgment
+        or before.is_operator(tx.user_id, station)
+    })
+
+    tx.guard_rule("only a station's operators acknowledge for it", own_acknowledgments)
   }
 }

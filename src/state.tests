@@ -1,8 +1,17 @@
 // These tests break each rule in `State.rules` on purpose. The routes never do, so nothing else
 // would notice if a rule were weakened or removed.
+import ./notices { Acknowledgment, Revision }
 
 fn post_at(station: StationId) -> Post {
   Post { outage: Outage { station, from: 0, until: 9, pump_rate: 0 }, note: "", posted_by: "ann" }
+}
+
+fn notice(acknowledgment: Acknowledgment?) -> Notice {
+  Notice {
+    revision: Revision { number: 1, at: 0, reason: :network_changed },
+    expires: 9,
+    acknowledgment,
+  }
 }
 
 fn is_allowed(user_id: Str, make_edit: fn(edit State)) -> Bool {
@@ -10,6 +19,7 @@ fn is_allowed(user_id: Str, make_edit: fn(edit State)) -> Bool {
   before.stations.put("mill", Station { capacity: 9, pump_rate: 9, inflow: [1], pumps_to: none })
   before.operators.put("ann", Operator { name: "ann", stations: ["mill"] })
   before.posts.put("first", post_at("mill"))
+  before.notices.put("mill", notice(none))
 
   role = if user_id == "planner" { planner_role } else { 0 }
   var after = copy before, tx = saved_state.fake_tx(user_id, Moment.epoch(), role)
@@ -30,4 +40,11 @@ test "only a station's operators post for it" {
   expect not is_allowed("ann", state => state.posts.put("second", post_at("hill")))
   expect not is_allowed("ann", state => state.posts.put("first", post_at("hill")))
   expect not is_allowed("bo", state => state.posts.remove("first"))
+}
+
+test "only a station's operators acknowledge for it" {
+  acknowledged = notice(Acknowledgment { by: "ann", at: 0, revision: 1 })
+  expect is_allowed("ann", state => state.notices.put("mill", acknowledged))
+  expect not is_allowed("bo", state => state.notices.put("mill", acknowledged))
+  expect not is_allowed("planner", state => state.notices.put("mill", acknowledged))
 }

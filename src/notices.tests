@@ -1,0 +1,50 @@
+const first = Revision { number: 1, at: 0, reason: :posted("a") }
+const second = Revision { number: 2, at: 0, reason: :posted("b") }
+
+fn overflowing(spans: List<(Minute, Minute)>) -> Timeline {
+  Timeline {
+    storing: [Spell { from: 10, until: 900, least: 1, most: 1, total: 890 }],
+    overflows: spans.map(((from, until)) => Spell {
+      from,
+      until,
+      least: 1,
+      most: 1,
+      total: until - from,
+    }),
+  }
+}
+
+// Returns the status of a notice that was acknowledged, once its forecast has changed.
+fn status_after(before: Timeline, after: Timeline, is_own_post: Bool = false) -> Status? {
+  acknowledgment = Acknowledgment { by: "ann", at: 0, revision: 1 }
+  earlier = Notice { revision: first, expires: 900, acknowledgment }
+  revise(earlier, Shift { before, after, is_own_post }, second)?.status()
+}
+
+test "an overflow that's sooner, or new, clears the acknowledgment" {
+  is_own_post = each(false, true)
+  expect status_after(overflowing([]), overflowing([(100, 200)]), is_own_post) == :unacknowledged
+
+  before = overflowing([(100, 200), (500, 600)])
+  after = each(
+    overflowing([(99, 200), (500, 600)]),
+    overflowing([(100, 200), (499, 600)]),
+    overflowing([(100, 200), (500, 600), (700, 701)]),
+    overflowing([(200, 300)]),
+  )
+  expect status_after(before, after, is_own_post) == :unacknowledged
+}
+
+test "an overflow that's later, longer or gone leaves the acknowledgment" {
+  after = each(overflowing([(101, 200)]), overflowing([(100, 300)]), overflowing([]), Timeline {})
+  expect status_after(overflowing([(100, 200)]), after) == :changed_since_acknowledged
+}
+
+test "an acknowledged all-clear doesn't cover new trouble" {
+  expect status_after(Timeline {}, overflowing([])) == :unacknowledged
+}
+
+test "a station's own post doesn't open a notice" {
+  shift = Shift { before: Timeline {}, after: overflowing([(100, 200)]), is_own_post: true }
+  expect revise(none, shift, first) is none
+}
