@@ -7,7 +7,7 @@ import server/verbs { Verbs }
 import ./access
 import ./minutes { Minute }
 import ./network { StationId }
-import ./notices { Notice, Outdated, Status }
+import ./notices { Notice, Outdated, Status, Warning }
 import ./state { database, State }
 import ./views { ForecastJson, PostJson }
 
@@ -20,6 +20,14 @@ data InboxJson is Json { notices: List<NoticeJson> }
 
 data AcknowledgmentJson { by: Text, at: Timestamp, revision: Int }
 
+data WarningJson {
+  revision: Int,
+  overflow_at: Timestamp,
+  was: Timestamp?,
+  caused_by: List<PostJson>,
+  is_minimal: Bool,
+}
+
 data NoticeJson {
   station: StationId,
   revision: Int,
@@ -28,11 +36,13 @@ data NoticeJson {
   outage: PostJson?,  // the post that the reason is about
   status: Status,
   acknowledgment: AcknowledgmentJson?,
+  brought_forward: List<WarningJson>,
   is_all_clear: Bool,
   forecast: ForecastJson,
 }
 
 NoticeJson is Json { writes_null = true }
+WarningJson is Json { writes_null = true }
 
 fn notice_json(state: State, station: StationId, notice: Notice, now: Minute) -> NoticeJson {
   (reason, outage) = match notice.revision.reason {
@@ -53,8 +63,19 @@ fn notice_json(state: State, station: StationId, notice: Notice, now: Minute) ->
       at: minutes.timestamp(given.at),
       revision: given.revision,
     }),
+    brought_forward: notice.warnings.map(warning => warning_json(state, warning)),
     is_all_clear: ahead.is_normal(),
     forecast: views.forecast_json(ahead, now),
+  }
+}
+
+fn warning_json(state: State, warning: Warning) -> WarningJson {
+  WarningJson {
+    revision: warning.revision,
+    overflow_at: minutes.timestamp(warning.overflow.from),
+    was: warning.was.map(minutes.timestamp),
+    caused_by: warning.causes.post_ids.map(id => post_json(state, id)),
+    is_minimal: warning.causes.is_minimal,
   }
 }
 

@@ -302,3 +302,25 @@ test "an acknowledgment that races with a post never covers the sooner overflow"
     expect status(hill) == "unacknowledged"
   })
 }
+
+test "a station is told which posts combined to bring its overflow forward" with scenarios {
+  with_server(() => {
+    planner = plan_town()
+    (hill, mill) = (operator(planner, "hill"), operator(planner, "mill"))
+    _ = stop(operator(planner, "island"), "09:30", "12:00")
+    first = stop(operator(planner, "works"), "10:00", "12:00").text_at("outage.id")
+    expect acknowledge(hill, "hill", revision(hill)).status() == 200
+
+    // By itself, this would only hold hill for ten minutes.
+    second = stop(mill, "10:05", "10:45").text_at("outage.id")
+    inbox = hill.get("/inbox")
+    expect inbox.text_at("notices.0.status") == "unacknowledged"
+    expect inbox.int_at("notices.0.brought_forward.size") == 1
+
+    warning = "notices.0.brought_forward.0"
+    expect inbox.text_at("{warning}.was") == at("11:30")
+    expect inbox.text_at("{warning}.overflow_at") == inbox.text_at("notices.0.forecast.overflow_at")
+    expect inbox.int_at("{warning}.caused_by.size") == 2
+    expect [0, 1].map(n => inbox.text_at("{warning}.caused_by.{n}.id")) == [first, second]
+  })
+}

@@ -1,5 +1,6 @@
 // When a station gets a notice, and when its acknowledgment is cleared. A station has one notice at
 // most, which is revised as its forecast changes.
+import ./causes { Causes }
 import ./minutes { Minute }
 import ./timeline { Spell, Timeline }
 
@@ -18,7 +19,15 @@ pub data Revision { number: Int, at: Minute, reason: Reason }
 
 pub data Acknowledgment { by: Text, at: Minute, revision: Int }
 
-pub data Notice { revision: Revision, expires: Minute, acknowledgment: Acknowledgment? }
+// Says that a revision brought an overflow forward. `was` is when the next one had been expected.
+pub data Warning { revision: Int, overflow: Spell, was: Minute?, causes: Causes }
+
+pub data Notice {
+  revision: Revision,
+  expires: Minute,
+  acknowledgment: Acknowledgment?,
+  warnings: List<Warning> = [],  // newest first
+}
 
 // What's ahead for one station, before and after a change.
 pub data Shift {
@@ -39,8 +48,14 @@ spec fn Shift.has_surprise(self) -> Bool {
   }
 }
 
-// Returns the notice that a station has after a change, given the one that it had.
-pub fn revise(earlier: Notice?, shift: Shift, revision: Revision) -> Notice? {
+// Returns the notice that a station has after a change, given the one that it had. `causes_at`
+// explains an overflow that begins in the given minute.
+pub fn revise(
+  earlier: Notice?,
+  shift: Shift,
+  revision: Revision,
+  causes_at: fn(Minute) -> Causes,
+) -> Notice? {
   // A station whose forecast is the same hears nothing, and any neighbor whose forecast isn't does.
   claim if shift.before == shift.after { result == earlier }
   claim if shift.before != shift.after and not shift.is_own_post { result?.revision == revision }
@@ -49,6 +64,13 @@ pub fn revise(earlier: Notice?, shift: Shift, revision: Revision) -> Notice? {
   claim if shift.before != shift.after and shift.has_surprise() { result?.acknowledgment is none }
   claim if earlier is some(notice) and not shift.before.is_normal() and not shift.has_surprise() {
     result?.acknowledgment == notice.acknowledgment
+  }
+
+  // The notice then has a warning about that overflow.
+  claim if shift.before != shift.after and shift.has_surprise() and result is some(notice) {
+    notice.warnings.first() is some(warning)
+      and warning.revision == revision.number
+      and shift.after.overflows.has(warning.overflow)
   }
 
   // Nobody counts as having agreed to an overflow that's sooner than any they were told of.
@@ -66,8 +88,24 @@ pub fn revise(earlier: Notice?, shift: Shift, revision: Revision) -> Notice? {
 
   // If the trouble is called off, the notice stays as an all-clear until it would have ended.
   expires = max(shift.before.end() else revision.at, shift.after.end() else revision.at)
-  acknowledgment = if shift.brought_forward() is none { standing?.acknowledgment } else { none }
-  Notice { revision, expires, acknowledgment }
+
+  // A warning stays for as long as its overflow is expected, or until there's a newer one about it.
+  warnings = (standing?.warnings else []).filter(warning => {
+    shift.after.overflows.any(spell => spell.overlaps(warning.overflow))
+  })
+
+  overflow = shift.brought_forward()
+    else return Notice { revision, expires, acknowledgment: standing?.acknowledgment, warnings }
+
+  newest = Warning {
+    revision: revision.number,
+    overflow,
+    was: shift.before.overflows.first_where(spell => spell.from > overflow.from)?.from,
+    causes: causes_at(overflow.from),
+  }
+
+  others = warnings.filter(warning => not warning.overflow.overlaps(overflow))
+  Notice { revision, expires, acknowledgment: none, warnings: [newest] + others }
 }
 
 pub fn Notice.is_live(self, now: Minute) -> Bool { now < @expires }

@@ -1,5 +1,6 @@
 // Keeps each station's saved outlook and notice in step with the network and the posts.
 import server/http
+import ./causes { Search }
 import ./forecast { Snapshot }
 import ./minutes { Minute }
 import ./network { Network, StationId }
@@ -15,6 +16,9 @@ pub const days_ahead = 60
 // How much further the forecast goes, to show the basins emptying.
 const days_to_drain = 7
 
+// Other writers wait while a change looks for causes, so this limits it to a fraction of a second.
+const max_search_work = 4_000_000
+
 // For the routes that call `refresh`.
 pub const slow = http.Options { cpu: 1s }
 
@@ -26,11 +30,14 @@ pub fn latest(now: Minute) -> Minute { now + days_ahead * minutes.per_day }
 pub fn refresh(edit state: State, reason: Reason, now: Minute) -> List<StationId> {
   net = Network(state.stations.all().to_list()) catch _ { panic("the saved network is invalid") }
   saved = last_settled(state, now)
-  outages = state.posts_ending_after(saved.minute).map(((_, post)) => post.outage)
+  posts = state.posts_ending_after(saved.minute).map(((id, post)) => (id, post.outage))
+  outages = posts.map(((_, outage)) => outage)
   settled = saved.run(net, outages, earliest(now))
   ahead = settled.run(net, outages, latest(now) + days_to_drain * minutes.per_day)
 
-  notified = revise_notices(edit state, ahead, reason, now)
+  unsettled = posts.filter(((_, outage)) => outage.until > settled.minute)
+  var search = Search(net, settled, unsettled, max_search_work)
+  notified = revise_notices(edit state, edit search, ahead, reason, now)
   save_outlooks(edit state, settled, ahead, now)
   notified
 }
@@ -38,6 +45,7 @@ pub fn refresh(edit state: State, reason: Reason, now: Minute) -> List<StationId
 // The saved outlooks have to be those from before the change.
 fn revise_notices(
   edit state: State,
+  edit search: Search,
   ahead: Snapshot,
   reason: Reason,
   now: Minute,
@@ -58,9 +66,11 @@ fn revise_notices(
       is_own_post: posting_station == id,
     }
 
-    if notices.revise(state.live_notice(id, now), shift, revision) is some(notice) {
-      kept.push((id, notice))
-    }
+    revised = notices.revise(state.live_notice(id, now), shift, revision, minute => {
+      search.causes(id, minute, reason.post_id())
+    })
+
+    if revised is some(notice) { kept.push((id, notice)) }
   }
 
   state.notices.clear()

@@ -5,6 +5,8 @@ import ./minutes { Minute }
 // A run of minutes, which doesn't include `until`. Each minute has an amount, in liters.
 pub data Spell { from: Minute, until: Minute, least: Int, most: Int, total: Int }
 
+pub fn Spell.overlaps(self, other: Spell) -> Bool { @from < other.until and other.from < @until }
+
 // Each list is in order of time.
 pub data Timeline {
   holds: List<Spell> = [],           // The next basin is full, so it pumps less than usual.

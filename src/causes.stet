@@ -1,0 +1,85 @@
+// Finds the posts that combine to cause an overflow, by running the forecast without some of them.
+import ./forecast { Outage, Progress, Snapshot }
+import ./minutes { Minute }
+import ./network { Network, StationId }
+
+// These posts are enough to cause the overflow. If `is_minimal`, none of the older ones can be
+// left out. Otherwise the search was cut short, and some may play no part.
+pub data Causes { post_ids: List<Text>, is_minimal: Bool }
+
+// The cost of setting a trial up, for each station, in the units of `Snapshot.work`.
+const work_to_start = 50
+
+// The stations in one change share a search, since they mostly try the same sets of posts.
+pub type Search {
+  network: Network,
+  start: Snapshot,
+  posts: List<(Text, Outage)>,
+  trials: Map<List<Int>, Snapshot> = Map(),  // by the positions of the posts that were run
+  work_left: Int,
+}
+
+pub fn Search.new(
+  network: Network,
+  start: Snapshot,
+  posts: [(Text, Outage)],
+  max_work: Int,
+) -> Search {
+  // Only the levels matter, and each trial would copy the timelines.
+  stations =
+    Map.of_pairs(start.stations.map((id, progress) => (id, Progress { stored: progress.stored })))
+  Search {
+    network,
+    start: Snapshot { minute: start.minute, stations },
+    posts: posts.sorted_by(((_, outage)) => outage.from),
+    work_left: max_work,
+  }
+}
+
+// The station has to have an overflow that begins at `from` under all of the posts. The post that
+// has just changed is always named, since it's what made the difference.
+pub fn Search.causes(edit self, station: StationId, from: Minute, changed: Text?) -> Causes {
+  minute = max(from, @start.minute)  // What's before the start can't be run again.
+  var named = List<Int>(), suspects = List<Int>()
+  for at, (id, outage) in @posts {
+    if changed == id { named.push(at) } else if outage.from <= minute { suspects.push(at) }
+  }
+
+  // Try leaving out all of them, then each half, and so on. An outage upstream can mask one
+  // downstream, so leaving out one post may free another, and the last round is repeated.
+  var group = suspects.size, is_minimal = true
+  while group > 0 and is_minimal {
+    count_before = suspects.size
+    var at = 0
+    while at < suspects.size and is_minimal {
+      rest = suspects[..at] + suspects[min(at + group, suspects.size)..]
+      match @overflows_with((copy named + rest).sorted(), station, minute) {
+        some(true) => suspects = rest
+        some(false) => at += group
+        none => is_minimal = false
+      }
+    }
+
+    if group > 1 or suspects.size == count_before { group /= 2 }
+  }
+
+  Causes { post_ids: (named + suspects).sorted().map(at => @posts[at].0), is_minimal }
+}
+
+// Returns none if the search has used up its work.
+fn Search.overflows_with(
+  edit self,
+  chosen: List<Int>,
+  station: StationId,
+  minute: Minute,
+) -> Bool? {
+  edit trial = @trials.get_or_insert_by(chosen, () => @start)
+  if trial.minute <= minute {
+    if @work_left <= 0 { return none }
+    further = trial.run(@network, chosen.map(at => @posts[at].1), minute + 1)
+    @work_left -= further.work - trial.work + work_to_start * @network.nodes.size
+    trial = further
+  }
+
+  trial.timeline(station).overflows_at(minute)
+}
