@@ -45,9 +45,11 @@ NoticeJson is Json { writes_null = true }
 WarningJson is Json { writes_null = true }
 
 fn notice_json(state: State, station: StationId, notice: Notice, now: Minute) -> NoticeJson {
-  (reason, outage) = match notice.revision.reason {
-    :posted(id) => ("posted", some(post_json(state, id)))
-    :network_changed => ("network_changed", none)
+  reason = match notice.revision.reason {
+    :posted(_) => "posted"
+    :rescheduled(_) => "rescheduled"
+    :withdrawn(_) => "withdrawn"
+    :network_changed => "network_changed"
   }
 
   ahead = state.timeline(station).ahead_of(now)
@@ -56,7 +58,7 @@ fn notice_json(state: State, station: StationId, notice: Notice, now: Minute) ->
     revision: notice.revision.number,
     revised_at: minutes.timestamp(notice.revision.at),
     reason,
-    outage,
+    outage: notice.revision.reason.post_id().map(id => post_json(state, id)),
     status: notice.status(),
     acknowledgment: notice.acknowledgment.map(given => AcknowledgmentJson {
       by: given.by,

@@ -324,3 +324,63 @@ test "a station is told which posts combined to bring its overflow forward" with
     expect [0, 1].map(n => inbox.text_at("{warning}.caused_by.{n}.id")) == [first, second]
   })
 }
+
+fn end_at(client: TestClient, id: Str, time: Str) -> Reply {
+  client.patch("/outages/{id}", json.object().put("ends_at", time).finish())
+}
+
+test "an outage that ends early leaves its backlog, and one that runs late warns again"
+    with scenarios {
+  with_server(() => {
+    planner = plan_town()
+    (mill, works) = (operator(planner, "mill"), operator(planner, "works"))
+    id = stop(works, "10:00", "12:00").text_at("outage.id")
+    expect acknowledge(mill, "mill", revision(mill)).status() == 200
+    expect end_at(mill, id, at("10:45")).status() == 403
+    expect end_at(works, id, at("10:00")).text_at("error") == "ends_too_soon"
+
+    move_clock(105m)
+    expect end_at(works, id, at("10:45")).json_at("notified") == `["hill","mill"]`
+    inbox = mill.get("/inbox")
+    expect inbox.text_at("notices.0.reason") == "rescheduled"
+    expect inbox.text_at("notices.0.status") == "changed_since_acknowledged"
+    expect inbox.int_at("notices.0.forecast.storing.0.peak_liters") == 3000
+    expect inbox.int_at("notices.0.brought_forward.size") == 0
+
+    expect end_at(works, id, at("11:15")).status() == 200
+    expect status(mill) == "unacknowledged"
+    expect mill.get("/inbox").text_at("notices.0.brought_forward.0.caused_by.0.id") == id
+  })
+}
+
+test "a withdrawn post gives an all-clear, until its trouble would have ended" with scenarios {
+  with_server(() => {
+    planner = plan_town()
+    (mill, works) = (operator(planner, "mill"), operator(planner, "works"))
+    id = stop(works, "10:00", "10:45").text_at("outage.id")
+    expect mill.delete("/outages/{id}").status() == 403
+    expect works.delete("/outages/{id}").json_at("notified") == `["mill"]`
+    expect works.delete("/outages/{id}").text_at("error") == "withdrawn"
+    expect works.get("/outages").int_at("outages.size") == 0
+
+    inbox = mill.get("/inbox")
+    expect inbox.text_at("notices.0.reason") == "withdrawn"
+    expect inbox.json_at("notices.0.is_all_clear") == "true"
+    move_clock(3h)
+    expect inbox_size(mill) == 0
+  })
+}
+
+test "what happened over a week ago can't be changed" with scenarios {
+  with_server(() => {
+    mill = operator(plan_town(), "mill")
+    short = stop(mill, "10:00", "10:10").text_at("outage.id")
+    long = post_outage(mill, "mill", at("10:00"), "2027-03-20T00:00:00Z", 300).text_at("outage.id")
+
+    move_clock(day * 8)
+    expect end_at(mill, short, "2027-03-09T00:00:00Z").text_at("error") == "settled"
+    expect end_at(mill, long, at("11:00")).text_at("error") == "settled"
+    expect mill.delete("/outages/{long}").text_at("error") == "settled"
+    expect end_at(mill, long, "2027-03-09T00:00:00Z").status() == 200
+  })
+}

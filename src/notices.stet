@@ -5,11 +5,11 @@ import ./minutes { Minute }
 import ./timeline { Spell, Timeline }
 
 // Why the forecast was made again. A case holds a post's id.
-pub type Reason = posted(Text) | network_changed
+pub type Reason = posted(Text) | rescheduled(Text) | withdrawn(Text) | network_changed
 
 pub fn Reason.post_id(self) -> Text? {
   match self {
-    :posted(id) => id
+    :posted(id) | :rescheduled(id) | :withdrawn(id) => id
     :network_changed => none
   }
 }

@@ -3,11 +3,13 @@ import error
 import json { Json }
 import time { Timestamp }
 import server/http { Created, Reply, Request, Response, SignedIn }
+import server/saved_state { Tx }
 import server/verbs { Verbs }
 import ./access
 import ./forecast { Outage }
 import ./minutes { Minute }
 import ./network { Rate, StationId }
+import ./notices { Reason }
 import ./outlooks
 import ./state { database, Note, Post, State }
 import ./views { ForecastJson, PostJson }
@@ -17,7 +19,11 @@ const max_open_posts = 1000
 pub fn add_routes(edit router: http.Router<Text>) {
   router.read("GET /outages", list)
   router.read("GET /stations/:id/forecast", show_forecast)
-  router.with(outlooks.slow, group => { group.write("POST /stations/:id/outages", create) })
+  router.with(outlooks.slow, group => {
+    group.write("POST /stations/:id/outages", create)
+    group.write("PATCH /outages/:id", reschedule)
+    group.write("DELETE /outages/:id", withdraw)
+  })
 }
 
 data PostsJson is Json { outages: List<PostJson> }
@@ -59,14 +65,63 @@ fn create(caller: SignedIn<Text>, request: Request, id: StationId, new: NewPost)
 
     post_id = tx.new_id()
     post = Post { outage, note: new.note, posted_by: operator.name }
-    state.posts.insert(post_id, post)
-    notified = outlooks.refresh(edit state, :posted(post_id), now)
-    Created(PostedJson {
-      outage: views.post_json(post_id, post),
-      forecast: views.forecast_json(state.timeline(id), now),
-      notified,
-    }).respond()
+    Created(publish(edit state, post_id, post, :posted(post_id), now)).respond()
   })
+}
+
+data NewEnd is Json { ends_at: Timestamp }
+
+// For work that finishes early or runs late.
+fn reschedule(caller: SignedIn<Text>, request: Request, id: Str, new: NewEnd) -> Response {
+  database.write(request, caller, (state, tx) => {
+    now = minutes.floor(tx.now)
+    var post = own_post(state, tx, id)
+    until = checked_end(new.ends_at, minutes.timestamp(post.outage.from).moment(), now)
+    if min(post.outage.until, until) <= outlooks.earliest(now) { fail settled() }
+
+    post.outage.until = until
+    http.json_of(200, publish(edit state, id, post, :rescheduled(id), now))
+  })
+}
+
+// For an outage that never happens. The forecast forgets anything that it would have stored.
+fn withdraw(caller: SignedIn<Text>, request: Request, id: Str) -> Response {
+  database.write(request, caller, (state, tx) => {
+    now = minutes.floor(tx.now)
+    var post = own_post(state, tx, id)
+    if post.outage.from < outlooks.earliest(now) { fail settled() }
+
+    post.is_withdrawn = true
+    http.json_of(200, publish(edit state, id, post, :withdrawn(id), now))
+  })
+}
+
+fn own_post(state: State, tx: Tx, id: Str) -> Post {
+  post = error.found(state.posts.get(id))
+  _ = access.operator_of(state, tx, post.outage.station)
+  if post.is_withdrawn {
+    fail error.conflict("that post was withdrawn", code: "withdrawn")
+  }
+
+  post
+}
+
+fn settled() -> error.Error {
+  error.conflict(
+    "what happened over {outlooks.days_back} days ago can't be changed",
+    code: "settled",
+  )
+}
+
+// Saves a post along with the notices that follow from it.
+fn publish(edit state: State, id: Str, post: Post, reason: Reason, now: Minute) -> PostedJson {
+  state.posts.put(id, post)
+  notified = outlooks.refresh(edit state, reason, now)
+  PostedJson {
+    outage: views.post_json(id, post),
+    forecast: views.forecast_json(state.timeline(post.outage.station), now),
+    notified,
+  }
 }
 
 // Part of a minute counts as all of it.

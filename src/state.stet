@@ -12,12 +12,16 @@ pub const planner_role = 1
 pub data Operator { name: Text, stations: List<StationId> }
 
 pub type Note = Text where it.size <= 1000
-pub data Post { outage: Outage, note: Note, posted_by: Text }
+
+// A post is never removed, since a notice may name it.
+pub data Post { outage: Outage, note: Note, posted_by: Text, is_withdrawn: Bool = false }
 
 pub data PostIndexes { until: store.Index<Minute> }
 
 pub PostIndexes is store.Indexes<Text, Post> {
-  fn add_keys(edit self, _id: Text, post: Post) { @until.add(post.outage.until) }
+  fn add_keys(edit self, _id: Text, post: Post) {
+    if not post.is_withdrawn { @until.add(post.outage.until) }
+  }
 }
 
 // A station's forecast, and where the next one starts from.
@@ -41,6 +45,7 @@ pub fn State.is_operator(self, member_id: Str, station: StationId) -> Bool {
   @operators.get(member_id) is some(operator) and operator.stations.has(station)
 }
 
+// Leaves out those that were withdrawn.
 pub fn State.posts_ending_after(self, minute: Minute) -> List<(Text, Post)> {
   @posts.all_by(it => it.until).after(minute).to_list()
 }

@@ -13,6 +13,7 @@ pub data PostJson {
   pump_liters_per_minute: Int,
   note: Text,
   posted_by: Text,
+  is_withdrawn: Bool,
 }
 
 pub PostJson is Json
@@ -26,6 +27,7 @@ pub fn post_json(id: Str, post: Post) -> PostJson {
     pump_liters_per_minute: post.outage.pump_rate,
     note: post.note,
     posted_by: post.posted_by,
+    is_withdrawn: post.is_withdrawn,
   }
 }
 
