@@ -33,7 +33,7 @@ pub data Notice {
 pub data Shift {
   before: Timeline,
   after: Timeline,
-  is_own_post: Bool,  // The change was to a post at this very station.
+  is_own_doing: Bool,  // This station made the change, and only its own posts affect it.
 }
 
 // Returns the first overflow that begins at a time when none was expected. So a second overflow
@@ -56,9 +56,10 @@ pub fn revise(
   revision: Revision,
   causes_at: fn(Minute) -> Causes,
 ) -> Notice? {
-  // A station whose forecast is the same hears nothing, and any neighbor whose forecast isn't does.
+  // A station whose forecast is the same hears nothing, and any other does, unless it's its own
+  // doing.
   claim if shift.before == shift.after { result == earlier }
-  claim if shift.before != shift.after and not shift.is_own_post { result?.revision == revision }
+  claim if shift.before != shift.after and not shift.is_own_doing { result?.revision == revision }
 
   // An acknowledgment is cleared by an overflow that it didn't cover, and otherwise it stands.
   claim if shift.before != shift.after and shift.has_surprise() { result?.acknowledgment is none }
@@ -84,7 +85,7 @@ pub fn revise(
 
   // An all-clear has nothing to carry over.
   standing = if shift.before.is_normal() { none } else { earlier }
-  if standing is none and shift.is_own_post { return none }
+  if standing is none and shift.is_own_doing { return none }
 
   // If the trouble is called off, the notice stays as an all-clear until it would have ended.
   expires = max(shift.before.end() else revision.at, shift.after.end() else revision.at)

@@ -17,15 +17,15 @@ fn overflowing(spans: List<(Minute, Minute)>) -> Timeline {
 }
 
 // Returns the status of a notice that was acknowledged, once its forecast has changed.
-fn status_after(before: Timeline, after: Timeline, is_own_post: Bool = false) -> Status? {
+fn status_after(before: Timeline, after: Timeline, is_own_doing: Bool = false) -> Status? {
   acknowledgment = Acknowledgment { by: "ann", at: 0, revision: 1 }
   earlier = Notice { revision: first, expires: 900, acknowledgment }
-  revise(earlier, Shift { before, after, is_own_post }, second, no_causes)?.status()
+  revise(earlier, Shift { before, after, is_own_doing }, second, no_causes)?.status()
 }
 
 test "an overflow that's sooner, or new, clears the acknowledgment" {
-  is_own_post = each(false, true)
-  expect status_after(overflowing([]), overflowing([(100, 200)]), is_own_post) == :unacknowledged
+  is_own_doing = each(false, true)
+  expect status_after(overflowing([]), overflowing([(100, 200)]), is_own_doing) == :unacknowledged
 
   before = overflowing([(100, 200), (500, 600)])
   after = each(
@@ -34,7 +34,7 @@ test "an overflow that's sooner, or new, clears the acknowledgment" {
     overflowing([(100, 200), (500, 600), (700, 701)]),
     overflowing([(200, 300)]),
   )
-  expect status_after(before, after, is_own_post) == :unacknowledged
+  expect status_after(before, after, is_own_doing) == :unacknowledged
 }
 
 test "an overflow that's later, longer or gone leaves the acknowledgment" {
@@ -47,7 +47,7 @@ test "an acknowledged all-clear doesn't cover new trouble" {
 }
 
 test "a station's own post doesn't open a notice" {
-  shift = Shift { before: Timeline {}, after: overflowing([(100, 200)]), is_own_post: true }
+  shift = Shift { before: Timeline {}, after: overflowing([(100, 200)]), is_own_doing: true }
   expect revise(none, shift, first, no_causes) is none
 }
 
@@ -62,7 +62,7 @@ test "a warning lasts until its overflow is called off or brought forward again"
   ]
   for (overflows, warned) in steps {
     after = overflowing(overflows)
-    notice = revise(notice, Shift { before, after, is_own_post: false }, first, no_causes)
+    notice = revise(notice, Shift { before, after, is_own_doing: false }, first, no_causes)
     expect notice?.warnings.map(warning => (warning.overflow.from, warning.was)) == warned
     before = after
   }

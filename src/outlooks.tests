@@ -1,5 +1,4 @@
-import ./forecast { Outage }
-import ./samples { stop, town }
+import ./samples { Few, OutageSketch, StationSketch, network_of, outages_of, stop, town }
 import ./state { Post }
 
 const day = minutes.per_day
@@ -38,4 +37,59 @@ test "posts still count after a clock that was far ahead is put right" {
   _ = refresh(edit state, :network_changed, 400 * day)
   post(edit state, "after", stop("hill", 100, 200), 10)
   expect state.timeline("island").overflows_at(150) and state.timeline("hill").overflows_at(130)
+}
+
+test "a station that withdraws its own post is told of the neighbor's that it had masked" {
+  var state = planned(town())
+  post(edit state, "own", stop("hill", 0, 300), 0)
+  post(edit state, "neighbor's", stop("mill", 0, 100), 0)
+  expect state.live_notice("hill", 0) is none
+
+  expect state.posts.update("own", own => { own.is_withdrawn = true })
+  expect refresh(edit state, :withdrawn("own"), 0).has("hill")
+  expect state.live_notice("hill", 0) is not none and state.timeline("hill").holds[0].from == 30
+}
+
+// The worst that can happen: an operator relies on a notice, or on having none, and is wrong.
+test "after any posts, each inbox agrees with a forecast made from scratch" (
+  stations: [StationSketch; 5],
+  sketches: List<OutageSketch>,
+  pause: Few,
+) {
+  (net, outages) = (network_of(stations), outages_of(sketches))
+  var state = planned(net), told = from_scratch(net, [])
+  for count in 1..=outages.size {
+    (now, id) = (count * pause, "{count}")
+    state.posts.put(id, Post { outage: outages[count - 1], note: "", posted_by: "" })
+    notified = refresh(edit state, :posted(id), now)
+    truth = from_scratch(net, outages[..count])
+
+    for station, _ in truth.stations {
+      (before, after) =
+        (told.timeline(station).ahead_of(now), truth.timeline(station).ahead_of(now))
+      alone = from_scratch(net, outages[..count].filter(outage => outage.station == station))
+      expect state.timeline(station) == after
+      if before == after { expect not notified.has(station) }
+      if before != after and station != outages[count - 1].station { expect notified.has(station) }
+
+      var notice = state.live_notice(station, now) else {
+        expect after.is_normal() or after == alone.timeline(station).ahead_of(now)
+        continue
+      }
+
+      if after.overflows.first() is some(next)
+          and before.overflows.all(spell => next.from < spell.from) {
+        expect notice.acknowledgment is none and notice.warnings[0].causes.post_ids.has(id)
+      }
+
+      notice.acknowledge(notice.revision.number, "ann", now)
+      state.notices.put(station, notice)
+    }
+
+    told = truth
+  }
+}
+
+fn from_scratch(net: Network, outages: [Outage]) -> Snapshot {
+  Snapshot { minute: 0 }.run(net, outages, 60 * day)
 }
