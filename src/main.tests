@@ -2,7 +2,11 @@
 // just after 09:00.
 import json
 import tasks
-import server/scenarios { Reply, TestClient, anonymous, as_user, day, kill, move_clock, start }
+import server/access_test { Customer }
+import server/request_search
+import server/scenarios {
+  Reply, TestClient, anonymous, as_user, day, kill, move_clock, power_loss, start,
+}
 
 fn with_server(scenario: fn()) {
   settings = ["PLANNER_NAME=pat", "PLANNER_PASSWORD=pat password"]
@@ -383,4 +387,65 @@ test "what happened over a week ago can't be changed" with scenarios {
     expect mill.delete("/outages/{long}").text_at("error") == "settled"
     expect end_at(mill, long, "2027-03-09T00:00:00Z").status() == 200
   })
+}
+
+test "posts that arrive together are all counted" with scenarios {
+  with_server(() => {
+    planner = plan_town()
+    (hill, works) = (operator(planner, "hill"), operator(planner, "works"))
+
+    // Hill only overflows if works is stopped for all three periods.
+    times = ["10:00", "10:35", "11:10", "11:45"]
+    simulate(only: [], () => {
+      _ = tasks.map_index(3, n => stop(works, times[n], times[n + 1]))
+    })
+
+    inbox = hill.get("/inbox")
+    expect inbox.text_at("notices.0.forecast.overflow_at") == at("11:30")
+    expect inbox.int_at("notices.0.brought_forward.0.caused_by.size") == 3
+  })
+}
+
+test "whatever fails, a post is saved with its notices, and a retry doesn't save it twice"
+    with scenarios {
+  with_server(() => {
+    planner = plan_town()
+    works = operator(planner, "works").with_header("idempotency-key", "first")
+    reply = simulate(() => post_outage(works, "works", at("10:00"), at("12:00")))
+
+    saved = planner.get("/outages").int_at("outages.size")
+    if reply.end is :status(201) { expect saved == 1 }
+    expect inbox_size(planner) == 2 * saved
+
+    _ = stop(works, "10:00", "12:00")
+    power_loss()
+    start([])
+    expect planner.get("/outages").int_at("outages.size") == 1 and inbox_size(planner) == 2
+  })
+}
+
+// Everyone works for one utility, so a "customer" is a crew that runs the town's stations. It
+// sends one request that works to each route that the next two tests couldn't guess at.
+fn set_up_crew(name: Str) -> Customer {
+  planner = plan_town()
+  id = add_operator(planner, name, ["mill", "works"]).text_at("id")
+  expect planner.put("/operators/{id}/stations", `{"stations":["hill","mill","works"]}`).status()
+    == 200
+  crew = log_in(name)
+
+  post = post_outage(crew, "works", at("10:00"), at("12:00")).text_at("outage.id")
+  expect end_at(crew, post, at("12:30")).status() == 200
+  expect acknowledge(crew, "hill", revision(crew)).status() == 200
+  expect crew.get("/stations/mill/forecast").status() == 200
+
+  Customer { people: [crew], staff: [planner], staff_only: ["PUT /network", "/operators/*"] }
+}
+
+test "a stranger is refused everywhere, and an operator on a planner's routes" with scenarios {
+  set_time_limit(5m)
+  access_test.run(with_server, set_up_crew, [:shared("/*")])
+}
+
+test "no sequence of requests breaks a rule" (seed: request_search.Seed) with scenarios {
+  request_search.run(with_server, seed, set_up_crew)
 }
