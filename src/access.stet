@@ -1,16 +1,15 @@
 // Who may do what at a station. Anyone who's signed in may read the network, posts and forecasts.
 import error
 import server/http
-import server/saved_state { Tx }
 import ./network { StationId }
 import ./state { Operator, planner_role, State }
 
-// Returns whoever the change is for, and fails unless they operate this station.
-pub fn operator_of(state: State, tx: Tx, station: StationId) -> Operator {
-  claim succeeds == (state.stations.has(station) and state.is_operator(tx.user_id, station))
+// Fails unless the member operates this station.
+pub fn operator_of(state: State, member_id: Str, station: StationId) -> Operator {
+  claim succeeds == (state.stations.has(station) and state.is_operator(member_id, station))
 
   if not state.stations.has(station) { fail error.not_found() }
-  if state.operators.get(tx.user_id) is some(operator) and operator.stations.has(station) {
+  if state.operators.get(member_id) is some(operator) and operator.stations.has(station) {
     return operator
   }
 

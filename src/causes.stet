@@ -5,7 +5,7 @@ import ./network { Network, StationId }
 
 // These posts are enough to cause the overflow. If `is_minimal`, none of the older ones can be
 // left out. Otherwise the search was cut short, and some may play no part.
-pub data Causes { post_ids: List<Text>, is_minimal: Bool }
+pub data Causes { post_ids: List<Text> = [], is_minimal: Bool = true }
 
 // The cost of setting a trial up, for each station, in the units of `Snapshot.work`.
 const work_to_start = 50

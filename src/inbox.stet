@@ -98,7 +98,7 @@ data Seen is Json { revision: Int }
 
 fn acknowledge(caller: SignedIn<Text>, request: Request, id: StationId, seen: Seen) -> Response {
   database.write(request, caller, (state, tx) => {
-    operator = access.operator_of(state, tx, id)
+    operator = access.operator_of(state, tx.user_id, id)
     now = minutes.floor(tx.now)
     var notice = error.found(state.live_notice(id, now))
     notice.acknowledge(seen.revision, operator.name, now) catch Outdated(_) {

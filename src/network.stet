@@ -1,6 +1,6 @@
 // The stations, and which pumps into which.
 
-pub const max_stations = 100
+pub const max_stations = 200
 pub const max_rate = 10_000_000         // liters a minute
 pub const max_capacity = 1_000_000_000  // liters
 pub const hours_per_day = 24

@@ -3,7 +3,7 @@ import error
 import json { Json }
 import server/http { Request, Response, SignedIn, Staff }
 import server/verbs { Verbs }
-import ./minutes
+import ./minutes { Minute }
 import ./network { Capacity, DailyInflow, Flaw, InvalidNetwork, Network, Rate, Station, StationId }
 import ./outlooks
 import ./state { database, Operator, State }
@@ -57,22 +57,24 @@ fn record(planner: Staff<Text>, request: Request, new: NetworkJson) -> Response 
   stations = new.stations.map(station => station.to_row())
   _ = Network(stations) catch e { fail refusal(e) }
 
-  database.write(request, planner, (state, tx) => {
-    now = minutes.floor(tx.now)
-    replace_stations(edit state, stations)
-    if state.posts_ending_after(now)
-        .any(((_, post)) => not state.stations.has(post.outage.station)) {
-      fail error.conflict("a station can't be removed until its outages end", code: "has_outages")
-    }
-
-    _ = outlooks.refresh(edit state, :network_changed, now)
-    http.json_of(200, network_json(state))
-  })
+  outlooks.publish(
+    request,
+    planner,
+    :network_changed,
+    (state, now) => replace_stations(edit state, stations, now),
+    (state, _, _) => http.json_of(200, network_json(state)),
+  )
 }
 
-fn replace_stations(edit state: State, stations: [(StationId, Station)]) {
+fn replace_stations(edit state: State, stations: [(StationId, Station)], now: Minute) {
   state.stations.clear()
   for (id, station) in stations { state.stations.insert(id, station) }
+
+  for (_, post) in state.posts_ending_after(now) {
+    if not state.stations.has(post.outage.station) {
+      fail error.conflict("a station can't be removed until its outages end", code: "has_outages")
+    }
+  }
 
   // Otherwise, a later station with the same id would be theirs.
   for (id, operator) in state.operators.all().to_list() {

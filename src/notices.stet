@@ -33,7 +33,8 @@ pub data Notice {
 pub data Shift {
   before: Timeline,
   after: Timeline,
-  is_own_doing: Bool,  // This station made the change, and only its own posts affect it.
+  is_own_doing: Bool,          // This station made the change, and only its own posts affect it.
+  causes: Causes = Causes {},  // of the overflow that it brings forward, if there is one
 }
 
 // Returns the first overflow that begins at a time when none was expected. So a second overflow
@@ -48,14 +49,8 @@ spec fn Shift.has_surprise(self) -> Bool {
   }
 }
 
-// Returns the notice that a station has after a change, given the one that it had. `causes_at`
-// explains an overflow that begins in the given minute.
-pub fn revise(
-  earlier: Notice?,
-  shift: Shift,
-  revision: Revision,
-  causes_at: fn(Minute) -> Causes,
-) -> Notice? {
+// Returns the notice that a station has after a change, given the one that it had.
+pub fn revise(earlier: Notice?, shift: Shift, revision: Revision) -> Notice? {
   // A station whose forecast is the same hears nothing, and any other does, unless it's its own
   // doing.
   claim if shift.before == shift.after { result == earlier }
@@ -102,7 +97,7 @@ pub fn revise(
     revision: revision.number,
     overflow,
     was: shift.before.overflows.first_where(spell => spell.from > overflow.from)?.from,
-    causes: causes_at(overflow.from),
+    causes: shift.causes,
   }
 
   others = warnings.filter(warning => not warning.overflow.overlaps(overflow))

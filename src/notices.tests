@@ -1,8 +1,6 @@
 const first = Revision { number: 1, at: 0, reason: :posted("a") }
 const second = Revision { number: 2, at: 0, reason: :posted("b") }
 
-fn no_causes(_minute: Minute) -> Causes { Causes { post_ids: [], is_minimal: true } }
-
 fn overflowing(spans: List<(Minute, Minute)>) -> Timeline {
   Timeline {
     storing: [Spell { from: 10, until: 900, least: 1, most: 1, total: 890 }],
@@ -20,7 +18,7 @@ fn overflowing(spans: List<(Minute, Minute)>) -> Timeline {
 fn status_after(before: Timeline, after: Timeline, is_own_doing: Bool = false) -> Status? {
   acknowledgment = Acknowledgment { by: "ann", at: 0, revision: 1 }
   earlier = Notice { revision: first, expires: 900, acknowledgment }
-  revise(earlier, Shift { before, after, is_own_doing }, second, no_causes)?.status()
+  revise(earlier, Shift { before, after, is_own_doing }, second)?.status()
 }
 
 test "an overflow that's sooner, or new, clears the acknowledgment" {
@@ -48,7 +46,7 @@ test "an acknowledged all-clear doesn't cover new trouble" {
 
 test "a station's own post doesn't open a notice" {
   shift = Shift { before: Timeline {}, after: overflowing([(100, 200)]), is_own_doing: true }
-  expect revise(none, shift, first, no_causes) is none
+  expect revise(none, shift, first) is none
 }
 
 test "a warning lasts until its overflow is called off or brought forward again" {
@@ -62,7 +60,7 @@ test "a warning lasts until its overflow is called off or brought forward again"
   ]
   for (overflows, warned) in steps {
     after = overflowing(overflows)
-    notice = revise(notice, Shift { before, after, is_own_doing: false }, first, no_causes)
+    notice = revise(notice, Shift { before, after, is_own_doing: false }, first)
     expect notice?.warnings.map(warning => (warning.overflow.from, warning.was)) == warned
     before = after
   }

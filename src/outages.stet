@@ -2,15 +2,15 @@
 import error
 import json { Json }
 import time { Timestamp }
-import server/http { Created, Reply, Request, Response, SignedIn }
-import server/saved_state { Tx }
+import uuid
+import server/http { Request, Response, SignedIn }
 import server/verbs { Verbs }
 import ./access
 import ./forecast { Outage }
 import ./minutes { Minute }
 import ./network { Rate, StationId }
-import ./notices { Reason }
 import ./outlooks
+import ./replay
 import ./state { database, Note, Post, State }
 import ./views { ForecastJson, PostJson }
 
@@ -31,8 +31,7 @@ data PostsJson is Json { outages: List<PostJson> }
 fn list(_: SignedIn<Text>, request: Request) -> PostsJson {
   now = minutes.floor(Clock.now())
   database.read(request, state => {
-    open =
-      state.posts_ending_after(outlooks.earliest(now)).sorted_by(((_, post)) => post.outage.from)
+    open = state.posts_ending_after(replay.earliest(now)).sorted_by(((_, post)) => post.outage.from)
     PostsJson { outages: open.map(((id, post)) => views.post_json(id, post)) }
   })
 }
@@ -55,50 +54,62 @@ data NewPost is Json {
 data PostedJson is Json { outage: PostJson, forecast: ForecastJson, notified: List<StationId> }
 
 fn create(caller: SignedIn<Text>, request: Request, id: StationId, new: NewPost) -> Response {
-  database.write(request, caller, (state, tx) => {
-    operator = access.operator_of(state, tx, id)
-    now = minutes.floor(tx.now)
-    outage = new_outage(state, id, new, now)
-    if state.posts_ending_after(outlooks.earliest(now)).size >= max_open_posts {
-      fail error.conflict("{max_open_posts} posts are open already", code: "too_many_posts")
-    }
+  post_id = "{uuid.v4(Random.bytes(16))}"
+  outlooks.publish(
+    request,
+    caller,
+    :posted(post_id),
+    (state, now) => {
+      operator = access.operator_of(state, caller.id, id)
+      outage = new_outage(state, id, new, now)
+      if state.posts_ending_after(replay.earliest(now)).size >= max_open_posts {
+        fail error.conflict("{max_open_posts} posts are open already", code: "too_many_posts")
+      }
 
-    post_id = tx.new_id()
-    post = Post { outage, note: new.note, posted_by: operator.name }
-    Created(publish(edit state, post_id, post, :posted(post_id), now)).respond()
-  })
+      state.posts.insert(post_id, Post { outage, note: new.note, posted_by: operator.name })
+    },
+    (state, notified, now) => http.json_of(201, posted_json(state, post_id, notified, now)),
+  )
 }
 
 data NewEnd is Json { ends_at: Timestamp }
 
 // For work that finishes early or runs late.
 fn reschedule(caller: SignedIn<Text>, request: Request, id: Str, new: NewEnd) -> Response {
-  database.write(request, caller, (state, tx) => {
-    now = minutes.floor(tx.now)
-    var post = own_post(state, tx, id)
-    until = checked_end(new.ends_at, minutes.timestamp(post.outage.from).moment(), now)
-    if min(post.outage.until, until) <= outlooks.earliest(now) { fail settled() }
+  outlooks.publish(
+    request,
+    caller,
+    :rescheduled(id),
+    (state, now) => {
+      var post = own_post(state, caller.id, id)
+      until = checked_end(new.ends_at, minutes.timestamp(post.outage.from).moment(), now)
+      if min(post.outage.until, until) <= replay.earliest(now) { fail settled() }
 
-    post.outage.until = until
-    http.json_of(200, publish(edit state, id, post, :rescheduled(id), now))
-  })
+      post.outage.until = until
+      state.posts.put(id, post)
+    },
+    (state, notified, now) => http.json_of(200, posted_json(state, id, notified, now)),
+  )
 }
 
 // For an outage that never happens. The forecast forgets anything that it would have stored.
 fn withdraw(caller: SignedIn<Text>, request: Request, id: Str) -> Response {
-  database.write(request, caller, (state, tx) => {
-    now = minutes.floor(tx.now)
-    var post = own_post(state, tx, id)
-    if post.outage.from < outlooks.earliest(now) { fail settled() }
-
-    post.is_withdrawn = true
-    http.json_of(200, publish(edit state, id, post, :withdrawn(id), now))
-  })
+  outlooks.publish(
+    request,
+    caller,
+    :withdrawn(id),
+    (state, now) => {
+      post = own_post(state, caller.id, id)
+      if post.outage.from < replay.earliest(now) { fail settled() }
+      state.posts.put(id, Post { ..post, is_withdrawn: true })
+    },
+    (state, notified, now) => http.json_of(200, posted_json(state, id, notified, now)),
+  )
 }
 
-fn own_post(state: State, tx: Tx, id: Str) -> Post {
+fn own_post(state: State, member_id: Str, id: Str) -> Post {
   post = error.found(state.posts.get(id))
-  _ = access.operator_of(state, tx, post.outage.station)
+  _ = access.operator_of(state, member_id, post.outage.station)
   if post.is_withdrawn {
     fail error.conflict("that post was withdrawn", code: "withdrawn")
   }
@@ -107,16 +118,11 @@ fn own_post(state: State, tx: Tx, id: Str) -> Post {
 }
 
 fn settled() -> error.Error {
-  error.conflict(
-    "what happened over {outlooks.days_back} days ago can't be changed",
-    code: "settled",
-  )
+  error.conflict("what happened over {replay.days_back} days ago can't be changed", code: "settled")
 }
 
-// Saves a post along with the notices that follow from it.
-fn publish(edit state: State, id: Str, post: Post, reason: Reason, now: Minute) -> PostedJson {
-  state.posts.put(id, post)
-  notified = outlooks.refresh(edit state, reason, now)
+fn posted_json(state: State, id: Str, notified: List<StationId>, now: Minute) -> PostedJson {
+  post = state.posts.get(id) else panic("the post has just been saved")
   PostedJson {
     outage: views.post_json(id, post),
     forecast: views.forecast_json(state.timeline(post.outage.station), now),
@@ -129,8 +135,8 @@ fn new_outage(state: State, station: StationId, new: NewPost, now: Minute) -> Ou
   start = (new.starts_at else minutes.timestamp(now)).moment()
   from = minutes.floor(start)
   error.check(
-    from >= outlooks.earliest(now),
-    "starts_at can't be more than {outlooks.days_back} days ago",
+    from >= replay.earliest(now),
+    "starts_at can't be more than {replay.days_back} days ago",
     code: "too_long_ago",
   )
   error.check(
@@ -147,8 +153,8 @@ fn checked_end(ends_at: Timestamp, start: Moment, now: Minute) -> Minute {
   error.check(ends_at.moment() > start, "ends_at has to be after the start", code: "ends_too_soon")
   until = minutes.ceil(ends_at.moment())
   error.check(
-    until <= outlooks.latest(now),
-    "ends_at can't be more than {outlooks.days_ahead} days from now",
+    until <= replay.latest(now),
+    "ends_at can't be more than {replay.days_ahead} days from now",
     code: "too_far_ahead",
   )
   until

@@ -1,119 +1,112 @@
 // Keeps each station's saved outlook and notice in step with the network and the posts.
-import server/http
-import ./causes { Search }
-import ./forecast { Outage, Progress, Snapshot }
+import error
+import server/http { Request, Response }
+import server/saved_state { Author }
+import server/slots
+import ./forecast { Progress, Snapshot }
 import ./minutes { Minute }
 import ./network { Network, StationId }
-import ./notices { Notice, Reason, Revision, Shift }
-import ./state { Outlook, State }
-import ./timeline { Timeline }
+import ./notices { Notice, Reason, Revision }
+import ./replay { Outcome, Replay }
+import ./state { database, Outlook, State }
 
-// How far back a post may reach. What happened before that is settled, and isn't run again.
-pub const days_back = 7
+// For the routes that call `publish`.
+pub const slow = http.Options { cpu: 30s, time_limit: 60s }
 
-// How far ahead a post may reach.
-pub const days_ahead = 60
+// Makes an edit to the network or a post, and saves it along with the notices that follow from it.
+// `respond` is given the stations that got a notice, or had theirs revised.
+//
+// A large forecast takes longer than a change to the store may. So the edit is made twice: on a
+// copy, from which the forecast is worked out, and then for real. These calls take turns, so that
+// no other post comes in between.
+pub fn publish(
+  request: Request,
+  author: any Author,
+  reason: Reason,
+  make_edit: pure fn(edit State, Minute) fails error.Error,
+  respond: pure fn(State, List<StationId>, Minute) -> Response fails error.Error,
+) -> Response {
+  response = slots.run_when_free("forecast", () => 1, 30s, () => {
+    now = minutes.floor(Clock.now())
+    prepared: Replay? = database.read(request, state => {
+      var draft = copy state
 
-// How much further the forecast goes, to show the basins emptying.
-const days_to_drain = 7
-
-// Other writers wait while a change looks for causes, so this limits it to a fraction of a second.
-const max_search_work = 4_000_000
-
-// For the routes that call `refresh`.
-pub const slow = http.Options { cpu: 1s }
-
-pub fn earliest(now: Minute) -> Minute { now - days_back * minutes.per_day }
-pub fn latest(now: Minute) -> Minute { now + days_ahead * minutes.per_day }
-
-// Call this in each change that edits the network or a post, after the edit. Returns the stations
-// that got a notice, or had theirs revised.
-pub fn refresh(edit state: State, reason: Reason, now: Minute) -> List<StationId> {
-  replay = Replay(state, now)
-  notified = revise_notices(edit state, replay, reason)
-  save_outlooks(edit state, replay)
-  notified
-}
-
-// The forecast under the network and the posts as they are now.
-data Replay {
-  now: Minute,
-  network: Network,
-  posts: List<(Text, Outage)>,  // those that aren't over by `settled`
-  settled: Snapshot,
-  end: Snapshot,
-}
-
-fn Replay.new(state: State, now: Minute) -> Replay {
-  net = Network(state.stations.all().to_list()) catch _ { panic("the saved network is invalid") }
-  saved = last_settled(state, now)
-  posts = state.posts_ending_after(saved.minute).map(((id, post)) => (id, post.outage))
-  outages = posts.map(((_, outage)) => outage)
-  settled = saved.run(net, outages, earliest(now))
-  end = settled.run(net, outages, latest(now) + days_to_drain * minutes.per_day)
-  unsettled = posts.filter(((_, outage)) => outage.until > settled.minute)
-  Replay { now, network: net, posts: unsettled, settled, end }
-}
-
-fn Replay.ahead(self, station: StationId) -> Timeline { @end.timeline(station).ahead_of(@now) }
-
-// Whether the station's forecast would be the same without its neighbors' posts.
-fn Replay.is_own_doing(self, station: StationId) -> Bool {
-  own = @posts.map(((_, outage)) => outage).filter(outage => outage.station == station)
-  own.size == @posts.size
-    or @settled.run(@network, own, @end.minute).timeline(station).ahead_of(@now) == @ahead(station)
-}
-
-// The saved outlooks have to be those from before the change.
-fn revise_notices(edit state: State, replay: Replay, reason: Reason) -> List<StationId> {
-  now = replay.now
-  state.last_revision += 1
-  revision = Revision { number: state.last_revision, at: now, reason }
-  posting_station = if reason.post_id() is some(id) {
-    state.posts.get(id)?.outage.station
-  } else {
-    none
-  }
-
-  var search = Search(replay.network, replay.settled, replay.posts, max_search_work)
-  var kept = List<(StationId, Notice)>()
-  for id in state.stations.all().keys() {
-    shift = Shift {
-      before: state.timeline(id).ahead_of(now),
-      after: replay.ahead(id),
-      is_own_doing: posting_station == id and replay.is_own_doing(id),
-    }
-
-    revised = notices.revise(state.live_notice(id, now), shift, revision, minute => {
-      search.causes(id, minute, reason.post_id())
+      // A refusal is left to the write, since a repeated request has to get its first response.
+      // allow(lost-edit): this is the rehearsal.
+      make_edit(edit draft, now) catch _ { return none }
+      some(prepare(draft, reason, now))
     })
 
-    if revised is some(notice) { kept.push((id, notice)) }
-  }
+    rehearsed = request.compute(() => Frozen.of(prepared.map(it => it.run())))
+    database.write(request, author, (state, _) => {
+      make_edit(edit state, now)
+      outcome = rehearsed.value else fail busy()
+      if outcome.revision.number != state.last_revision + 1 { fail busy() }
 
-  state.notices.clear()
-  for (id, notice) in kept { state.notices.insert(id, notice) }
+      notified = apply(edit state, outcome)
+      respond(state, notified, now)
+    })
+  })
 
-  kept.filter(((_, notice)) => notice.revision == revision).map(((id, _)) => id)
+  response else fail busy()
 }
 
-fn save_outlooks(edit state: State, replay: Replay) {
-  settled = replay.settled
-  state.settled_until = settled.minute
-  state.outlooks.clear()
-  for id, progress in settled.stations {
-    // A spell that lasts right up to that minute may go on.
-    timeline = progress.timeline.ahead_of(settled.minute - 1)
-    outlook = Outlook { settled: Progress { ..progress, timeline }, timeline: replay.ahead(id) }
+fn busy() -> error.Error { error.new(503, code: "busy") }
 
-    state.outlooks.insert(id, outlook)
+// `state` has the edit, but its outlooks are still those from before it.
+fn prepare(state: State, reason: Reason, now: Minute) -> Replay {
+  start = last_settled(state, now)
+  Replay {
+    revision: Revision { number: state.last_revision + 1, at: now, reason },
+    posting_station: if reason.post_id() is some(id) {
+      state.posts.get(id)?.outage.station
+    } else {
+      none
+    },
+    network: Network(state.stations.all().to_list()) catch _ {
+      panic("the saved network is invalid")
+    },
+    posts: state.posts_ending_after(start.minute).map(((id, post)) => (id, post.outage)),
+    start,
+    before: Map.of(state.outlooks.all().to_list(), ((id, outlook)) => (id, outlook.timeline)),
   }
 }
 
 fn last_settled(state: State, now: Minute) -> Snapshot {
   // The clock was far ahead, and has been put right. What was settled then hasn't happened yet.
-  if state.settled_until > now { return Snapshot { minute: earliest(now) } }
+  if state.settled_until > now { return Snapshot { minute: replay.earliest(now) } }
 
   stations = Map.of(state.outlooks.all().to_list(), ((id, outlook)) => (id, outlook.settled))
   Snapshot { minute: state.settled_until, stations }
+}
+
+// The notices are revised here, and not in the replay, since one may have been acknowledged since.
+fn apply(edit state: State, outcome: Outcome) -> List<StationId> {
+  revision = outcome.revision
+  state.last_revision = revision.number
+
+  var kept = List<(StationId, Notice)>()
+  for id, shift in outcome.shifts {
+    if notices.revise(state.live_notice(id, revision.at), shift, revision) is some(notice) {
+      kept.push((id, notice))
+    }
+  }
+
+  state.notices.clear()
+  for (id, notice) in kept { state.notices.insert(id, notice) }
+
+  save_outlooks(edit state, outcome)
+  kept.filter(((_, notice)) => notice.revision == revision).map(((id, _)) => id).sorted()
+}
+
+fn save_outlooks(edit state: State, outcome: Outcome) {
+  state.settled_until = outcome.settled.minute
+  state.outlooks.clear()
+  for id, progress in outcome.settled.stations {
+    shift = outcome.shifts.get(id) else panic("each station has a shift")
+
+    // A spell that lasts right up to that minute may go on.
+    settled = Progress { ..progress, timeline: progress.timeline.ahead_of(state.settled_until - 1) }
+    state.outlooks.insert(id, Outlook { settled, timeline: shift.after })
+  }
 }

@@ -1,3 +1,4 @@
+import ./forecast { Outage }
 import ./samples { Few, OutageSketch, StationSketch, network_of, outages_of, stop, town }
 import ./state { Post }
 
@@ -8,6 +9,11 @@ fn planned(net: Network) -> State {
   for node in net.nodes { state.stations.insert(node.id, node.station) }
 
   state
+}
+
+fn refresh(edit state: State, reason: Reason, now: Minute) -> List<StationId> {
+  outcome = prepare(state, reason, now).run()
+  apply(edit state, outcome)
 }
 
 fn post(edit state: State, id: Str, outage: Outage, now: Minute) {
