@@ -16,7 +16,8 @@ pub fn add_routes(edit router: http.Router<Text>) {
   router.write("POST /stations/:id/acknowledgment", acknowledge)
 }
 
-data InboxJson is Json { notices: List<NoticeJson> }
+// `outages` has the posts that the notices name, once each, since many may name the same ones.
+data InboxJson is Json { notices: List<NoticeJson>, outages: List<PostJson> }
 
 data AcknowledgmentJson { by: Text, at: Timestamp, revision: Int }
 
@@ -24,7 +25,7 @@ data WarningJson {
   revision: Int,
   overflow_at: Timestamp,
   was: Timestamp?,
-  caused_by: List<PostJson>,
+  caused_by: List<Text>,
   is_minimal: Bool,
 }
 
@@ -33,7 +34,7 @@ data NoticeJson {
   revision: Int,
   revised_at: Timestamp,
   reason: Text,
-  outage: PostJson?,  // the post that the reason is about
+  outage_id: Text?,  // the post that the reason is about
   status: Status,
   acknowledgment: AcknowledgmentJson?,
   brought_forward: List<WarningJson>,
@@ -58,40 +59,48 @@ fn notice_json(state: State, station: StationId, notice: Notice, now: Minute) ->
     revision: notice.revision.number,
     revised_at: minutes.timestamp(notice.revision.at),
     reason,
-    outage: notice.revision.reason.post_id().map(id => post_json(state, id)),
+    outage_id: notice.revision.reason.post_id(),
     status: notice.status(),
     acknowledgment: notice.acknowledgment.map(given => AcknowledgmentJson {
       by: given.by,
       at: minutes.timestamp(given.at),
       revision: given.revision,
     }),
-    brought_forward: notice.warnings.map(warning => warning_json(state, warning)),
+    brought_forward: notice.warnings.map(warning_json),
     is_all_clear: ahead.is_normal(),
     forecast: views.forecast_json(ahead, now),
   }
 }
 
-fn warning_json(state: State, warning: Warning) -> WarningJson {
+fn warning_json(warning: Warning) -> WarningJson {
   WarningJson {
     revision: warning.revision,
     overflow_at: minutes.timestamp(warning.overflow.from),
     was: warning.was.map(minutes.timestamp),
-    caused_by: warning.causes.post_ids.map(id => post_json(state, id)),
+    caused_by: warning.causes.post_ids,
     is_minimal: warning.causes.is_minimal,
   }
 }
 
-fn post_json(state: State, id: Str) -> PostJson {
-  views.post_json(id, state.posts.get(id) else panic("a post is never removed"))
-}
-
 fn list(caller: SignedIn<Text>, request: Request) -> InboxJson {
   now = minutes.floor(Clock.now())
-  database.read(request, state => InboxJson {
-    notices: access.inbox_stations(state, caller).filter_map(station => {
+  database.read(request, state => {
+    notices = access.inbox_stations(state, caller).filter_map(station => {
       notice_json(state, station, try state.live_notice(station, now), now)
-    }),
+    })
+
+    InboxJson { notices, outages: posts_named(state, notices) }
   })
+}
+
+fn posts_named(state: State, shown: [NoticeJson]) -> List<PostJson> {
+  var ids = Set<Text>()
+  for notice in shown {
+    if notice.outage_id is some(id) { ids.add(id) }
+    for warning in notice.brought_forward { ids.extend(warning.caused_by) }
+  }
+
+  ids.map(id => views.post_json(id, state.posts.get(id) else panic("a post is never removed")))
 }
 
 data Seen is Json { revision: Int }

@@ -209,7 +209,7 @@ test "a post notifies the other stations that it affects, and no others" with sc
     expect [hill, mill, works, island, planner].map(inbox_size) == [0, 1, 0, 0, 1]
 
     inbox = mill.get("/inbox")
-    expect inbox.text_at("notices.0.outage.id") == posted.text_at("outage.id")
+    expect inbox.text_at("notices.0.outage_id") == posted.text_at("outage.id")
     expect inbox.text_at("notices.0.forecast.holds.0.from") == at("10:30")
     expect inbox.text_at("notices.0.forecast.holds.0.until") == at("10:45")
     expect inbox.json_at("notices.0.forecast.full_at") == "null"
@@ -325,7 +325,8 @@ test "a station is told which posts combined to bring its overflow forward" with
     expect inbox.text_at("{warning}.was") == at("11:30")
     expect inbox.text_at("{warning}.overflow_at") == inbox.text_at("notices.0.forecast.overflow_at")
     expect inbox.int_at("{warning}.caused_by.size") == 2
-    expect [0, 1].map(n => inbox.text_at("{warning}.caused_by.{n}.id")) == [first, second]
+    expect [0, 1].map(n => inbox.text_at("{warning}.caused_by.{n}")) == [first, second]
+    expect [0, 1].map(n => inbox.text_at("outages.{n}.station")) == ["mill", "works"]
   })
 }
 
@@ -353,7 +354,7 @@ test "an outage that ends early leaves its backlog, and one that runs late warns
 
     expect end_at(works, id, at("11:15")).status() == 200
     expect status(mill) == "unacknowledged"
-    expect mill.get("/inbox").text_at("notices.0.brought_forward.0.caused_by.0.id") == id
+    expect mill.get("/inbox").text_at("notices.0.brought_forward.0.caused_by.0") == id
   })
 }
 
