@@ -1,13 +1,30 @@
-// A check of the built server, on real sockets and files.
+// Runs the largest network and the most posts through the built server, on real sockets and files.
 import exec
 import json { Json }
 import settings
+import time { Timestamp }
 import web
+
+const station_count = 200
+const post_count = 1000
+const day = 24h
+const password = "a long password"
 
 data Login is Json { name: Text, password: Text }
 data Session is Json { token: Text }
+data Operator is Json { name: Text, password: Text, stations: List<Text> }
+data Post is Json { starts_at: Timestamp, ends_at: Timestamp, pump_liters_per_minute: Int }
+data Network is Json { stations: List<Station> }
+data Inbox is Json { notices: List<Notice> }
+data Notice is Json { station: Text, revision: Int }
 
-const password = "a long password"
+data Station is Json {
+  id: Text,
+  capacity_liters: Int,
+  pump_liters_per_minute: Int,
+  inflow_liters_per_minute: List<Int>,
+  pumps_to: Text?,
+}
 
 // Starts the server, and waits until it says that it's ready.
 fn start() -> exec.Child {
@@ -35,8 +52,65 @@ fn log_in(name: Str) -> web.Client {
   api
 }
 
+// Records one chain, which ends at s0. Its basins take hours each to fill, so that a level moves in
+// every minute and the forecast can skip none. Returns the stations' ids.
+fn record_chain(planner: web.Client, size: Int) -> List<Text> {
+  stations = List.filled_by(size, n => Station {
+    id: "s{n}",
+    capacity_liters: 40_000 * (size - n),
+    pump_liters_per_minute: 130 * (size - n),
+    inflow_liters_per_minute: List.filled_by(24, hour => 88 + hour),
+    pumps_to: if n > 0 { "s{n - 1}" } else { none },
+  })
+
+  body = json.encode(Network { stations })
+  _ = planner.request("/network", web.Request { method: "PUT", body: :json(body) })
+  stations.map(station => station.id)
+}
+
+// Returns the status. The times are from now.
+fn stop(operator: web.Client, station: Str, from: Duration, until: Duration) -> Int {
+  now = Clock.now()
+  post = Post {
+    starts_at: Timestamp.of(now + from),
+    ends_at: Timestamp.of(now + until),
+    pump_liters_per_minute: 0,
+  }
+
+  request = web.Request { method: "POST", body: :json(json.encode(post)) }
+  operator.send("/stations/{station}/outages", request).status() else panic("there's no response")
+}
+
 fn main() {
+  var server = start()
+  planner = log_in("planner")
+
+  // The network starts small, which makes it quicker to reach the limit on posts.
+  crew = Operator { name: "crew", password, stations: record_chain(planner, 10) }
+  _ = planner.post("/operators", :json(json.encode(crew)))
+  operator = log_in("crew")
+
+  // Short stops, spread over all of the time that posts may cover.
+  for n in 0..post_count - 2 {
+    from = 95m * n - day * 6
+    if stop(operator, "s{n % 10}", from, from + 1m) != 201 { panic("post {n} failed") }
+  }
+
+  _ = record_chain(planner, station_count)
+
+  // Each of these moves nearly every station's overflow.
+  began = Clock.monotonic()
+  if stop(operator, "s0", 1h, day * 59) != 201 { panic("the long post failed") }
+  if stop(operator, "s0", -(day * 6), 1h) != 201 { panic("the last post failed") }
+  Console.print("the two slowest posts took {Clock.monotonic() - began}")
+  if stop(operator, "s0", 1h, 2h) != 409 { panic("there's no limit on posts") }
+
+  told = planner.get_json<Inbox>("/inbox")
+  if told.notices.size != station_count { panic("a station has no notice") }
+
+  // The notices are really on the disk.
+  _ = exec.stop(server, :kill, 0s)
   server = start()
-  _ = log_in("planner").get("/network")
+  if planner.get_json<Inbox>("/inbox") != told { panic("a notice is lost") }
   if exec.stop(server, :term, 10s) is not :exited(0) { panic("the server didn't stop cleanly") }
 }
