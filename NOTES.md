@@ -7,6 +7,10 @@
 - **How long does sewage take between stations?** We assume no time, as in a pressurized main.
 - **Who gives way when two stations feed one full basin?** A station that would otherwise overflow
   goes first, and the rest of the room is shared in proportion.
+- **Should an earlier hold clear an acknowledgment too?** The spec only names overflows, so the
+  acknowledgment stays, and the notice's status becomes `changed_since_acknowledged`.
+- **Where do the basins' levels come from?** From the posts alone, since nobody reports a real level.
+  So a new network is taken as a correction, and also applies to outages of at least the last 7 days.
 
 ## Rules that must always hold
 
@@ -14,8 +18,46 @@
    that it pumps, stores or overflows, and what it pumps is what the next one receives.
 2. No basin holds more than its capacity, and no pump does more than its outages allow.
 3. Nobody is sent sewage that they have no room for, and nobody is held while there's room.
-4. If my flows change I'm told, and if they don't I get no notice.
+4. If a neighbor's post changes my flows I'm told, and if it doesn't I get no notice.
 5. If a post brings my overflow forward, my acknowledgment is cleared, and I'm told which posts
    combined to cause it.
 6. Only a station's own operators post or acknowledge for it, and only a planner changes the network.
 7. A post that was accepted is never lost, and is never saved without its notices.
+
+## Other rules
+
+The network
+- A station pumps to one other at most, and several may pump to the same one. Loops are refused.
+- A station's own sewers can't be held, so they come before what's pumped to it, and are what overflows.
+- A station can't be removed while it has an outage that hasn't ended. Once it's removed, its
+  operators lose it, and its notice goes.
+- A network has at most 200 stations. A capacity is at most a billion liters, and a rate at most ten
+  million a minute. An id is 1 to 40 of a-z, 0-9, - and _.
+
+Posts
+- A post's rate has to be below the station's usual one. Where posts overlap, the lowest applies.
+- It starts now unless it says otherwise. Its start is rounded down to a minute, and its end up.
+- It may start up to 7 days ago, and end up to 60 days from now. Nothing older can be changed.
+- Withdrawing it forgets what it stored, even if it had begun. Moving its end doesn't.
+- At most 1,000 posts may be open or have ended in the last 7 days. A note has at most 1,000 bytes.
+- A forecast stops 67 days ahead. A basin that's still draining then is shown as ending there.
+- Posts and changes to the network take turns. One that has waited 30 seconds gets 503.
+
+Notices
+- A station has one notice, which covers all posts and lasts until its flows are back to normal.
+- A station's own post opens no notice for it, unless a neighbor's post also shapes its forecast. It
+  does revise one that's open.
+- If the trouble is called off, the notice stays, with `is_all_clear`, until it would have ended. New
+  trouble then needs a new acknowledgment.
+- An overflow is brought forward if it begins at a time when none was expected. That includes a first
+  overflow and a second one, and one that's caused by a withdrawal, a new end or a new network.
+- If a change brings several of a station's overflows forward, the warning is about the first. A
+  warning stays until the next revision that finds its overflow over, gone or sooner still.
+- A warning names the post that changed, unless it was withdrawn, and just enough others to cause the
+  overflow. Posts that ended over 7 days ago aren't named. If narrowing them down takes more than
+  about a second, some that play no part are named too, and `is_minimal` is false.
+- Any one of a station's operators acknowledges for all of them.
+
+People
+- Nobody signs up. The planner chooses an operator's first password, so the operator should change it.
+- A planner doesn't post or acknowledge. Everyone who's signed in can read all posts and forecasts.
