@@ -4,6 +4,8 @@
 // up whatever the allowances are, so a change to who gives way can't lose any.
 import ./network { Capacity, Rate }
 
+part flow_proof
+
 // A station as a step finds it. Each one in a list comes before the one that it pumps to.
 pub data Basin {
   capacity: Capacity,
@@ -29,6 +31,17 @@ pub fn step(basins: [Basin]) -> List<Flow> {
   claim every at in 0..basins.size { is_within_limits(basins[at], result[at]) }
   claim every at in 0..basins.size { result[at].received == pumped_to(at, basins, result) }
 
+  // Nobody is sent what they have no room for, so only a station's own sewers overflow.
+  claim every at in 0..basins.size { result[at].overflowed == 0 or result[at].received == 0 }
+
+  // Nobody is held while there's room.
+  claim every at in 0..basins.size { result[at].is_held == holds_back(basins[at], result[at]) }
+  claim every at in 0..basins.size {
+    if holds_back(basins[at], result[at]) {
+      basins[at].downstream is some(next) and result[next].stored == basins[next].capacity
+    }
+  }
+
   move(basins, allowances(basins))
 }
 
@@ -50,6 +63,11 @@ spec fn is_within_limits(basin: Basin, flow: Flow) -> Bool {
     and (flow.overflowed == 0 or flow.stored == basin.capacity)
 }
 
+// It has sewage left, which its pump could have moved.
+spec fn holds_back(basin: Basin, flow: Flow) -> Bool {
+  flow.stored > 0 and flow.pumped < basin.pump_limit
+}
+
 // What the first stations, one for each of `flows`, pump to the one at `target`.
 spec fn pumped_to(target: Int, basins: [Basin], flows: [Flow]) -> Int {
   last = flows.last() else return 0
@@ -67,9 +85,21 @@ fn move(basins: [Basin], allowed: [Allowance]) -> List<Flow> {
   claim every at in 0..basins.size { is_within_limits(basins[at], result[at]) }
   claim every at in 0..basins.size { result[at].received == pumped_to(at, basins, result) }
 
+  claim if fit_the_room(basins, allowed) {
+    every at in 0..basins.size { follows(basins, allowed, at, result[at]) }
+  }
+
   var flows = List<Flow>(), received = List<Size>.filled(basins.size, 0)
   flows.reserve(basins.size)
   for at, basin in basins {
+    invariant flows.size == at and received.size == basins.size
+    invariant if fit_the_room(basins, allowed) {
+      every target in 0..basins.size {
+        received[target] == allowed_to(target, basins, allowed, 0, at)
+      }
+    }
+
+    proof feeders_come_first(at, basins, allowed, basins.size)
     present = basin.stored + basin.inflow + received[at]
     pumped = min(min(allowed[at].liters, basin.pump_limit), present)
     stored = min(present - pumped, basin.capacity)
@@ -98,12 +128,24 @@ data Intake { room: Int = 0, waiting: Demand = Demand {} }
 // Demand adds up going downstream, and then room is handed out going upstream. A station's own
 // sewers can't be held, so they come before anything that's pumped to it.
 fn allowances(basins: [Basin]) -> List<Allowance> {
+  proved require runs_downstream(basins)
+  claim fit_the_room(basins, result)
+
   var demands = List.filled(basins.size, Demand {}), intakes = List.filled(basins.size, Intake {})
   for at, basin in basins {
+    invariant demands.size == basins.size and intakes.size == basins.size
+    invariant every target in 0..basins.size {
+      is_waiting(intakes[target].waiting, target, basins, demands, at)
+    }
+
+    invariant every done in 0..at { is_demand(basins, demands, done) }
+
+    spec earlier = demands
     own = basin.stored + basin.inflow
     wanted = min(own + intakes[at].waiting.wanted, basin.pump_limit)
     urgent = (own + intakes[at].waiting.urgent - basin.capacity).clamp(0, wanted)
     demands[at] = Demand { wanted, urgent }
+    proof later_demands_are_ignored(basins, earlier, demands, at)
     if basin.downstream is some(next) {
       intakes[next].waiting.wanted += wanted
       intakes[next].waiting.urgent += urgent
@@ -112,6 +154,33 @@ fn allowances(basins: [Basin]) -> List<Allowance> {
 
   var allowed = List.filled(basins.size, Allowance { liters: 0, is_held: false })
   for at, basin in reverse basins {
+    invariant allowed.size == basins.size and intakes.size == basins.size
+    invariant every target in 0..basins.size {
+      is_waiting(intakes[target].waiting, target, basins, demands, at)
+    }
+
+    invariant every done in at..basins.size { meets(allowed[done], demands[done]) }
+    invariant every done in at..basins.size {
+      intakes[done].room >= 0
+        and intakes[done].to_come() + allowed_to(done, basins, allowed, at, basins.size)
+          == min(room(basins[done], allowed[done]), wanted_of(done, basins, demands, done))
+    }
+
+    invariant every done in at..basins.size {
+      if allowed[done].is_held {
+        basins[done].downstream is some(next)
+          and room(basins[next], allowed[next]) < wanted_of(next, basins, demands, next)
+      }
+    }
+
+    invariant every done in at..basins.size {
+      if room(basins[done], allowed[done]) >= wanted_of(done, basins, demands, done) {
+        intakes[done].room >= intakes[done].waiting.wanted
+      }
+    }
+
+    spec earlier = allowed
+    proof demands_add_up(basins, demands, at)
     demand = demands[at]
     liters = if basin.downstream is some(next) {
       intakes[next].admit(demand)
@@ -121,6 +190,8 @@ fn allowances(basins: [Basin]) -> List<Allowance> {
 
     allowed[at] = Allowance { liters, is_held: liters < demand.wanted }
     intakes[at].room = max(basin.capacity + liters - basin.stored - basin.inflow, 0)
+    proof one_more_is_allowed(basins, earlier, allowed, at)
+    prove allowed_to(at, basins, allowed, at, basins.size) == 0
   }
 
   allowed
@@ -129,6 +200,19 @@ fn allowances(basins: [Basin]) -> List<Allowance> {
 // Returns one station's share of the room. Urgent liters go first, and each kind is shared in
 // proportion. A share is taken from what's left, so rounding wastes no room.
 fn Intake.admit(edit self, demand: Demand) -> Int {
+  proved require @room >= 0 and 0 <= demand.urgent <= demand.wanted
+  proved require 0 <= @waiting.urgent - demand.urgent <= @waiting.wanted - demand.wanted
+  claim 0 <= result <= demand.wanted and @room == old @room - result and @room >= 0
+  claim @waiting.wanted == old @waiting.wanted - demand.wanted
+  claim @waiting.urgent == old @waiting.urgent - demand.urgent
+
+  // Either there's room for everyone, or the stations that are still waiting can use all the rest.
+  claim if old @room >= old @waiting.wanted {
+    result == demand.wanted
+  } else {
+    @room <= @waiting.wanted
+  }
+
   share = if @room >= @waiting.wanted {
     demand.wanted
   } else if @room >= @waiting.urgent {

@@ -1,0 +1,138 @@
+// Why a step sends nobody what they have no room for, and holds nobody while there's room.
+//
+// Together, a basin's feeders are allowed all that they want or all of its room, whichever is less.
+// So each station has the sewage to use its allowance, and one that's held fills the next basin.
+part of flow
+
+spec fn feeds(basin: Basin, target: Int) -> Bool {
+  basin.downstream is some(next) and next == target
+}
+
+// How much a basin can take from upstream, if it pumps what it's allowed to.
+spec fn room(basin: Basin, allowance: Allowance) -> Int {
+  max(basin.capacity + allowance.liters - basin.stored - basin.inflow, 0)
+}
+
+// What the stations in `from..until` may pump to the one at `target`.
+spec fn allowed_to(
+  target: Int,
+  basins: [Basin],
+  allowed: [Allowance],
+  from: Int,
+  until: Int,
+) -> Int {
+  claim result >= 0
+  decreases until
+
+  if until <= from or until <= 0 or until > min(basins.size, allowed.size) { return 0 }
+  last = until - 1
+  allowed_to(target, basins, allowed, from, last)
+    + if feeds(basins[last], target) { allowed[last].liters } else { 0 }
+}
+
+// What the first `count` stations would pump to the one at `target`.
+spec fn wanted_of(target: Int, basins: [Basin], demands: [Demand], count: Int) -> Int {
+  if count <= 0 or count > min(basins.size, demands.size) { return 0 }
+  last = count - 1
+  wanted_of(target, basins, demands, last)
+    + if feeds(basins[last], target) { demands[last].wanted } else { 0 }
+}
+
+spec fn urgent_of(target: Int, basins: [Basin], demands: [Demand], count: Int) -> Int {
+  if count <= 0 or count > min(basins.size, demands.size) { return 0 }
+  last = count - 1
+  urgent_of(target, basins, demands, last)
+    + if feeds(basins[last], target) { demands[last].urgent } else { 0 }
+}
+
+spec fn is_waiting(
+  waiting: Demand,
+  target: Int,
+  basins: [Basin],
+  demands: [Demand],
+  count: Int,
+) -> Bool {
+  waiting.wanted == wanted_of(target, basins, demands, count)
+    and waiting.urgent == urgent_of(target, basins, demands, count)
+}
+
+spec fn is_demand(basins: [Basin], demands: [Demand], at: Int) -> Bool {
+  (basin, demand) = (basins[at], demands[at])
+  0 <= demand.urgent <= demand.wanted
+    and demand.wanted
+      == min(basin.stored + basin.inflow + wanted_of(at, basins, demands, at), basin.pump_limit)
+}
+
+spec fn meets(allowance: Allowance, demand: Demand) -> Bool {
+  allowance.liters <= demand.wanted and allowance.is_held == (allowance.liters < demand.wanted)
+}
+
+// What the stations that are still waiting will be given.
+spec fn Intake.to_come(self) -> Int { min(@room, @waiting.wanted) }
+
+// What's left at a station, if it and its feeders pump what they're allowed to.
+spec fn left_at(basins: [Basin], allowed: [Allowance], at: Int) -> Int {
+  basins[at].stored
+    + basins[at].inflow
+    + allowed_to(at, basins, allowed, 0, basins.size)
+    - allowed[at].liters
+}
+
+spec fn fit_the_room(basins: [Basin], allowed: [Allowance]) -> Bool {
+  allowed.size == basins.size and every at in 0..basins.size {
+    allowed[at].liters <= basins[at].pump_limit
+      and left_at(basins, allowed, at) >= 0
+      and allowed_to(at, basins, allowed, 0, basins.size) <= room(basins[at], allowed[at])
+      and allowed[at].is_held
+        == (left_at(basins, allowed, at) > 0 and allowed[at].liters < basins[at].pump_limit)
+      and if allowed[at].is_held {
+        basins[at].downstream is some(next)
+          and next < basins.size
+          and left_at(basins, allowed, next) >= basins[next].capacity
+      }
+  }
+}
+
+// The station and its feeders pumped just what they were allowed to.
+spec fn follows(basins: [Basin], allowed: [Allowance], at: Int, flow: Flow) -> Bool {
+  flow.pumped == allowed[at].liters
+    and flow.is_held == allowed[at].is_held
+    and flow.received == allowed_to(at, basins, allowed, 0, basins.size)
+}
+
+proof fn feeders_come_first(target: Int, basins: [Basin], allowed: [Allowance], until: Int) {
+  require 0 <= target <= until <= basins.size
+  require every at in target..basins.size { not feeds(basins[at], target) }
+  claim if allowed.size == basins.size {
+    allowed_to(target, basins, allowed, 0, until) == allowed_to(target, basins, allowed, 0, target)
+  }
+}
+
+proof fn later_demands_are_ignored(basins: [Basin], a: [Demand], b: [Demand], at: Int) {
+  require a.size == b.size, 0 <= at <= a.size, every done in 0..at { a[done] == b[done] }
+  claim every target: Int {
+    every count in 0..=at {
+      wanted_of(target, basins, a, count) == wanted_of(target, basins, b, count)
+        and urgent_of(target, basins, a, count) == urgent_of(target, basins, b, count)
+    }
+  }
+}
+
+proof fn demands_add_up(basins: [Basin], demands: [Demand], count: Int) {
+  require every demand in demands { 0 <= demand.urgent <= demand.wanted }
+  claim every target: Int {
+    0 <= urgent_of(target, basins, demands, count) <= wanted_of(target, basins, demands, count)
+  }
+}
+
+proof fn one_more_is_allowed(basins: [Basin], a: [Allowance], b: [Allowance], at: Int) {
+  require a.size == basins.size, b.size == basins.size, 0 <= at < basins.size
+  require every later in at + 1..basins.size { a[later] == b[later] }
+  claim every target: Int {
+    every until in at + 1..=basins.size {
+      allowed_to(target, basins, b, at, until)
+        == allowed_to(target, basins, a, at + 1, until)
+          + if feeds(basins[at], target) { b[at].liters } else { 0 }
+    }
+  }
+}
