@@ -40,6 +40,7 @@ Posts
 - It may start up to 7 days ago, and end up to 60 days from now. Nothing older can be changed.
 - Withdrawing it forgets what it stored, even if it had begun. Moving its end doesn't.
 - At most 1,000 posts may be open or have ended in the last 7 days. A note has at most 1,000 bytes.
+- A `storing` period ends when the basin is empty, even if the next one begins in that same instant.
 - A forecast stops 67 days ahead. A basin that's still draining then is shown as ending there.
 - Posts and changes to the network take turns. One that has waited 30 seconds gets 503.
 

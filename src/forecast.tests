@@ -1,3 +1,4 @@
+import ./plain { Diary }
 import ./samples { OutageSketch, StationSketch, network_of, outages_of, stop, town }
 import ./timeline { Spell }
 
@@ -63,47 +64,22 @@ test "running in two parts is the same as running at once" (
   expect in_parts.stations == start.run(net, outages, 400).stations
 }
 
-// The plain way: work out the conditions afresh in every minute, and skip none.
-fn plain_step(net: Network, outages: [Outage], minute: Int, stored: [Size]) -> List<flow.Flow> {
-  flow.step(List.filled_by(stored.size, at => {
-    node = net.nodes[at]
-    rates = outages
-      .filter(outage => outage.station == node.id and outage.from <= minute < outage.until)
-      .map(outage => outage.pump_rate)
-    Basin {
-      capacity: node.station.capacity,
-      stored: stored[at],
-      inflow: node.station.inflow[minute / 60 % 24],
-      pump_limit: min(rates.min() else node.station.pump_rate, node.station.pump_rate),
-      downstream: node.downstream,
-    }
-  }))
-}
-
-test "a timeline is normal just when the flows don't change, and has every liter that overflows" (
+test "each period and its amounts are those of a plain minute-by-minute run" (
   stations: [StationSketch; 5],
   sketches: List<OutageSketch>,
 ) {
   (net, outages) = (network_of(stations), outages_of(sketches))
   found = Snapshot { minute: 0 }.run(net, outages, 400)
+  diary = Diary { minute: 0 }.run(net, outages, 400)
 
-  var stored = List<Size>.filled(5, 0), is_changed = [false; 5], overflowed = [0; 5]
-  for minute in 0..400 {
-    usual = plain_step(net, [], minute, [0; 5])
-    for at, actual in plain_step(net, outages, minute, stored) {
-      stored[at] = actual.stored
-      overflowed[at] += actual.overflowed
-      if actual != usual[at] { is_changed[at] = true }
-      if actual.overflowed > 0 {
-        expect found.timeline(net.nodes[at].id).overflows_at(minute)
-        expect outages.any(outage => outage.from <= minute < outage.until)
-      }
+  for node in net.nodes {
+    readings = diary.at(node.id)
+    expect found.timeline(node.id) == plain.periods(readings, 0)
+    expect found.stations.get(node.id)?.stored == diary.levels.get(node.id)
+    expect found.timeline(node.id).is_normal() == readings.all(it => it.flow == it.usual)
+    for reading in readings.filter(it => it.is_overflow()) {
+      expect found.timeline(node.id).overflows_at(reading.minute)
+      expect outages.any(outage => outage.from <= reading.minute < outage.until)
     }
-  }
-
-  for at, node in net.nodes {
-    expect found.stations.get(node.id)?.stored == stored[at]
-    expect found.timeline(node.id).is_normal() == not is_changed[at]
-    expect found.timeline(node.id).overflows.sum(spell => spell.total) == overflowed[at]
   }
 }

@@ -33,7 +33,13 @@ pub fn Timeline.record(
     extend(edit @paced_releases, from, until, flow.pumped)
   }
 
-  if basin.stored > 0 or flow.stored > 0 { extend(edit @storing, from, until, flow.stored) }
+  // A basin that has only just emptied starts a new spell too, since its storage lasts from there.
+  if basin.stored > 0 {
+    extend(edit @storing, from, until, flow.stored)
+  } else if flow.stored > 0 {
+    @storing.push(steady_spell(from, until, flow.stored))
+  }
+
   if is_full(basin, flow) { extend(edit @full, from, until, flow.stored) }
   if flow.overflowed > 0 { extend(edit @overflows, from, until, flow.overflowed) }
 
@@ -48,10 +54,13 @@ fn is_full(basin: Basin, flow: Flow) -> Bool {
   flow.overflowed > 0 or (basin.stored == basin.capacity and flow.stored == basin.capacity)
 }
 
+fn steady_spell(from: Minute, until: Minute, amount: Int) -> Spell {
+  Spell { from, until, least: amount, most: amount, total: amount * (until - from) }
+}
+
 fn extend(edit spells: List<Spell>, from: Minute, until: Minute, amount: Int) {
-  total = amount * (until - from)
   if spells.is_empty() or spells[spells.size - 1].until < from {
-    spells.push(Spell { from, until, least: amount, most: amount, total })
+    spells.push(steady_spell(from, until, amount))
     return
   }
 
@@ -59,7 +68,7 @@ fn extend(edit spells: List<Spell>, from: Minute, until: Minute, amount: Int) {
   last.until = until
   last.least = min(last.least, amount)
   last.most = max(last.most, amount)
-  last.total += total
+  last.total += amount * (until - from)
 }
 
 // Returns the spells that aren't over by `now`.
