@@ -46,6 +46,8 @@ Posts
 
 Notices
 - A station has one notice, which covers all posts and lasts until its flows are back to normal.
+- A post revises it if it changes the flows in any minute that's still to come, even where the listed
+  periods stay the same. A change to the past only counts if it shows in a period that's under way.
 - A station's own post opens no notice for it, unless a neighbor's post also shapes its forecast. It
   does revise one that's open.
 - If the trouble is called off, the notice stays, with `is_all_clear`, until it would have ended. New

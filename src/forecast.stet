@@ -1,5 +1,5 @@
 // Steps the flows forward under a set of outages.
-import ./flow { Basin }
+import ./flow { Basin, Flow }
 import ./minutes { Minute }
 import ./network { Network, Rate, StationId }
 import ./timeline { Timeline }
@@ -25,8 +25,7 @@ pub fn Snapshot.timeline(self, station: StationId) -> Timeline {
 // at once. An outage at a station that has left the network has no effect.
 pub fn Snapshot.run(self, network: Network, outages: [Outage], until: Minute) -> Snapshot {
   nodes = network.nodes
-  positions = Map.of_pairs(List.filled_by(nodes.size, at => (nodes[at].id, at)))
-  placed = outages.filter_map(outage => (try positions.get(outage.station), outage))
+  placed = place(network, outages)
 
   var run = Run.new(network, self)
   while run.minute < until {
@@ -44,6 +43,45 @@ pub fn Snapshot.run(self, network: Network, outages: [Outage], until: Minute) ->
   }
 
   Snapshot { minute: run.minute, stations, work: run.work }
+}
+
+// Returns those of `suspects` whose flows differ in some minute of `from..until`, if `extra` is
+// added to the outages. It runs both ways side by side, for as long as they may differ.
+pub fn Snapshot.changed_by(
+  self,
+  extra: Outage,
+  network: Network,
+  outages: [Outage],
+  suspects: [StationId],
+  from: Minute,
+  until: Minute,
+) -> Set<StationId> {
+  (fewer, more) = (place(network, outages), place(network, outages + [extra]))
+  watched = suspects.filter_map(id => network.nodes.find_where(node => node.id == id))
+
+  var same = copy watched, one = Run.new(network, self), other = Run.new(network, self)
+  while one.minute < until and not same.is_empty() {
+    _ = one.set_conditions(network, fewer, until)
+    next_edge = other.set_conditions(network, more, until)
+    if one.minute >= extra.until and one.basins == other.basins { break }
+
+    if one.is_at_rest(network) and other.is_at_rest(network) {
+      one.minute = next_edge
+    } else {
+      one.step_beside(edit other, min(next_edge, minutes.next_hour(one.minute)), from, edit same)
+    }
+
+    other.minute = one.minute
+  }
+
+  Set.of(watched.filter(at => not same.has(at)).map(at => network.nodes[at].id))
+}
+
+// Pairs each outage with its station's position.
+fn place(network: Network, outages: [Outage]) -> List<(Int, Outage)> {
+  nodes = network.nodes
+  positions = Map.of_pairs(List.filled_by(nodes.size, at => (nodes[at].id, at)))
+  outages.filter_map(outage => (try positions.get(outage.station), outage))
 }
 
 // The lists are in the order of the network's nodes.
@@ -97,15 +135,17 @@ fn Run.is_at_rest(self, network: Network) -> Bool {
   }
 }
 
+// If no level has moved, each later step would be the same as this one.
+fn Run.is_steady(self, flows: [Flow]) -> Bool {
+  every at in 0..flows.size { flows[at].stored == @basins[at].stored }
+}
+
 // The conditions have to hold until `until`.
 fn Run.step_until(edit self, network: Network, until: Minute) {
   hour = minutes.hour_of_day(@minute)
   while @minute < until {
     flows = flow.step(@basins)
-
-    // If no level has moved, each later step would be the same as this one.
-    is_steady = every at in 0..flows.size { flows[at].stored == @basins[at].stored }
-    end = if is_steady { until } else { @minute + 1 }
+    end = if @is_steady(flows) { until } else { @minute + 1 }
     for at, node in network.nodes {
       @timelines[at].record(@minute, end, @basins[at], flows[at], node.normal_flow[hour])
       @basins[at].stored = flows[at].stored
@@ -113,5 +153,20 @@ fn Run.step_until(edit self, network: Network, until: Minute) {
 
     @minute = end
     @work += flows.size
+  }
+}
+
+// Steps two runs without recording them, and removes from `same` each position whose flows differ
+// at `from` or later. The conditions have to hold until `until`.
+fn Run.step_beside(edit self, edit other: Run, until: Minute, from: Minute, edit same: List<Int>) {
+  while @minute < until {
+    (flows, other_flows) = (flow.step(@basins), flow.step(other.basins))
+    @minute = if @is_steady(flows) and other.is_steady(other_flows) { until } else { @minute + 1 }
+    if @minute > from { same.retain(at => flows[at] == other_flows[at]) }
+
+    for at in 0..flows.size {
+      @basins[at].stored = flows[at].stored
+      other.basins[at].stored = other_flows[at].stored
+    }
   }
 }

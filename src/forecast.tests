@@ -83,3 +83,18 @@ test "each period and its amounts are those of a plain minute-by-minute run" (
     }
   }
 }
+
+test "one more outage changes just the stations that have a different minute ahead" (
+  stations: [StationSketch; 5],
+  sketches: List<OutageSketch>,
+  last: OutageSketch,
+  now: u8,
+) {
+  (net, outages, extra) = (network_of(stations), outages_of(sketches), outages_of([last])[0])
+  ids = net.nodes.map(node => node.id)
+  one = Diary { minute: 0 }.run(net, outages, 400)
+  other = Diary { minute: 0 }.run(net, outages + [extra], 400)
+
+  changed = Snapshot { minute: 0 }.changed_by(extra, net, outages, ids, now, 400)
+  expect changed == Set.of(ids.filter(id => one.since(id, now) != other.since(id, now)))
+}

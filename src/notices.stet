@@ -33,7 +33,8 @@ pub data Notice {
 pub data Shift {
   before: Timeline,
   after: Timeline,
-  is_own_doing: Bool,          // This station made the change, and only its own posts affect it.
+  has_hidden_change: Bool = false,  // Its flows differ in a way that the timelines don't show.
+  is_own_doing: Bool,  // This station made the change, and only its own posts affect it.
   causes: Causes = Causes {},  // of the overflow that it brings forward, if there is one
 }
 
@@ -51,10 +52,12 @@ spec fn Shift.has_surprise(self) -> Bool {
 
 // Returns the notice that a station has after a change, given the one that it had.
 pub fn revise(earlier: Notice?, shift: Shift, revision: Revision) -> Notice? {
-  // A station whose forecast is the same hears nothing, and any other does, unless it's its own
+  // A station whose flows are the same hears nothing, and any other does, unless it's its own
   // doing.
-  claim if shift.before == shift.after { result == earlier }
-  claim if shift.before != shift.after and not shift.is_own_doing { result?.revision == revision }
+  claim if shift.before == shift.after and not shift.has_hidden_change { result == earlier }
+  claim if (shift.before != shift.after or shift.has_hidden_change) and not shift.is_own_doing {
+    result?.revision == revision
+  }
 
   // An acknowledgment is cleared by an overflow that it didn't cover, and otherwise it stands.
   claim if shift.before != shift.after and shift.has_surprise() { result?.acknowledgment is none }
@@ -76,7 +79,7 @@ pub fn revise(earlier: Notice?, shift: Shift, revision: Revision) -> Notice? {
     }
   }
 
-  if shift.before == shift.after { return earlier }
+  if shift.before == shift.after and not shift.has_hidden_change { return earlier }
 
   // An all-clear has nothing to carry over.
   standing = if shift.before.is_normal() { none } else { earlier }

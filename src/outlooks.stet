@@ -3,7 +3,7 @@ import error
 import server/http { Request, Response }
 import server/saved_state { Author }
 import server/slots
-import ./forecast { Progress, Snapshot }
+import ./forecast { Outage, Progress, Snapshot }
 import ./minutes { Minute }
 import ./network { Network, StationId }
 import ./notices { Notice, Reason, Revision }
@@ -34,7 +34,7 @@ pub fn publish(
       // A refusal is left to the write, since a repeated request has to get its first response.
       // allow(lost-edit): this is the rehearsal.
       make_edit(edit draft, now) catch _ { return none }
-      some(prepare(draft, reason, now))
+      some(prepare(state, draft, reason, now))
     })
 
     rehearsed = request.compute(() => Frozen.of(prepared.map(it => it.run())))
@@ -53,23 +53,25 @@ pub fn publish(
 
 fn busy() -> error.Error { error.new(503, code: "busy") }
 
-// `state` has the edit, but its outlooks are still those from before it.
-fn prepare(state: State, reason: Reason, now: Minute) -> Replay {
-  start = last_settled(state, now)
+// `edited` is `saved` with the edit, so its outlooks are still those from before it.
+fn prepare(saved: State, edited: State, reason: Reason, now: Minute) -> Replay {
+  start = last_settled(saved, now)
   Replay {
-    revision: Revision { number: state.last_revision + 1, at: now, reason },
-    posting_station: if reason.post_id() is some(id) {
-      state.posts.get(id)?.outage.station
-    } else {
-      none
-    },
-    network: Network(state.stations.all().to_list()) catch _ {
+    revision: Revision { number: saved.last_revision + 1, at: now, reason },
+    old_outage: outage_of(saved, reason),
+    new_outage: outage_of(edited, reason),
+    network: Network(edited.stations.all().to_list()) catch _ {
       panic("the saved network is invalid")
     },
-    posts: state.posts_ending_after(start.minute).map(((id, post)) => (id, post.outage)),
+    posts: edited.posts_ending_after(start.minute).map(((id, post)) => (id, post.outage)),
     start,
-    before: Map.of(state.outlooks.all().to_list(), ((id, outlook)) => (id, outlook.timeline)),
+    before: Map.of(saved.outlooks.all().to_list(), ((id, outlook)) => (id, outlook.timeline)),
   }
+}
+
+fn outage_of(state: State, reason: Reason) -> Outage? {
+  post = try state.posts.get(try reason.post_id())
+  if post.is_withdrawn { none } else { post.outage }
 }
 
 fn last_settled(state: State, now: Minute) -> Snapshot {

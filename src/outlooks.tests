@@ -1,6 +1,9 @@
 import ./forecast { Outage }
+import ./network { Station }
+import ./plain { Diary }
 import ./samples { Few, OutageSketch, StationSketch, network_of, outages_of, stop, town }
 import ./state { Post }
+import ./flow
 
 const day = minutes.per_day
 
@@ -11,49 +14,97 @@ fn planned(net: Network) -> State {
   state
 }
 
-fn refresh(edit state: State, reason: Reason, now: Minute) -> List<StationId> {
-  outcome = prepare(state, reason, now).run()
+// Does what `publish` does, and returns the stations that were notified.
+fn change(
+  edit state: State,
+  reason: Reason,
+  now: Minute,
+  make_edit: fn(edit State),
+) -> List<StationId> {
+  saved = copy state
+  make_edit(edit state)
+  outcome = prepare(saved, state, reason, now).run()
   apply(edit state, outcome)
 }
 
-fn post(edit state: State, id: Str, outage: Outage, now: Minute) {
-  state.posts.put(id, Post { outage, note: "", posted_by: "" })
-  _ = refresh(edit state, :posted(id), now)
+fn refresh(edit state: State, now: Minute) -> List<StationId> {
+  change(edit state, :network_changed, now, _ => {})
+}
+
+fn post(edit state: State, id: Str, outage: Outage, now: Minute) -> List<StationId> {
+  change(edit state, :posted(id), now, it => it.posts.insert(id, Post {
+    outage,
+    note: "",
+    posted_by: "",
+  }))
+}
+
+fn move_end(edit state: State, id: Str, until: Minute, now: Minute) -> List<StationId> {
+  change(edit state, :rescheduled(id), now, it => {
+    expect it.posts.update(id, row => { row.outage.until = until })
+  })
+}
+
+fn withdraw(edit state: State, id: Str, now: Minute) -> List<StationId> {
+  change(edit state, :withdrawn(id), now, it => {
+    expect it.posts.update(id, row => { row.is_withdrawn = true })
+  })
 }
 
 test "what was stored long ago is still there, once its post is settled" {
   var state = planned(town())
-  post(edit state, "stop", stop("island", 0, 60), 0)
-  post(edit state, "slow", Outage { ..stop("island", 60, 30 * day), pump_rate: 10 }, 0)
+  _ = post(edit state, "stop", stop("island", 0, 60), 0)
+  _ = post(edit state, "slow", Outage { ..stop("island", 60, 30 * day), pump_rate: 10 }, 0)
   first = state.timeline("island")
   expect first.full[0].from == 50 and first.full[0].until == 30 * day
 
   for now in [7 * day, 7 * day + 55, 20 * day] {
-    expect refresh(edit state, :network_changed, now).is_empty()
+    expect refresh(edit state, now).is_empty()
     expect state.timeline("island") == first.ahead_of(now)
   }
 
-  post(edit state, "again", stop("island", 21 * day, 22 * day), 20 * day)
+  _ = post(edit state, "again", stop("island", 21 * day, 22 * day), 20 * day)
   expect state.timeline("island").overflows[0].from == 21 * day
 }
 
 test "posts still count after a clock that was far ahead is put right" {
   var state = planned(town())
-  post(edit state, "before", stop("island", 100, 200), 0)
-  _ = refresh(edit state, :network_changed, 400 * day)
-  post(edit state, "after", stop("hill", 100, 200), 10)
+  _ = post(edit state, "before", stop("island", 100, 200), 0)
+  _ = refresh(edit state, 400 * day)
+  _ = post(edit state, "after", stop("hill", 100, 200), 10)
   expect state.timeline("island").overflows_at(150) and state.timeline("hill").overflows_at(130)
 }
 
 test "a station that withdraws its own post is told of the neighbor's that it had masked" {
   var state = planned(town())
-  post(edit state, "own", stop("hill", 0, 300), 0)
-  post(edit state, "neighbor's", stop("mill", 0, 100), 0)
+  _ = post(edit state, "own", stop("hill", 0, 300), 0)
+  _ = post(edit state, "neighbor's", stop("mill", 0, 100), 0)
   expect state.live_notice("hill", 0) is none
 
-  expect state.posts.update("own", own => { own.is_withdrawn = true })
-  expect refresh(edit state, :withdrawn("own"), 0).has("hill")
+  expect withdraw(edit state, "own", 0).has("hill")
   expect state.live_notice("hill", 0) is not none and state.timeline("hill").holds[0].from == 30
+}
+
+test "a station is told of new flows, even if its periods keep their lengths, peaks and totals" {
+  var state = planned(Network([
+    ("big", Station { capacity: 90_000, pump_rate: 200, inflow: [100], pumps_to: "works" }),
+    ("small", Station { capacity: 900, pump_rate: 20, inflow: [10], pumps_to: "works" }),
+    ("works", Station { capacity: 900, pump_rate: 600, inflow: [100], pumps_to: none }),
+  ]))
+  _ = post(edit state, "slow", Outage { ..stop("big", 0, 600), pump_rate: 50 }, 0)
+  _ = post(edit state, "first", stop("small", 100, 110), 0)
+  shown = state.timeline("works")
+
+  // Small catches up within the one long lull at works.
+  expect post(edit state, "second", stop("small", 300, 310), 0) == ["works"]
+  expect move_end(edit state, "second", 315, 0) == ["works"]
+  expect move_end(edit state, "second", 315, 0).is_empty()
+  expect withdraw(edit state, "second", 0) == ["works"]
+
+  // It's only news while some of it is still to come.
+  expect post(edit state, "just in time", stop("small", 400, 410), 419) == ["works"]
+  expect post(edit state, "too late", stop("small", 450, 460), 470).is_empty()
+  expect state.timeline("works") == shown
 }
 
 // The worst that can happen: an operator relies on a notice, or on having none, and is wrong.
@@ -66,8 +117,7 @@ test "after any posts, each inbox agrees with a forecast made from scratch" (
   var state = planned(net), told = from_scratch(net, [])
   for count in 1..=outages.size {
     (now, id) = (count * pause, "{count}")
-    state.posts.put(id, Post { outage: outages[count - 1], note: "", posted_by: "" })
-    notified = refresh(edit state, :posted(id), now)
+    notified = post(edit state, id, outages[count - 1], now)
     truth = from_scratch(net, outages[..count])
 
     for station, _ in truth.stations {
@@ -75,7 +125,12 @@ test "after any posts, each inbox agrees with a forecast made from scratch" (
         (told.timeline(station).ahead_of(now), truth.timeline(station).ahead_of(now))
       alone = from_scratch(net, outages[..count].filter(outage => outage.station == station))
       expect state.timeline(station) == after
-      if before == after { expect not notified.has(station) }
+      if before == after
+          and flows_ahead(net, outages[..count - 1], station, now)
+            == flows_ahead(net, outages[..count], station, now) {
+        expect not notified.has(station)
+      }
+
       if before != after and station != outages[count - 1].station { expect notified.has(station) }
 
       var notice = state.live_notice(station, now) else {
@@ -98,4 +153,13 @@ test "after any posts, each inbox agrees with a forecast made from scratch" (
 
 fn from_scratch(net: Network, outages: [Outage]) -> Snapshot {
   Snapshot { minute: 0 }.run(net, outages, 60 * day)
+}
+
+fn flows_ahead(
+  net: Network,
+  outages: [Outage],
+  station: StationId,
+  now: Minute,
+) -> List<(Minute, flow.Flow)> {
+  Diary { minute: 0 }.run(net, outages, 60 * day).since(station, now)
 }

@@ -19,6 +19,12 @@ pub data Diary {
 
 pub fn Diary.at(self, station: StationId) -> List<Reading> { @readings.get(station) else [] }
 
+pub fn Diary.since(self, station: StationId, now: Minute) -> List<(Minute, Flow)> {
+  @at(station)
+    .filter(it => it.minute >= now and it.flow != it.usual)
+    .map(it => (it.minute, it.flow))
+}
+
 pub fn Diary.run(self, net: Network, outages: [Outage], until: Minute) -> Diary {
   empty = List<Size>.filled(net.nodes.size, 0)
   usual_hours = List.filled_by(24, hour => step(net, [], hour * 60, empty))

@@ -25,7 +25,8 @@ pub fn latest(now: Minute) -> Minute { now + days_ahead * minutes.per_day }
 // The network and the posts after a change, and the forecast from before it.
 pub data Replay {
   revision: Revision,
-  posting_station: StationId?,  // where the post that has changed is
+  old_outage: Outage?,  // The post that has changed, as it was. A new one has none.
+  new_outage: Outage?,  // A withdrawn one has none.
   network: Network,
   posts: List<(Text, Outage)>,
   start: Snapshot,
@@ -40,7 +41,9 @@ fn Replay.now(self) -> Minute { @revision.at }
 pub fn Replay.run(self) -> Outcome {
   outages = @posts.map(((_, outage)) => outage)
   settled = @start.run(@network, outages, earliest(@now()))
-  end = @run_ahead(settled, outages)
+  fork = settled.run(@network, outages, @changed_period()?.from else settled.minute)
+  end = @run_ahead(fork, outages)
+  hidden = @hidden_changes(fork, end)
 
   unsettled = @posts.filter(((_, outage)) => outage.until > settled.minute)
   var search = Search(@network, settled, unsettled, max_search_work)
@@ -48,9 +51,10 @@ pub fn Replay.run(self) -> Outcome {
   for id, progress in end.stations {
     after = progress.timeline.ahead_of(@now())
     var shift = Shift {
-      before: (@before.get(id) else Timeline {}).ahead_of(@now()),
+      before: @told(id),
       after,
-      is_own_doing: @posting_station == id and @is_own_doing(settled, id, after),
+      has_hidden_change: hidden.has(id),
+      is_own_doing: @changed_period()?.station == id and @is_own_doing(settled, id, after),
     }
 
     if shift.brought_forward() is some(overflow) {
@@ -61,6 +65,41 @@ pub fn Replay.run(self) -> Outcome {
   }
 
   Outcome { revision: @revision, settled, shifts }
+}
+
+// What was still ahead for the station, until this change.
+fn Replay.told(self, station: StationId) -> Timeline {
+  (@before.get(station) else Timeline {}).ahead_of(@now())
+}
+
+// The reduced pumping that the change adds or takes away. A new network has none.
+fn Replay.changed_period(self) -> Outage? {
+  match (@old_outage, @new_outage) {
+    (some(was), some(new)) => Outage {
+      ..new,
+      from: min(was.until, new.until),
+      until: max(was.until, new.until),
+    }
+    (was, new) => was else new
+  }
+}
+
+// Returns the stations whose flows the post changes, though their timelines are the same. That
+// happens when liters move from one minute to another within a period.
+fn Replay.hidden_changes(self, fork: Snapshot, end: Snapshot) -> Set<StationId> {
+  period = @changed_period() else return Set()
+  suspects = end.stations.keys().filter(id => {
+    told = @told(id)
+    not told.is_normal() and told == end.timeline(id).ahead_of(@now())
+  })
+
+  // Before the change or after it, whichever is without that period.
+  var others = @posts.filter(((id, _)) => @revision.reason.post_id() != id).map(post => post.1)
+  if @old_outage is some(was) and @new_outage is not none {
+    others.push(Outage { ..was, until: period.from })
+  }
+
+  fork.changed_by(period, @network, others, suspects, @now(), end.minute)
 }
 
 fn Replay.run_ahead(self, settled: Snapshot, outages: [Outage]) -> Snapshot {
