@@ -41,7 +41,9 @@ Posts
 - Withdrawing it forgets what it stored, even if it had begun. Moving its end doesn't.
 - At most 1,000 posts may be open or have ended in the last 7 days. A note has at most 1,000 bytes.
 - A `storing` period ends when the basin is empty, even if the next one begins in that same instant.
-- A forecast stops 67 days ahead. A basin that's still draining then is shown as ending there.
+- A forecast stops 67 days ahead. A basin that's still draining then is shown as ending there. Each
+  later change makes it reach further, which extends a notice without revising it, unless that brings
+  the station's first period of some kind into view, such as its first hold.
 - Posts and changes to the network take turns. One that has waited 30 seconds gets 503.
 
 Notices

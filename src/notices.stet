@@ -34,7 +34,9 @@ pub data Shift {
   before: Timeline,
   after: Timeline,
   has_hidden_change: Bool = false,  // Its flows differ in a way that the timelines don't show.
-  is_own_doing: Bool,  // This station made the change, and only its own posts affect it.
+  // `after` just adds more of the same to where `before` stopped.
+  only_reaches_further: Bool = false,
+  is_own_doing: Bool,          // This station made the change, and only its own posts affect it.
   causes: Causes = Causes {},  // of the overflow that it brings forward, if there is one
 }
 
@@ -50,13 +52,26 @@ spec fn Shift.has_surprise(self) -> Bool {
   }
 }
 
+spec fn Shift.is_different(self) -> Bool {
+  @has_hidden_change or (@before != @after and (@has_surprise() or not @only_reaches_further))
+}
+
 // Returns the notice that a station has after a change, given the one that it had.
 pub fn revise(earlier: Notice?, shift: Shift, revision: Revision) -> Notice? {
   // A station whose flows are the same hears nothing, and any other does, unless it's its own
   // doing.
   claim if shift.before == shift.after and not shift.has_hidden_change { result == earlier }
-  claim if (shift.before != shift.after or shift.has_hidden_change) and not shift.is_own_doing {
-    result?.revision == revision
+  claim if shift.only_reaches_further and not shift.has_hidden_change and not shift.has_surprise() {
+    result?.revision == earlier?.revision and result?.acknowledgment == earlier?.acknowledgment
+  }
+
+  claim if shift.is_different() and not shift.is_own_doing { result?.revision == revision }
+
+  // A notice doesn't run out before the trouble does.
+  claim if shift.before != shift.after
+      and result is some(notice)
+      and shift.after.end() is some(end) {
+    notice.expires >= end
   }
 
   // An acknowledgment is cleared by an overflow that it didn't cover, and otherwise it stands.
@@ -81,12 +96,18 @@ pub fn revise(earlier: Notice?, shift: Shift, revision: Revision) -> Notice? {
 
   if shift.before == shift.after and not shift.has_hidden_change { return earlier }
 
+  // If the trouble is called off, the notice stays as an all-clear until it would have ended.
+  expires = max(shift.before.end() else revision.at, shift.after.end() else revision.at)
+  if shift.only_reaches_further
+      and not shift.has_hidden_change
+      and shift.brought_forward() is none {
+    notice = try earlier
+    return Notice { ..notice, expires: max(notice.expires, expires) }
+  }
+
   // An all-clear has nothing to carry over.
   standing = if shift.before.is_normal() { none } else { earlier }
   if standing is none and shift.is_own_doing { return none }
-
-  // If the trouble is called off, the notice stays as an all-clear until it would have ended.
-  expires = max(shift.before.end() else revision.at, shift.after.end() else revision.at)
 
   // A warning stays for as long as its overflow is expected, or until there's a newer one about it.
   warnings = (standing?.warnings else []).filter(warning => {

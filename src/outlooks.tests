@@ -107,6 +107,22 @@ test "a station is told of new flows, even if its periods keep their lengths, pe
   expect state.timeline("works") == shown
 }
 
+test "a backlog that outlasts the forecast isn't news each time that the forecast reaches further" {
+  // A day's stop at slow takes 99 days to drain.
+  var state = planned(Network([
+    ("slow", Station { capacity: 900_000, pump_rate: 100, inflow: [99], pumps_to: "works" }),
+    ("works", Station { capacity: 900, pump_rate: 600, inflow: [100], pumps_to: none }),
+    ("island", Station { capacity: 500, pump_rate: 50, inflow: [10], pumps_to: none }),
+  ]))
+  expect post(edit state, "stop", stop("slow", 0, day), 0) == ["works"]
+  expect post(edit state, "elsewhere", stop("island", 5, 10), 5).is_empty()
+  expect refresh(edit state, 40 * day).is_empty()
+
+  expect state.live_notice("works", 100 * day - 1)?.revision.number == 1
+  expect state.live_notice("works", 100 * day) is none
+    and state.live_notice("slow", 40 * day) is none
+}
+
 // The worst that can happen: an operator relies on a notice, or on having none, and is wrong.
 test "after any posts, each inbox agrees with a forecast made from scratch" (
   stations: [StationSketch; 5],

@@ -22,6 +22,11 @@ const max_search_work = 25_000_000
 pub fn earliest(now: Minute) -> Minute { now - days_back * minutes.per_day }
 pub fn latest(now: Minute) -> Minute { now + days_ahead * minutes.per_day }
 
+// Where a forecast stops, given what was settled when it was made.
+fn horizon(settled: Snapshot) -> Minute {
+  settled.minute + (days_back + days_ahead + days_to_drain) * minutes.per_day
+}
+
 // The network and the posts after a change, and the forecast from before it.
 pub data Replay {
   revision: Revision,
@@ -41,9 +46,16 @@ fn Replay.now(self) -> Minute { @revision.at }
 pub fn Replay.run(self) -> Outcome {
   outages = @posts.map(((_, outage)) => outage)
   settled = @start.run(@network, outages, earliest(@now()))
-  fork = settled.run(@network, outages, @changed_period()?.from else settled.minute)
-  end = @run_ahead(fork, outages)
-  hidden = @hidden_changes(fork, end)
+
+  // The run pauses where the change begins, and where the last forecast stopped.
+  old_horizon = horizon(@start)
+  fork =
+    settled.run(@network, outages, min(@changed_period()?.from else settled.minute, old_horizon))
+  as_far = fork.run(@network, outages, old_horizon)
+  end = as_far.run(@network, outages, horizon(settled))
+
+  alike = as_far.stations.keys().filter(id => as_far.timeline(id).ahead_of(@now()) == @told(id))
+  hidden = @hidden_changes(fork, alike, end.minute)
 
   unsettled = @posts.filter(((_, outage)) => outage.until > settled.minute)
   var search = Search(@network, settled, unsettled, max_search_work)
@@ -54,6 +66,7 @@ pub fn Replay.run(self) -> Outcome {
       before: @told(id),
       after,
       has_hidden_change: hidden.has(id),
+      only_reaches_further: alike.has(id) and @told(id).has_each_kind_in(after),
       is_own_doing: @changed_period()?.station == id and @is_own_doing(settled, id, after),
     }
 
@@ -84,14 +97,16 @@ fn Replay.changed_period(self) -> Outage? {
   }
 }
 
-// Returns the stations whose flows the post changes, though their timelines are the same. That
-// happens when liters move from one minute to another within a period.
-fn Replay.hidden_changes(self, fork: Snapshot, end: Snapshot) -> Set<StationId> {
+// Of the stations whose timelines are `alike`, returns those whose flows the post changes all the
+// same. That happens when liters move from one minute to another within a period.
+fn Replay.hidden_changes(
+  self,
+  fork: Snapshot,
+  alike: [StationId],
+  until: Minute,
+) -> Set<StationId> {
   period = @changed_period() else return Set()
-  suspects = end.stations.keys().filter(id => {
-    told = @told(id)
-    not told.is_normal() and told == end.timeline(id).ahead_of(@now())
-  })
+  suspects = alike.filter(id => not @told(id).is_normal())
 
   // Before the change or after it, whichever is without that period.
   var others = @posts.filter(((id, _)) => @revision.reason.post_id() != id).map(post => post.1)
@@ -99,15 +114,12 @@ fn Replay.hidden_changes(self, fork: Snapshot, end: Snapshot) -> Set<StationId> 
     others.push(Outage { ..was, until: period.from })
   }
 
-  fork.changed_by(period, @network, others, suspects, @now(), end.minute)
-}
-
-fn Replay.run_ahead(self, settled: Snapshot, outages: [Outage]) -> Snapshot {
-  settled.run(@network, outages, latest(@now()) + days_to_drain * minutes.per_day)
+  fork.changed_by(period, @network, others, suspects, @now(), until)
 }
 
 // Whether the station would have the same forecast without its neighbors' posts.
 fn Replay.is_own_doing(self, settled: Snapshot, station: StationId, ahead: Timeline) -> Bool {
   own = @posts.map(((_, outage)) => outage).filter(outage => outage.station == station)
-  own.size == @posts.size or @run_ahead(settled, own).timeline(station).ahead_of(@now()) == ahead
+  own.size == @posts.size
+    or settled.run(@network, own, horizon(settled)).timeline(station).ahead_of(@now()) == ahead
 }

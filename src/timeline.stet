@@ -98,12 +98,19 @@ pub fn Timeline.minutes_to_fill(self) -> Int? {
 
 pub fn Timeline.is_normal(self) -> Bool { self == Timeline {} }
 
-// Returns when the last spell ends, or none if there aren't any.
-pub fn Timeline.end(self) -> Minute? {
+fn Timeline.kinds(self) -> [List<Spell>; 7] {
   Timeline { holds, paced_releases, storing, full, overflows, surges, lulls } = self
-  kinds = [holds, paced_releases, storing, full, overflows, surges, lulls]
-  kinds.filter_map(spells => spells.last()?.until).max()
+  [holds, paced_releases, storing, full, overflows, surges, lulls]
 }
+
+// Whether it has a hold if `other` does, a surge if `other` does, and so on.
+pub fn Timeline.has_each_kind_in(self, other: Timeline) -> Bool {
+  (ours, theirs) = (@kinds(), other.kinds())
+  every at in 0..ours.size { theirs[at].is_empty() or not ours[at].is_empty() }
+}
+
+// Returns when the last spell ends, or none if there aren't any.
+pub fn Timeline.end(self) -> Minute? { @kinds().filter_map(spells => spells.last()?.until).max() }
 
 pub fn Timeline.overflows_at(self, minute: Minute) -> Bool {
   @overflows.any(spell => spell.from <= minute < spell.until)
