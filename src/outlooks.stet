@@ -7,7 +7,7 @@ import ./forecast { Outage, Progress, Snapshot }
 import ./minutes { Minute }
 import ./network { Network, StationId }
 import ./notices { Notice, Reason, Revision }
-import ./replay { Outcome, Replay }
+import ./replay { Outcome, Replay, Window }
 import ./state { database, Outlook, State }
 
 // For the routes that call `publish`.
@@ -34,7 +34,7 @@ pub fn publish(
       // A refusal is left to the write, since a repeated request has to get its first response.
       // allow(lost-edit): this is the rehearsal.
       make_edit(edit draft, now) catch _ { return none }
-      some(prepare(state, draft, reason, now))
+      some(prepare(state, draft, reason, now, Window {}))
     })
 
     rehearsed = request.compute(() => Frozen.of(prepared.map(it => it.run())))
@@ -54,12 +54,13 @@ pub fn publish(
 fn busy() -> error.Error { error.new(503, code: "busy") }
 
 // `edited` is `saved` with the edit, so its outlooks are still those from before it.
-fn prepare(saved: State, edited: State, reason: Reason, now: Minute) -> Replay {
-  start = last_settled(saved, now)
+fn prepare(saved: State, edited: State, reason: Reason, now: Minute, window: Window) -> Replay {
+  start = last_settled(saved, now, window)
   Replay {
     revision: Revision { number: saved.last_revision + 1, at: now, reason },
     old_outage: outage_of(saved, reason),
     new_outage: outage_of(edited, reason),
+    window,
     network: Network(edited.stations.all().to_list()) catch _ {
       panic("the saved network is invalid")
     },
@@ -74,9 +75,9 @@ fn outage_of(state: State, reason: Reason) -> Outage? {
   if post.is_withdrawn { none } else { post.outage }
 }
 
-fn last_settled(state: State, now: Minute) -> Snapshot {
+fn last_settled(state: State, now: Minute, window: Window) -> Snapshot {
   // The clock was far ahead, and has been put right. What was settled then hasn't happened yet.
-  if state.settled_until > now { return Snapshot { minute: replay.earliest(now) } }
+  if state.settled_until > now { return Snapshot { minute: now - window.back } }
 
   stations = Map.of(state.outlooks.all().to_list(), ((id, outlook)) => (id, outlook.settled))
   Snapshot { minute: state.settled_until, stations }

@@ -1,4 +1,5 @@
 import ./forecast { Outage }
+import ./history { History, Step }
 import ./network { Station }
 import ./plain { Diary }
 import ./samples { Few, OutageSketch, StationSketch, network_of, outages_of, stop, town }
@@ -23,7 +24,7 @@ fn change(
 ) -> List<StationId> {
   saved = copy state
   make_edit(edit state)
-  outcome = prepare(saved, state, reason, now).run()
+  outcome = prepare(saved, state, reason, now, Window {}).run()
   apply(edit state, outcome)
 }
 
@@ -32,7 +33,7 @@ fn refresh(edit state: State, now: Minute) -> List<StationId> {
 }
 
 fn post(edit state: State, id: Str, outage: Outage, now: Minute) -> List<StationId> {
-  change(edit state, :posted(id), now, it => it.posts.insert(id, Post {
+  change(edit state, :posted(id), now, it => it.posts.put(id, Post {
     outage,
     note: "",
     posted_by: "",
@@ -178,4 +179,46 @@ fn flows_ahead(
   now: Minute,
 ) -> List<(Minute, flow.Flow)> {
   Diary { minute: 0 }.run(net, outages, 60 * day).since(station, now)
+}
+
+// Takes each step on the saved state and on a plain history, and checks the one against the other.
+fn follow(start: History, steps: [Step]) {
+  var history = copy start, state = planned(start.network())
+  _ = apply(edit state, prepare(state, state, :network_changed, start.now, start.window).run())
+  for step in steps {
+    (earlier, saved) = (copy history, copy state)
+    if history.take_step(step) is some(reason) {
+      history.write_to(edit state)
+      notified = apply(edit state, prepare(saved, state, reason, history.now, history.window).run())
+      history.expect_change(earlier, reason, saved, state, notified)
+    }
+
+    history.expect_inboxes(state)
+
+    // Everyone acknowledges at once, so that each change has something to clear.
+    for (station, found) in state.notices.all().to_list() {
+      var notice = found
+      notice.acknowledge(notice.revision.number, "ann", history.now)
+      state.notices.put(station, notice)
+    }
+  }
+}
+
+test "through any changes and waits, each station is told what a plain run finds" (
+  stations: [StationSketch; 5],
+  first: [OutageSketch; 2],
+  steps: [Step; 12],
+) {
+  // Here a post is settled after two hours, and a backlog often outlasts the forecast.
+  start = History(stations, Window { back: 120, ahead: 260 }, tick: 13)
+  follow(start, first.map(it => Step.post(it)) + steps)
+}
+
+test "the same holds as days pass, with the real week and horizon" (
+  stations: [StationSketch; 5],
+  first: OutageSketch,
+  steps: [Step; 4],
+) {
+  set_time_limit(120s)
+  follow(History(stations, Window {}, tick: 13 * 60 + 7), [Step.post(first)] + steps)
 }

@@ -22,9 +22,16 @@ const max_search_work = 25_000_000
 pub fn earliest(now: Minute) -> Minute { now - days_back * minutes.per_day }
 pub fn latest(now: Minute) -> Minute { now + days_ahead * minutes.per_day }
 
+// The minutes that a replay covers, on either side of now. Tests pass a short one, so that they
+// often reach its ends.
+pub data Window {
+  back: Int = days_back * minutes.per_day,
+  ahead: Int = (days_ahead + days_to_drain) * minutes.per_day,
+}
+
 // Where a forecast stops, given what was settled when it was made.
-fn horizon(settled: Snapshot) -> Minute {
-  settled.minute + (days_back + days_ahead + days_to_drain) * minutes.per_day
+fn Replay.horizon(self, settled: Snapshot) -> Minute {
+  settled.minute + @window.back + @window.ahead
 }
 
 // The network and the posts after a change, and the forecast from before it.
@@ -32,6 +39,7 @@ pub data Replay {
   revision: Revision,
   old_outage: Outage?,  // The post that has changed, as it was. A new one has none.
   new_outage: Outage?,  // A withdrawn one has none.
+  window: Window,
   network: Network,
   posts: List<(Text, Outage)>,
   start: Snapshot,
@@ -45,14 +53,14 @@ fn Replay.now(self) -> Minute { @revision.at }
 
 pub fn Replay.run(self) -> Outcome {
   outages = @posts.map(((_, outage)) => outage)
-  settled = @start.run(@network, outages, earliest(@now()))
+  settled = @start.run(@network, outages, @now() - @window.back)
 
   // The run pauses where the change begins, and where the last forecast stopped.
-  old_horizon = horizon(@start)
+  old_horizon = @horizon(@start)
   fork =
     settled.run(@network, outages, min(@changed_period()?.from else settled.minute, old_horizon))
   as_far = fork.run(@network, outages, old_horizon)
-  end = as_far.run(@network, outages, horizon(settled))
+  end = as_far.run(@network, outages, @horizon(settled))
 
   alike = as_far.stations.keys().filter(id => as_far.timeline(id).ahead_of(@now()) == @told(id))
   hidden = @hidden_changes(fork, alike, end.minute)
@@ -121,5 +129,5 @@ fn Replay.hidden_changes(
 fn Replay.is_own_doing(self, settled: Snapshot, station: StationId, ahead: Timeline) -> Bool {
   own = @posts.map(((_, outage)) => outage).filter(outage => outage.station == station)
   own.size == @posts.size
-    or settled.run(@network, own, horizon(settled)).timeline(station).ahead_of(@now()) == ahead
+    or settled.run(@network, own, @horizon(settled)).timeline(station).ahead_of(@now()) == ahead
 }

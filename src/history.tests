@@ -1,0 +1,236 @@
+// What has been posted and planned, and what each station should have been told about it. The
+// forecasts come from `plain`, which starts afresh from the last new network and settles nothing.
+import ./forecast { Outage }
+import ./minutes { Minute }
+import ./network { Network, StationId }
+import ./notices { Reason, Warning }
+import ./plain { Diary }
+import ./replay { Window }
+import ./samples { Few, OutageSketch, StationSketch, network_of }
+import ./state { Post, State }
+import ./timeline { Spell, Timeline }
+
+pub type Step =
+  | post(OutageSketch)
+  | move_end(post: Few, length: Few)
+  | withdraw(post: Few)
+  | replan(station: Few, sketch: StationSketch)
+  | remove_or_restore_s0
+  | wait(Few)
+
+pub data History {
+  window: Window,
+  tick: Int,  // the minutes in one unit of a step's times
+  now: Minute,
+  changed_at: Minute,
+  stations: [StationSketch; 5],
+  has_s0: Bool = true,
+  posts: Map<Text, Post> = Map(),
+  base: Diary = Diary { minute: 0 },   // what happened under earlier networks
+  diary: Diary = Diary { minute: 0 },  // up to the horizon of the last change
+}
+
+pub fn History.new(stations: [StationSketch; 5], window: Window, tick: Int) -> History {
+  now = 30 * minutes.per_day - 100
+  History { window, tick, now, changed_at: now, stations }
+}
+
+pub fn History.network(self) -> Network {
+  kept = network_of(@stations).nodes.filter(node => @has_s0 or node.id != "s0")
+  Network(kept.map(node => (node.id, node.station)))
+}
+
+fn History.live_posts(self) -> List<(Text, Outage)> {
+  @posts.filter_map((id, post) => if post.is_withdrawn { none } else { (id, post.outage) })
+}
+
+fn History.run(self, until: Minute) -> Diary {
+  @base.run(@network(), @live_posts().map(post => post.1), until)
+}
+
+// Returns none if nothing is saved, which includes a step that the routes would refuse.
+pub fn History.take_step(edit self, step: Step) -> Reason? {
+  earliest = @now - @window.back
+  reason: Reason = match step {
+    :wait(ticks) => {
+      @now += 1 + ticks * ticks * @tick / 4
+      return none
+    }
+    :post(sketch) => {
+      (id, station) = ("{@posts.size}", "s{4 - sketch.station % 5}")
+      if station == "s0" and not @has_s0 { return none }
+      from = @now + [0, 1, -1, 2, 4, -3, 6, 9, -6, -9][sketch.from] * @tick
+      until = from + (1 + sketch.length * sketch.length / 5) * @tick
+      outage = Outage { station, from, until: min(until, @latest()), pump_rate: sketch.pump_rate }
+      @posts[id] = Post { outage, note: "", posted_by: "" }
+      :posted(id)
+    }
+    :move_end(which, length) => {
+      (id, outage) = try @pick(which)
+      until = min(outage.from + 1 + length * 3 * @tick, @latest())
+      if min(until, outage.until) <= earliest { return none }
+      @posts[id] = Post { outage: Outage { ..outage, until }, note: "", posted_by: "" }
+      :rescheduled(id)
+    }
+    :withdraw(which) => {
+      (id, outage) = try @pick(which)
+      if outage.from < earliest { return none }
+      @posts[id] = Post { outage, note: "", posted_by: "", is_withdrawn: true }
+      :withdrawn(id)
+    }
+    :replan(at, sketch) => {
+      @base = @run(@changed_at - @window.back)
+      @stations[4 - at % 5] = sketch
+      :network_changed
+    }
+    :remove_or_restore_s0 => {
+      if @live_posts().any(((_, it)) => it.station == "s0" and it.until > @now) { return none }
+      @base = @run(@changed_at - @window.back)
+      @has_s0 = not @has_s0
+      :network_changed
+    }
+  }
+
+  @changed_at = @now
+  @diary = @run(@now + @window.ahead)
+  reason
+}
+
+fn History.latest(self) -> Minute { @now + @window.ahead - @tick }
+
+// Counts back from the newest post.
+fn History.pick(self, which: Few) -> (Text, Outage)? {
+  posts = @live_posts().filter(((_, it)) => @has_s0 or it.station != "s0")
+  if posts.is_empty() { none } else { posts[posts.size - 1 - which % posts.size] }
+}
+
+// Makes the edit that a route would.
+pub fn History.write_to(self, edit state: State) {
+  state.stations.clear()
+  for node in @network().nodes { state.stations.insert(node.id, node.station) }
+  for id, post in @posts { state.posts.put(id, post) }
+}
+
+// Rule 1: no liter is gained or lost where the past is settled, or in what's forecast from there.
+pub fn History.expect_inboxes(self, state: State) {
+  for node in @network().nodes {
+    readings = @diary.at(node.id)
+    outlook = state.outlooks.get(node.id) else panic("a station has no outlook")
+    level = readings.first_where(it => it.minute == state.settled_until)?.began_with else 0
+    expect outlook.settled.stored == level
+
+    ahead = plain.periods(readings, @now)
+    expect outlook.timeline.ahead_of(@now) == ahead
+
+    // A notice lasts until the flows are back to normal, unless it was an all-clear before that.
+    if state.notices.has(node.id) and not ahead.is_normal() {
+      expect state.live_notice(node.id, @now) is not none
+    }
+  }
+
+  expect state.notices.all().keys().all(station => state.stations.has(station))
+}
+
+// Rules 4 and 5, for the change that led from `earlier` and `saved` to this and `state`.
+pub fn History.expect_change(
+  self,
+  earlier: History,
+  reason: Reason,
+  saved: State,
+  state: State,
+  notified: [StationId],
+) {
+  unchanged = earlier.run(@diary.minute)
+  poster = @posts.get(reason.post_id() else "")?.outage.station
+  settled = @run(@now - @window.back)
+
+  for node in @network().nodes {
+    id = node.id
+    (told, ahead) = (plain.periods(earlier.diary.at(id), @now), plain.periods(@diary.at(id), @now))
+    (had, has) = (saved.live_notice(id, @now), state.notices.get(id))
+    is_open = had is not none and not told.is_normal()
+
+    // Trouble that was only ever beyond the horizon needs no all-clear.
+    is_news = if poster is none {
+      told != plain.periods(@diary.at(id).filter(it => it.minute < earlier.diary.minute), @now)
+    } else {
+      unchanged.since(id, @now) != @diary.since(id, @now)
+        and not (told.is_normal() and ahead.is_normal())
+    }
+
+    if is_news and not notified.has(id) {
+      own = @live_posts().map(post => post.1).filter(outage => outage.station == id)
+      alone = settled.run(@network(), own, @diary.minute)
+      expect poster == id and not is_open and plain.periods(alone.at(id), @now) == ahead
+    }
+
+    began = min(first_minute(told, @now), first_minute(ahead, @now))
+    is_same = unchanged.at(id).filter(it => it.minute >= began - 1)
+      == @diary.at(id).filter(it => it.minute >= began - 1)
+    if is_same and kinds(ahead).all(kind => kinds(told).has(kind)) { expect not notified.has(id) }
+
+    expect notified.has(id) == (has?.revision.number == state.last_revision)
+    if is_open { expect has is not none }
+    if has is not some(notice) { continue }
+    if not notified.has(id) {
+      expect had?.revision == notice.revision and had?.warnings == notice.warnings
+    }
+
+    // The worst case: the next overflow is sooner than the one that they agreed to.
+    if first_overflow(@diary, id, @now) is some(next)
+        and next < (first_overflow(earlier.diary, id, @now) else next + 1) {
+      expect notice.acknowledgment is none
+    }
+
+    expected = told.overflows.flat_map(it => List.filled_by(it.until - it.from, n => it.from + n))
+    if ahead.overflows.first_where(spell => not expected.has(spell.from)) is some(overflow) {
+      warning = notice.warnings[0]
+      expect notice.acknowledgment is none and warning.revision == state.last_revision
+      expect warning.overflow == overflow
+      expect warning.was == expected.filter(minute => minute > overflow.from).min()
+      @expect_causes(settled, id, warning, reason)
+    } else {
+      expect notice.warnings.all(warning => warning.revision < state.last_revision)
+      if is_open { expect notice.acknowledgment == had?.acknowledgment }
+      if notified.has(id) and not is_open { expect notice.acknowledgment is none }
+    }
+  }
+}
+
+// The posts that are named cause the overflow, and each is needed, but for the one that changed.
+fn History.expect_causes(
+  self,
+  settled: Diary,
+  station: StationId,
+  warning: Warning,
+  reason: Reason,
+) {
+  named = @live_posts().filter(((id, _)) => warning.causes.post_ids.has(id))
+  expect warning.causes.is_minimal and named.size == warning.causes.post_ids.size
+  if reason is :posted(id) | :rescheduled(id) { expect warning.causes.post_ids.has(id) }
+
+  minute = max(warning.overflow.from, settled.minute)
+  for left_out in [""] + warning.causes.post_ids.filter(id => reason.post_id() != id) {
+    others = named.filter(post => post.0 != left_out).map(post => post.1)
+    diary = settled.run(@network(), others, minute + 1)
+    expect (first_overflow(diary, station, minute) == minute) == (left_out == "")
+  }
+}
+
+fn first_overflow(diary: Diary, station: StationId, now: Minute) -> Minute? {
+  diary.at(station).first_where(it => it.minute >= now and it.is_overflow())?.minute
+}
+
+fn lists(timeline: Timeline) -> [List<Spell>; 7] {
+  Timeline { holds, paced_releases, storing, full, overflows, surges, lulls } = timeline
+  [holds, paced_releases, storing, full, overflows, surges, lulls]
+}
+
+fn kinds(timeline: Timeline) -> List<Int> {
+  List.filled_by(7, at => at).filter(at => not lists(timeline)[at].is_empty())
+}
+
+// When the oldest period that's under way began, or else `now`.
+fn first_minute(timeline: Timeline, now: Minute) -> Minute {
+  min(lists(timeline).filter_map(spells => spells.first()?.from).min() else now, now)
+}
