@@ -39,9 +39,26 @@ pub fn Search.new(
 // The station has to have an overflow that begins at `from` under all of the posts. The post that
 // has just changed is always named, since it's what made the difference.
 pub fn Search.causes(edit self, station: StationId, from: Minute, changed: Text?) -> Causes {
+  claim every post in old @posts {
+    if changed == post.0 { result.post_ids.has(post.0) }
+  }
+
+  // Any other post that's named had begun by then.
+  claim every id in result.post_ids {
+    any post in old @posts {
+      post.0 == id and (changed == id or post.1.from <= max(from, old @start.minute))
+    }
+  }
+
   minute = max(from, @start.minute)  // What's before the start can't be run again.
   var named = List<Int>(), suspects = List<Int>()
   for at, (id, outage) in @posts {
+    invariant every done in 0..at {
+      if changed == @posts[done].0 { named.has(done) }
+    }
+
+    invariant every n in named { 0 <= n < at and changed == @posts[n].0 }
+
     if changed == id { named.push(at) } else if outage.from <= minute { suspects.push(at) }
   }
 
@@ -49,6 +66,8 @@ pub fn Search.causes(edit self, station: StationId, from: Minute, changed: Text?
   // downstream, so leaving out one post may free another, and the last round is repeated.
   var group = suspects.size, is_minimal = true
   while group > 0 and is_minimal {
+    invariant every n in suspects { 0 <= n < @posts.size and @posts[n].1.from <= minute }
+
     count_before = suspects.size
     var at = 0
     while at < suspects.size and is_minimal {

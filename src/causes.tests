@@ -1,4 +1,5 @@
-import ./samples { OutageSketch, StationSketch, network_of, outages_of, stop, town }
+import ./plain { Diary }
+import ./samples { Few, OutageSketch, StationSketch, network_of, outages_of, stop, town }
 
 const start = Snapshot { minute: 0 }
 
@@ -51,6 +52,40 @@ test "the posts that are named cause the overflow, and each is needed" (
     for at in 0..named.size {
       others = named[..at] + named[at + 1..]
       expect not start.run(net, others, 400).timeline(station).overflows_at(minute)
+    }
+  }
+}
+
+// As a change calls it: from a settled past, with the post that changed, and with limited work.
+test "the post that changed is named, with enough others, and each of those is needed" (
+  stations: [StationSketch; 5],
+  sketches: [OutageSketch; 6],
+  which: Few,
+  settled_at: u8,
+  max_work: u16,
+) {
+  (net, outages) = (network_of(stations), outages_of(sketches))
+  posts = List.filled_by(outages.size, at => ("{at}", outages[at]))
+  changed = "{which % 7}"  // The last one has been withdrawn, so it isn't among them.
+  settled = start.run(net, outages, settled_at / 2)
+  plain_start = Diary { minute: 0 }.run(net, outages, settled.minute)
+
+  for work in [Int(max_work), 1_000_000_000] {
+    var search = Search(net, settled, posts, work)
+    for station, progress in settled.run(net, outages, 400).stations {
+      for overflow in progress.timeline.ahead_of(settled.minute).overflows {
+        found = search.causes(station, overflow.from, changed)
+        expect found.post_ids.has(changed) == (changed != "6")
+        expect found.is_minimal or work == max_work
+
+        minute = max(overflow.from, settled.minute)
+        others = if found.is_minimal { found.post_ids.filter(id => id != changed) } else { [] }
+        for left_out in [""] + others {
+          named = posts.filter(((id, _)) => found.post_ids.has(id) and id != left_out)
+          last = plain_start.run(net, named.map(post => post.1), minute + 1).at(station).last()
+          expect (last is some(it) and it.minute == minute and it.is_overflow()) == (left_out == "")
+        }
+      }
     }
   }
 }

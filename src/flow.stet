@@ -99,7 +99,6 @@ fn move(basins: [Basin], allowed: [Allowance]) -> List<Flow> {
       }
     }
 
-    proof feeders_come_first(at, basins, allowed, basins.size)
     present = basin.stored + basin.inflow + received[at]
     pumped = min(min(allowed[at].liters, basin.pump_limit), present)
     stored = min(present - pumped, basin.capacity)

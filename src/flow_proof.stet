@@ -100,14 +100,6 @@ spec fn follows(basins: [Basin], allowed: [Allowance], at: Int, flow: Flow) -> B
     and flow.received == allowed_to(at, basins, allowed, 0, basins.size)
 }
 
-proof fn feeders_come_first(target: Int, basins: [Basin], allowed: [Allowance], until: Int) {
-  require 0 <= target <= until <= basins.size
-  require every at in target..basins.size { not feeds(basins[at], target) }
-  claim if allowed.size == basins.size {
-    allowed_to(target, basins, allowed, 0, until) == allowed_to(target, basins, allowed, 0, target)
-  }
-}
-
 proof fn later_demands_are_ignored(basins: [Basin], a: [Demand], b: [Demand], at: Int) {
   require a.size == b.size, 0 <= at <= a.size, every done in 0..at { a[done] == b[done] }
   claim every target: Int {

@@ -46,10 +46,35 @@ pub fn Shift.brought_forward(self) -> Spell? {
   @after.overflows.first_where(spell => not @before.overflows_at(spell.from))
 }
 
+spec fn Shift.is_surprise(self, new: Spell) -> Bool {
+  every expected in @before.overflows { new.from < expected.from or new.from >= expected.until }
+}
+
 spec fn Shift.has_surprise(self) -> Bool {
-  any new in @after.overflows {
-    every expected in @before.overflows { new.from < expected.from or new.from >= expected.until }
+  any new in @after.overflows { @is_surprise(new) }
+}
+
+spec fn in_order(spells: [Spell]) -> Bool {
+  every later in 0..spells.size {
+    every at in 0..later { spells[at].from <= spells[later].from }
   }
+}
+
+spec fn Shift.is_first_surprise(self, overflow: Spell) -> Bool {
+  @is_surprise(overflow)
+    and if in_order(@after.overflows) {
+      every new in @after.overflows { new.from >= overflow.from or not @is_surprise(new) }
+    }
+}
+
+// Whether `was` is when the first overflow after `minute` had been expected, or none if none was.
+spec fn Shift.is_next_expected(self, was: Minute?, minute: Minute) -> Bool {
+  next = was else return every told in @before.overflows { told.from <= minute }
+  next > minute
+    and (any told in @before.overflows { told.from == next })
+    and if in_order(@before.overflows) {
+      every told in @before.overflows { told.from <= minute or told.from >= next }
+    }
 }
 
 spec fn Shift.is_different(self) -> Bool {
@@ -80,11 +105,22 @@ pub fn revise(earlier: Notice?, shift: Shift, revision: Revision) -> Notice? {
     result?.acknowledgment == notice.acknowledgment
   }
 
-  // The notice then has a warning about that overflow.
+  // The notice then has a warning about the first such overflow, with the causes that were found.
   claim if shift.before != shift.after and shift.has_surprise() and result is some(notice) {
     notice.warnings.first() is some(warning)
       and warning.revision == revision.number
       and shift.after.overflows.has(warning.overflow)
+      and shift.is_first_surprise(warning.overflow)
+      and shift.is_next_expected(warning.was, warning.overflow.from)
+      and warning.causes == shift.causes
+  }
+
+  // No other warning is made up or altered.
+  claim if result is some(notice) {
+    every at in 0..notice.warnings.size {
+      (at == 0 and shift.has_surprise())
+        or (earlier is some(old_notice) and old_notice.warnings.has(notice.warnings[at]))
+    }
   }
 
   // Nobody counts as having agreed to an overflow that's sooner than any they were told of.

@@ -100,6 +100,7 @@ test "a station is told of new flows, even if its periods keep their lengths, pe
   expect post(edit state, "second", stop("small", 300, 310), 0) == ["works"]
   expect move_end(edit state, "second", 315, 0) == ["works"]
   expect move_end(edit state, "second", 315, 0).is_empty()
+  expect move_end(edit state, "second", 305, 0) == ["works"]
   expect withdraw(edit state, "second", 0) == ["works"]
 
   // It's only news while some of it is still to come.
