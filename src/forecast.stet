@@ -108,6 +108,34 @@ fn Run.set_conditions(
   outages: [(Int, Outage)],
   until: Minute,
 ) -> Minute {
+  require @basins.size == network.nodes.size
+  claim @basins.size == network.nodes.size
+  claim result <= until and (result > @minute or until <= @minute)
+  claim every at in 0..network.nodes.size {
+    @basins[at].stored == (old @basins)[at].stored
+      and @basins[at].pump_limit <= network.nodes[at].station.pump_rate
+  }
+
+  // Until then, no pump may do more than its outages allow.
+  claim every (at, outage) in outages {
+    every minute in @minute..result {
+      if outage.from <= minute < outage.until {
+        @basins.get(at) is some(basin) and basin.pump_limit <= outage.pump_rate
+      }
+    }
+  }
+
+  // Nor is one slowed unless an outage covers all of that time.
+  claim every at in 0..network.nodes.size {
+    @basins[at].pump_limit == network.nodes[at].station.pump_rate
+      or any (position, outage) in outages {
+        position == at
+          and outage.pump_rate == @basins[at].pump_limit
+          and outage.from <= @minute
+          and result <= outage.until
+      }
+  }
+
   hour = minutes.hour_of_day(@minute)
   for at, node in network.nodes {
     @basins[at].inflow = node.station.inflow_in(hour)
