@@ -66,7 +66,7 @@ pub State is saved_state.Stored {
   // The routes refuse these changes themselves. The rules are for the day that one forgets.
   fn rules(before: State, after: State, edit tx: Tx) {
     // A new table won't compile until it's listed here.
-    State { stations, operators, posts, outlooks: _, settled_until: _, notices, last_revision: _ } =
+    State { stations, operators, posts, outlooks: _, settled_until: _, notices, last_revision } =
       after
 
     is_planner = tx.role >= planner_role
@@ -92,5 +92,14 @@ pub State is saved_state.Stored {
     })
 
     tx.guard_rule("only a station's operators acknowledge for it", own_acknowledgments)
+
+    kept_posts = posts.all_changes(before.posts, (_, _, later) => later is not none)
+    tx.guard_rule("a post is never removed", kept_posts)
+
+    // Only `outlooks.apply` counts a revision, as it saves the forecasts and their notices.
+    is_unchanged = posts.all_changes(before.posts, (_, earlier, later) => earlier == later)
+      and stations.all_changes(before.stations, (_, earlier, later) => earlier == later)
+    is_published = is_unchanged or last_revision == before.last_revision + 1
+    tx.guard_rule("a post or a network is saved with a new forecast", is_published)
   }
 }

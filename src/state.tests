@@ -14,7 +14,7 @@ fn notice(acknowledgment: Acknowledgment?) -> Notice {
   }
 }
 
-fn is_allowed(user_id: Str, make_edit: fn(edit State)) -> Bool {
+fn is_allowed(user_id: Str, make_edit: fn(edit State), last_revision: Int = 1) -> Bool {
   var before = State {}
   before.stations.put("mill", Station { capacity: 9, pump_rate: 9, inflow: [1], pumps_to: none })
   before.operators.put("ann", Operator { name: "ann", stations: ["mill"] })
@@ -24,6 +24,7 @@ fn is_allowed(user_id: Str, make_edit: fn(edit State)) -> Bool {
   role = if user_id == "planner" { planner_role } else { 0 }
   var after = copy before, tx = saved_state.fake_tx(user_id, Moment.epoch(), role)
   make_edit(edit after)
+  after.last_revision = last_revision
   saved_state.run_rules(before, after, edit tx)
   tx.broken_rule is none
 }
@@ -40,6 +41,10 @@ test "only a station's operators post for it" {
   expect not is_allowed("ann", state => state.posts.put("second", post_at("hill")))
   expect not is_allowed("ann", state => state.posts.put("first", post_at("hill")))
   expect not is_allowed("bo", state => state.posts.remove("first"))
+  expect not is_allowed("bo", state => state.posts.put("first", Post {
+    ..post_at("mill"),
+    is_withdrawn: true,
+  }))
 }
 
 test "only a station's operators acknowledge for it" {
@@ -47,4 +52,19 @@ test "only a station's operators acknowledge for it" {
   expect is_allowed("ann", state => state.notices.put("mill", acknowledged))
   expect not is_allowed("bo", state => state.notices.put("mill", acknowledged))
   expect not is_allowed("planner", state => state.notices.put("mill", acknowledged))
+}
+
+test "a post is never removed, even by its own station" {
+  expect not is_allowed("ann", state => state.posts.remove("first"))
+}
+
+test "a post or a network is saved with a new forecast" {
+  withdrawn = Post { ..post_at("mill"), is_withdrawn: true }
+  revision = each(0, 1)
+  expect is_allowed("ann", state => state.posts.put("second", post_at("mill")), revision)
+    == (revision == 1)
+  expect is_allowed("ann", state => state.posts.put("first", withdrawn), revision)
+    == (revision == 1)
+  expect is_allowed("planner", state => state.stations.remove("mill"), revision) == (revision == 1)
+  expect is_allowed("planner", state => state.operators.remove("ann"), revision)
 }
