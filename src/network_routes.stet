@@ -60,8 +60,9 @@ fn record(planner: Staff<Text>, request: Request, new: NetworkJson) -> Response 
   outlooks.publish(
     request,
     planner,
+    planner.id,
     :network_changed,
-    (state, now) => replace_stations(edit state, stations, now),
+    (state, _, now) => replace_stations(edit state, stations, now),
     (state, _, _) => http.json_of(200, network_json(state)),
   )
 }

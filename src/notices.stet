@@ -105,6 +105,8 @@ pub fn revise(earlier: Notice?, shift: Shift, revision: Revision) -> Notice? {
     result?.acknowledgment == notice.acknowledgment
   }
 
+  claim result?.acknowledgment is none or result?.acknowledgment == earlier?.acknowledgment
+
   // The notice then has a warning about the first such overflow, with the causes that were found.
   claim if shift.before != shift.after and shift.has_surprise() and result is some(notice) {
     notice.warnings.first() is some(warning)

@@ -58,9 +58,10 @@ fn create(caller: SignedIn<Text>, request: Request, id: StationId, new: NewPost)
   outlooks.publish(
     request,
     caller,
+    caller.id,
     :posted(post_id),
-    (state, now) => {
-      operator = access.operator_of(state, caller.id, id)
+    (state, member_id, now) => {
+      operator = access.operator_of(state, member_id, id)
       outage = new_outage(state, id, new, now)
       if state.posts_ending_after(replay.earliest(now)).size >= max_open_posts {
         fail error.conflict("{max_open_posts} posts are open already", code: "too_many_posts")
@@ -79,9 +80,10 @@ fn reschedule(caller: SignedIn<Text>, request: Request, id: Str, new: NewEnd) ->
   outlooks.publish(
     request,
     caller,
+    caller.id,
     :rescheduled(id),
-    (state, now) => {
-      var post = own_post(state, caller.id, id)
+    (state, member_id, now) => {
+      var post = own_post(state, member_id, id)
       until = checked_end(new.ends_at, minutes.timestamp(post.outage.from).moment(), now)
       if min(post.outage.until, until) <= replay.earliest(now) { fail settled() }
 
@@ -97,9 +99,10 @@ fn withdraw(caller: SignedIn<Text>, request: Request, id: Str) -> Response {
   outlooks.publish(
     request,
     caller,
+    caller.id,
     :withdrawn(id),
-    (state, now) => {
-      post = own_post(state, caller.id, id)
+    (state, member_id, now) => {
+      post = own_post(state, member_id, id)
       if post.outage.from < replay.earliest(now) { fail settled() }
       state.posts.put(id, Post { ..post, is_withdrawn: true })
     },

@@ -14,7 +14,8 @@ import ./state { database, Outlook, State }
 pub const slow = http.Options { cpu: 30s, time_limit: 60s }
 
 // Makes an edit to the network or a post, and saves it along with the notices that follow from it.
-// `respond` is given the stations that got a notice, or had theirs revised.
+// `make_edit` is given the caller's id and the time. `respond` is given the stations that got a
+// notice, or had theirs revised.
 //
 // A large forecast takes longer than a change to the store may. So the edit is made twice: on a
 // copy, from which the forecast is worked out, and then for real. These calls take turns, so that
@@ -22,8 +23,9 @@ pub const slow = http.Options { cpu: 30s, time_limit: 60s }
 pub fn publish(
   request: Request,
   author: any Author,
+  member_id: Str,
   reason: Reason,
-  make_edit: pure fn(edit State, Minute) fails error.Error,
+  make_edit: pure fn(edit State, Str, Minute) fails error.Error,
   respond: pure fn(State, List<StationId>, Minute) -> Response fails error.Error,
 ) -> Response {
   response = slots.run_when_free("forecast", () => 1, 30s, () => {
@@ -33,13 +35,13 @@ pub fn publish(
 
       // A refusal is left to the write, since a repeated request has to get its first response.
       // allow(lost-edit): this is the rehearsal.
-      make_edit(edit draft, now) catch _ { return none }
+      make_edit(edit draft, member_id, now) catch _ { return none }
       some(prepare(state, draft, reason, now, Window {}))
     })
 
     rehearsed = request.compute(() => Frozen.of(prepared.map(it => it.run())))
-    database.write(request, author, (state, _) => {
-      make_edit(edit state, now)
+    database.write(request, author, (state, tx) => {
+      make_edit(edit state, tx.user_id, now)
       outcome = rehearsed.value else fail busy()
       if outcome.revision.number != state.last_revision + 1 { fail busy() }
 
@@ -85,21 +87,39 @@ fn last_settled(state: State, now: Minute, window: Window) -> Snapshot {
 
 // The notices are revised here, and not in the replay, since one may have been acknowledged since.
 fn apply(edit state: State, outcome: Outcome) -> List<StationId> {
+  // It acknowledges nothing.
+  claim every id: StationId {
+    if state.notices.row(id) is some(notice) { invents_nothing(old state, id, notice) }
+  }
+
   revision = outcome.revision
   state.last_revision = revision.number
 
   var kept = List<(StationId, Notice)>()
   for id, shift in outcome.shifts {
+    invariant every (station, notice) in kept { invents_nothing(old state, station, notice) }
+
     if notices.revise(state.live_notice(id, revision.at), shift, revision) is some(notice) {
       kept.push((id, notice))
     }
   }
 
   state.notices.clear()
-  for (id, notice) in kept { state.notices.insert(id, notice) }
+  for (id, notice) in kept {
+    invariant every station: StationId {
+      if state.notices.row(station) is some(saved) { invents_nothing(old state, station, saved) }
+    }
+
+    state.notices.insert(id, notice)
+  }
 
   save_outlooks(edit state, outcome)
   kept.filter(((_, notice)) => notice.revision == revision).map(((id, _)) => id).sorted()
+}
+
+spec fn invents_nothing(earlier: State, station: StationId, notice: Notice) -> Bool {
+  notice.acknowledgment is none
+    or notice.acknowledgment == earlier.notices.row(station)?.acknowledgment
 }
 
 fn save_outlooks(edit state: State, outcome: Outcome) {

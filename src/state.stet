@@ -63,7 +63,7 @@ pub fn State.live_notice(self, station: StationId, now: Minute) -> Notice? {
 pub State is saved_state.Stored {
   keeps_members = true
 
-  // The routes refuse these changes themselves. The rules are for the day that one forgets.
+  // The routes refuse these changes themselves, which is proved. Each is checked as well.
   fn rules(before: State, after: State, edit tx: Tx) {
     // A new table won't compile until it's listed here.
     State { stations, operators, posts, outlooks: _, settled_until: _, notices, last_revision } =
@@ -72,7 +72,9 @@ pub State is saved_state.Stored {
     is_planner = tx.role >= planner_role
     by_planner = stations.all_changes(before.stations, (_, _, _) => is_planner)
       and operators.all_changes(before.operators, (_, _, _) => is_planner)
-    tx.guard_rule("only a planner changes the network or its operators", by_planner)
+    kept_by_planner =
+      tx.keeps_rule("only a planner changes the network or its operators", by_planner)
+    proved require kept_by_planner
 
     own_posts = posts.all_old_rows(
       before.posts,
@@ -83,7 +85,8 @@ pub State is saved_state.Stored {
         post => post.outage.station,
         station => before.is_operator(tx.user_id, station),
       )
-    tx.guard_rule("only a station's operators post for it", own_posts)
+    kept_own_posts = tx.keeps_rule("only a station's operators post for it", own_posts)
+    proved require kept_own_posts
 
     own_acknowledgments = notices.all_changes(before.notices, (station, earlier, later) => {
       later?.acknowledgment is none
@@ -91,15 +94,20 @@ pub State is saved_state.Stored {
         or before.is_operator(tx.user_id, station)
     })
 
-    tx.guard_rule("only a station's operators acknowledge for it", own_acknowledgments)
+    kept_own_acknowledgments =
+      tx.keeps_rule("only a station's operators acknowledge for it", own_acknowledgments)
+    proved require kept_own_acknowledgments
 
-    kept_posts = posts.all_changes(before.posts, (_, _, later) => later is not none)
-    tx.guard_rule("a post is never removed", kept_posts)
+    none_removed = posts.all_changes(before.posts, (_, _, later) => later is not none)
+    kept_none_removed = tx.keeps_rule("a post is never removed", none_removed)
+    proved require kept_none_removed
 
     // Only `outlooks.apply` counts a revision, as it saves the forecasts and their notices.
     is_unchanged = posts.all_changes(before.posts, (_, earlier, later) => earlier == later)
       and stations.all_changes(before.stations, (_, earlier, later) => earlier == later)
     is_published = is_unchanged or last_revision == before.last_revision + 1
-    tx.guard_rule("a post or a network is saved with a new forecast", is_published)
+    kept_is_published =
+      tx.keeps_rule("a post or a network is saved with a new forecast", is_published)
+    proved require kept_is_published
   }
 }
