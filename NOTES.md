@@ -50,12 +50,14 @@ Notices
 - A station has one notice, which covers all posts and lasts until its flows are back to normal.
 - A post revises it if it changes the flows in any minute that's still to come, even where the listed
   periods stay the same. A change to the past only counts if it shows in a period that's under way.
+  A new network revises it if the listed periods change.
 - A station's own post opens no notice for it, unless a neighbor's post also shapes its forecast. It
   does revise one that's open.
 - If the trouble is called off, the notice stays, with `is_all_clear`, until it would have ended. New
   trouble then needs a new acknowledgment.
 - An overflow is brought forward if it begins at a time when none was expected. That includes a first
-  overflow and a second one, and one that's caused by a withdrawal, a new end or a new network.
+  overflow and a second one, and one that's caused by a withdrawal, a new end or a new network. So
+  is one that was thought to be over, and turns out to be still going on.
 - If a change brings several of a station's overflows forward, the warning is about the first. A
   warning stays until the next revision that finds its overflow over, gone or sooner still.
 - A warning names the post that changed, unless it was withdrawn, and just enough others to cause the
