@@ -57,7 +57,11 @@ pub fn Snapshot.changed_by(
   until: Minute,
 ) -> Set<StationId> {
   (fewer, more) = (place(network, outages), place(network, outages + [extra]))
-  watched = suspects.filter_map(id => network.nodes.find_where(node => node.id == id))
+
+  // An outage can't reach a station whose sewage leaves by another outlet.
+  outlet = network.outlet(extra.station)
+  watched =
+    suspects.filter(id => network.outlet(id) == outlet).filter_map(id => network.position(id))
 
   var same = copy watched, one = Run.new(network, self), other = Run.new(network, self)
   while one.minute < until and not same.is_empty() {

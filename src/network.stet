@@ -75,6 +75,16 @@ pub fn Network.new(stations: [(StationId, Station)]) -> Network {
   Network { nodes }
 }
 
+pub fn Network.position(self, id: StationId) -> Int? { @nodes.find_where(node => node.id == id) }
+
+// Returns the position of the last station that this one's sewage passes through.
+pub fn Network.outlet(self, id: StationId) -> Int? {
+  var at = try @position(id)
+  while @nodes[at].downstream is some(next) { at = next }
+
+  at
+}
+
 // Returns, for each station, the position of the one that it pumps to.
 fn find_links(stations: [(StationId, Station)]) -> List<Size?> {
   var positions = Map<Text, Size>()
