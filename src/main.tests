@@ -330,6 +330,31 @@ test "a station is told which posts combined to bring its overflow forward" with
   })
 }
 
+test "an overflow that's brought forward until it joins the one before is warned of"
+    with scenarios {
+  with_server(() => {
+    planner = plan_town()
+    (hill, works) = (operator(planner, "hill"), operator(planner, "works"))
+    _ = stop(works, "10:00", "11:35")
+    _ = stop(works, "11:35", "12:00")
+    _ = stop(works, "18:00", "20:00")
+    told = acknowledge(hill, "hill", revision(hill))
+    expect told.text_at("forecast.overflows.0.until") == at("12:00")
+    expect told.text_at("forecast.overflows.1.from") == at("19:30")
+
+    _ = stop(works, "12:00", "18:00")
+    inbox = hill.get("/inbox")
+    expect inbox.text_at("notices.0.status") == "unacknowledged"
+    expect inbox.int_at("notices.0.brought_forward.size") == 1
+
+    // It takes all four posts to join them.
+    warning = "notices.0.brought_forward.0"
+    expect inbox.text_at("{warning}.overflow_at") == at("11:30")
+    expect inbox.text_at("{warning}.was") == at("19:30")
+    expect inbox.int_at("{warning}.caused_by.size") == 4
+  })
+}
+
 fn end_at(client: TestClient, id: Str, time: Str) -> Reply {
   client.patch("/outages/{id}", json.object().put("ends_at", time).finish())
 }
