@@ -183,12 +183,20 @@ pub fn History.expect_change(
     }
 
     expected = told.overflows.flat_map(it => List.filled_by(it.until - it.from, n => it.from + n))
-    if ahead.overflows.first_where(spell => not expected.has(spell.from)) is some(overflow) {
+    starts = told.overflows.map(spell => spell.from)
+    sooner = ahead.overflows.first_where(spell => {
+      not expected.has(spell.from) or starts.any(start => spell.from < start < spell.until)
+    })
+
+    if sooner is some(overflow) {
       warning = notice.warnings[0]
       expect notice.acknowledgment is none and warning.revision == state.last_revision
       expect warning.overflow == overflow
-      expect warning.was == expected.filter(minute => minute > overflow.from).min()
-      @expect_causes(settled, id, warning, reason)
+      expect warning.was == starts.filter(start => start > overflow.from).min()
+
+      // Where two have joined, the causes have to close the gap between them.
+      last = if expected.has(overflow.from) and warning.was is some(was) { was - 1 } else { overflow.from }
+      @expect_causes(settled, id, warning, last, reason)
     } else {
       expect notice.warnings.all(warning => warning.revision < state.last_revision)
       if is_open { expect notice.acknowledgment == had?.acknowledgment }
@@ -197,23 +205,26 @@ pub fn History.expect_change(
   }
 }
 
-// The posts that are named cause the overflow, and each is needed, but for the one that changed.
+// The posts that are named cause the overflow, up to its minute `last`. Each is needed, but for the
+// one that changed.
 fn History.expect_causes(
   self,
   settled: Diary,
   station: StationId,
   warning: Warning,
+  last: Minute,
   reason: Reason,
 ) {
   named = @live_posts().filter(((id, _)) => warning.causes.post_ids.has(id))
   expect warning.causes.is_minimal and named.size == warning.causes.post_ids.size
   if reason is :posted(id) | :rescheduled(id) { expect warning.causes.post_ids.has(id) }
 
-  minute = max(warning.overflow.from, settled.minute)
+  (from, until) = (max(warning.overflow.from, settled.minute), max(last, settled.minute) + 1)
   for left_out in [""] + warning.causes.post_ids.filter(id => reason.post_id() != id) {
     others = named.filter(post => post.0 != left_out).map(post => post.1)
-    diary = settled.run(@network(), others, minute + 1)
-    expect (first_overflow(diary, station, minute) == minute) == (left_out == "")
+    readings = settled.run(@network(), others, until).at(station)
+    spilling = readings.count(it => it.minute >= from and it.is_overflow())
+    expect (spilling == until - from) == (left_out == "")
   }
 }
 

@@ -132,6 +132,13 @@ pub fn revise(earlier: Notice?, shift: Shift, revision: Revision) -> Notice? {
     }
   }
 
+  // Nor is the basin already spilling just before any time that they were told it would start to.
+  claim if shift.before != shift.after and result?.acknowledgment is not none {
+    every told in shift.before.overflows {
+      every new in shift.after.overflows { told.from <= new.from or told.from >= new.until }
+    }
+  }
+
   if shift.before == shift.after and not shift.has_hidden_change { return earlier }
 
   // If the trouble is called off, the notice stays as an all-clear until it would have ended.
