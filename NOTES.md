@@ -57,7 +57,8 @@ Notices
   trouble then needs a new acknowledgment.
 - An overflow is brought forward if it begins at a time when none was expected. That includes a first
   overflow and a second one, and one that's caused by a withdrawal, a new end or a new network. So
-  is one that was thought to be over, and turns out to be still going on.
+  is one that was thought to be over, and turns out to be still going on, and one that now joins the
+  one before it. The warning then gives the start of the two together.
 - If a change brings several of a station's overflows forward, the warning is about the first. A
   warning stays until the next revision that finds its overflow over, gone or sooner still.
 - A warning names the post that changed, unless it was withdrawn, and just enough others to cause the

@@ -36,9 +36,15 @@ pub fn Search.new(
   }
 }
 
-// The station has to have an overflow that begins at `from` under all of the posts. The post that
-// has just changed is always named, since it's what made the difference.
-pub fn Search.causes(edit self, station: StationId, from: Minute, changed: Text?) -> Causes {
+// The station has to overflow throughout `first..=last` under all of the posts. The post that has
+// just changed is always named, since it's what made the difference.
+pub fn Search.causes(
+  edit self,
+  station: StationId,
+  first: Minute,
+  last: Minute,
+  changed: Text?,
+) -> Causes {
   claim every post in old @posts {
     if changed == post.0 { result.post_ids.has(post.0) }
   }
@@ -46,11 +52,12 @@ pub fn Search.causes(edit self, station: StationId, from: Minute, changed: Text?
   // Any other post that's named had begun by then.
   claim every id in result.post_ids {
     any post in old @posts {
-      post.0 == id and (changed == id or post.1.from <= max(from, old @start.minute))
+      post.0 == id and (changed == id or post.1.from <= max(last, old @start.minute))
     }
   }
 
-  minute = max(from, @start.minute)  // What's before the start can't be run again.
+  // What's before the start can't be run again.
+  (from, through) = (max(first, @start.minute), max(last, @start.minute))
   var named = List<Int>(), suspects = List<Int>()
   for at, (id, outage) in @posts {
     invariant every done in 0..at {
@@ -59,20 +66,20 @@ pub fn Search.causes(edit self, station: StationId, from: Minute, changed: Text?
 
     invariant every n in named { 0 <= n < at and changed == @posts[n].0 }
 
-    if changed == id { named.push(at) } else if outage.from <= minute { suspects.push(at) }
+    if changed == id { named.push(at) } else if outage.from <= through { suspects.push(at) }
   }
 
   // Try leaving out all of them, then each half, and so on. An outage upstream can mask one
   // downstream, so leaving out one post may free another, and the last round is repeated.
   var group = suspects.size, is_minimal = true
   while group > 0 and is_minimal {
-    invariant every n in suspects { 0 <= n < @posts.size and @posts[n].1.from <= minute }
+    invariant every n in suspects { 0 <= n < @posts.size and @posts[n].1.from <= through }
 
     count_before = suspects.size
     var at = 0
     while at < suspects.size and is_minimal {
       rest = suspects[..at] + suspects[min(at + group, suspects.size)..]
-      match @overflows_with((copy named + rest).sorted(), station, minute) {
+      match @overflows_with((copy named + rest).sorted(), station, from, through) {
         some(true) => suspects = rest
         some(false) => at += group
         none => is_minimal = false
@@ -90,15 +97,16 @@ fn Search.overflows_with(
   edit self,
   chosen: List<Int>,
   station: StationId,
-  minute: Minute,
+  from: Minute,
+  through: Minute,
 ) -> Bool? {
   edit trial = @trials.get_or_insert_by(chosen, () => @start)
-  if trial.minute <= minute {
+  if trial.minute <= through {
     if @work_left <= 0 { return none }
-    further = trial.run(@network, chosen.map(at => @posts[at].1), minute + 1)
+    further = trial.run(@network, chosen.map(at => @posts[at].1), through + 1)
     @work_left -= further.work - trial.work + work_to_start * @network.nodes.size
     trial = further
   }
 
-  trial.timeline(station).overflows_at(minute)
+  trial.timeline(station).overflows.any(spell => spell.from <= from and through < spell.until)
 }

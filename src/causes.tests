@@ -7,7 +7,7 @@ const start = Snapshot { minute: 0 }
 fn hill_causes(posts: List<(Text, Outage)>, max_work: Int = 1_000_000) -> Causes {
   overflows = start.run(town(), posts.map(post => post.1), 9000).timeline("hill").overflows
   var search = Search(town(), start, posts, max_work)
-  search.causes("hill", overflows[0].from, "new")
+  search.causes("hill", overflows[0].from, overflows[0].from, "new")
 }
 
 test "posts that play no part aren't named" {
@@ -46,7 +46,7 @@ test "the posts that are named cause the overflow, and each is needed" (
   var search = Search(net, start, posts, 1_000_000_000)
   for station, progress in start.run(net, outages, 400).stations {
     minute = progress.timeline.overflows.last()?.from else continue
-    found = search.causes(station, minute, none)
+    found = search.causes(station, minute, minute, none)
     named = posts.filter(((id, _)) => found.post_ids.has(id)).map(post => post.1)
     expect found.is_minimal and start.run(net, named, 400).timeline(station).overflows_at(minute)
     for at in 0..named.size {
@@ -74,7 +74,7 @@ test "the post that changed is named, with enough others, and each of those is n
     var search = Search(net, settled, posts, work)
     for station, progress in settled.run(net, outages, 400).stations {
       for overflow in progress.timeline.ahead_of(settled.minute).overflows {
-        found = search.causes(station, overflow.from, changed)
+        found = search.causes(station, overflow.from, overflow.from, changed)
         expect found.post_ids.has(changed) == (changed != "6")
         expect found.is_minimal or work == max_work
 

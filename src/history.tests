@@ -195,7 +195,12 @@ pub fn History.expect_change(
       expect warning.was == starts.filter(start => start > overflow.from).min()
 
       // Where two have joined, the causes have to close the gap between them.
-      last = if expected.has(overflow.from) and warning.was is some(was) { was - 1 } else { overflow.from }
+      last = if expected.has(overflow.from) and warning.was is some(was) {
+        was - 1
+      } else {
+        overflow.from
+      }
+
       @expect_causes(settled, id, warning, last, reason)
     } else {
       expect notice.warnings.all(warning => warning.revision < state.last_revision)

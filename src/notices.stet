@@ -40,14 +40,34 @@ pub data Shift {
   causes: Causes = Causes {},  // of the overflow that it brings forward, if there is one
 }
 
-// Returns the first overflow that begins at a time when none was expected. So a second overflow
-// counts too, even though the first is where it was.
+// Returns the first overflow that begins at a time when none was expected, or that's already under
+// way when one was expected to begin. So a second overflow counts too, even though the first is
+// where it was, and even if the two have joined.
 pub fn Shift.brought_forward(self) -> Spell? {
-  @after.overflows.first_where(spell => not @before.overflows_at(spell.from))
+  @after.overflows.first_where(spell => {
+    not @before.overflows_at(spell.from)
+      or @before.overflows.any(told => spell.from < told.from < spell.until)
+  })
+}
+
+// When the first overflow after this one's start had been expected.
+fn Shift.next_expected(self, overflow: Spell) -> Minute? {
+  @before.overflows.first_where(told => told.from > overflow.from)?.from
+}
+
+// The causes of an overflow that was brought forward have to keep it going up to this minute.
+// That's its first, unless it joins two that were expected, when they have to close the gap.
+pub fn Shift.last_to_explain(self, overflow: Spell) -> Minute {
+  if @before.overflows_at(overflow.from) and @next_expected(overflow) is some(was) {
+    was - 1
+  } else {
+    overflow.from
+  }
 }
 
 spec fn Shift.is_surprise(self, new: Spell) -> Bool {
-  every expected in @before.overflows { new.from < expected.from or new.from >= expected.until }
+  (every expected in @before.overflows { new.from < expected.from or new.from >= expected.until })
+    or any expected in @before.overflows { new.from < expected.from < new.until }
 }
 
 spec fn Shift.has_surprise(self) -> Bool {
@@ -165,7 +185,7 @@ pub fn revise(earlier: Notice?, shift: Shift, revision: Revision) -> Notice? {
   newest = Warning {
     revision: revision.number,
     overflow,
-    was: shift.before.overflows.first_where(spell => spell.from > overflow.from)?.from,
+    was: shift.next_expected(overflow),
     causes: shift.causes,
   }
 

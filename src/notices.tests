@@ -29,6 +29,7 @@ test "an overflow that's sooner, or new, clears the acknowledgment" {
   after = each(
     overflowing([(99, 200), (500, 600)]),
     overflowing([(100, 200), (499, 600)]),
+    overflowing([(100, 600)]),
     overflowing([(100, 200), (500, 600), (700, 701)]),
     overflowing([(200, 300)]),
   )

@@ -79,7 +79,8 @@ pub fn Replay.run(self) -> Outcome {
     }
 
     if shift.brought_forward() is some(overflow) {
-      shift.causes = search.causes(id, overflow.from, @revision.reason.post_id())
+      last = shift.last_to_explain(overflow)
+      shift.causes = search.causes(id, overflow.from, last, @revision.reason.post_id())
     }
 
     shifts[id] = shift
