@@ -355,6 +355,22 @@ test "an overflow that's brought forward until it joins the one before is warned
   })
 }
 
+test "a warning doesn't outlast its time, when two overflows are brought forward" with scenarios {
+  with_server(() => {
+    planner = plan_town()
+    (hill, works) = (operator(planner, "hill"), operator(planner, "works"))
+    _ = stop(works, "10:00", "12:00")
+    _ = stop(works, "18:00", "20:00")
+    expect hill.get("/inbox").text_at("notices.0.brought_forward.0.overflow_at") == at("19:30")
+
+    expect planner.put("/network", town.replace("9000", "3000")).status() == 200
+    inbox = hill.get("/inbox")
+    expect inbox.text_at("notices.0.forecast.overflows.1.from") == at("19:10")
+    expect inbox.int_at("notices.0.brought_forward.size") == 1
+    expect inbox.text_at("notices.0.brought_forward.0.overflow_at") == at("11:10")
+  })
+}
+
 fn end_at(client: TestClient, id: Str, time: Str) -> Reply {
   client.patch("/outages/{id}", json.object().put("ends_at", time).finish())
 }

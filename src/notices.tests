@@ -57,6 +57,8 @@ test "a warning lasts until its overflow is called off or brought forward again"
     ([(100, 200), (500, 600)], [(500, none), (100, none)]),
     ([(90, 200), (500, 600)], [(90, 100), (500, none)]),
     ([(500, 700)], [(500, none)]),
+    ([(500, 520), (580, 700)], [(500, none)]),
+    ([(500, 520), (560, 700)], [(560, 580), (500, none)]),
     ([], []),
   ]
   for (overflows, warned) in steps {
