@@ -176,6 +176,19 @@ pub fn History.expect_change(
       expect had?.revision == notice.revision and had?.warnings == notice.warnings
     }
 
+    // Nobody is warned of a time at which they'd already be spilling.
+    for warning in notice.warnings {
+      expect ahead.overflows.all(it => not (it.from < warning.overflow.from < it.until))
+    }
+
+    // An overflow that begins when it did keeps its warning, or gets a newer one.
+    for warning in had?.warnings else [] {
+      from = warning.overflow.from
+      if is_open and ahead.overflows.any(it => it.from == from) {
+        expect notice.warnings.any(it => it.overflow.from == from)
+      }
+    }
+
     // The worst case: the next overflow is sooner than the one that they agreed to.
     if first_overflow(@diary, id, @now) is some(next)
         and next < (first_overflow(earlier.diary, id, @now) else next + 1) {

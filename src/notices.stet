@@ -137,6 +137,15 @@ pub fn revise(earlier: Notice?, shift: Shift, revision: Revision) -> Notice? {
       and warning.causes == shift.causes
   }
 
+  // No warning gives a later time than its overflow's start.
+  claim if shift.is_different() and in_order(shift.after.overflows) and result is some(notice) {
+    every warning in notice.warnings {
+      shift.after.overflows.has(warning.overflow) or every spell in shift.after.overflows {
+        not spell.overlaps(warning.overflow) or spell.from >= warning.overflow.from
+      }
+    }
+  }
+
   // No other warning is made up or altered.
   claim if result is some(notice) {
     every at in 0..notice.warnings.size {
