@@ -65,6 +65,13 @@ pub fn Shift.last_to_explain(self, overflow: Spell) -> Minute {
   }
 }
 
+// An earlier warning stays until its overflow is gone, is sooner than it says or gets a new one.
+fn Shift.keeps(self, warning: Warning) -> Bool {
+  current =
+    @after.overflows.first_where(spell => spell.overlaps(warning.overflow)) else return false
+  current.from >= warning.overflow.from and @brought_forward() != current
+}
+
 spec fn Shift.is_surprise(self, new: Spell) -> Bool {
   (every expected in @before.overflows { new.from < expected.from or new.from >= expected.until })
     or any expected in @before.overflows { new.from < expected.from < new.until }
@@ -183,11 +190,7 @@ pub fn revise(earlier: Notice?, shift: Shift, revision: Revision) -> Notice? {
   standing = if shift.before.is_normal() { none } else { earlier }
   if standing is none and shift.is_own_doing { return none }
 
-  // A warning stays for as long as its overflow is expected, or until there's a newer one about it.
-  warnings = (standing?.warnings else []).filter(warning => {
-    shift.after.overflows.any(spell => spell.overlaps(warning.overflow))
-  })
-
+  warnings = (standing?.warnings else []).filter(warning => shift.keeps(warning))
   overflow = shift.brought_forward()
     else return Notice { revision, expires, acknowledgment: standing?.acknowledgment, warnings }
 
@@ -198,8 +201,7 @@ pub fn revise(earlier: Notice?, shift: Shift, revision: Revision) -> Notice? {
     causes: shift.causes,
   }
 
-  others = warnings.filter(warning => not warning.overflow.overlaps(overflow))
-  Notice { revision, expires, acknowledgment: none, warnings: [newest] + others }
+  Notice { revision, expires, acknowledgment: none, warnings: [newest] + warnings }
 }
 
 pub fn Notice.is_live(self, now: Minute) -> Bool { now < @expires }
