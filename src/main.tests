@@ -417,6 +417,23 @@ test "a withdrawn post gives an all-clear, until its trouble would have ended" w
   })
 }
 
+test "later changes don't cut an all-clear short" with scenarios {
+  with_server(() => {
+    planner = plan_town()
+    (mill, works) = (operator(planner, "mill"), operator(planner, "works"))
+    id = stop(works, "20:00", "20:45").text_at("outage.id")
+    expect acknowledge(mill, "mill", revision(mill)).status() == 200
+    expect works.delete("/outages/{id}").status() == 200
+
+    // Both of these are over by noon, and the evening's crew still has to hear that its hold is
+    // off.
+    _ = if each(true, false) { stop(mill, "10:00", "10:05") } else { stop(works, "10:00", "10:45") }
+    move_clock(10h)
+    expect inbox_size(mill) == 1
+    expect mill.get("/inbox").json_at("notices.0.is_all_clear") == "true"
+  })
+}
+
 test "what happened over a week ago can't be changed" with scenarios {
   with_server(() => {
     mill = operator(plan_town(), "mill")
