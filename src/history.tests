@@ -170,7 +170,7 @@ pub fn History.expect_change(
     if is_same and kinds(ahead).all(kind => kinds(told).has(kind)) { expect not notified.has(id) }
 
     expect notified.has(id) == (has?.revision.number == state.last_revision)
-    if is_open { expect has is not none }
+    if had is some(it) { expect state.live_notice(id, it.expires - 1) is not none }
     if has is not some(notice) { continue }
     if not notified.has(id) {
       expect had?.revision == notice.revision and had?.warnings == notice.warnings

@@ -126,6 +126,9 @@ pub fn revise(earlier: Notice?, shift: Shift, revision: Revision) -> Notice? {
     notice.expires >= end
   }
 
+  // Nor does a change take one away, or cut it short.
+  claim if earlier is some(had) { result is some(has) and has.expires >= had.expires }
+
   // An acknowledgment is cleared by an overflow that it didn't cover, and otherwise it stands.
   claim if shift.before != shift.after and shift.has_surprise() { result?.acknowledgment is none }
   claim if earlier is some(notice) and not shift.before.is_normal() and not shift.has_surprise() {
