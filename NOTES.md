@@ -52,9 +52,9 @@ Notices
   periods stay the same. A change to the past only counts if it shows in a period that's under way.
   A new network revises it if the listed periods change.
 - A station's own post opens no notice for it, unless a neighbor's post also shapes its forecast. It
-  does revise one that's open.
+  does revise one that's in its inbox, even an all-clear.
 - If the trouble is called off, the notice stays, with `is_all_clear`, until it would have ended. New
-  trouble then needs a new acknowledgment.
+  trouble then needs a new acknowledgment, and doesn't make the notice end any sooner.
 - An overflow is brought forward if it begins at a time when none was expected. That includes a first
   overflow and a second one, and one that's caused by a withdrawal, a new end or a new network. So
   is one that was thought to be over, and turns out to be still going on, and one that now joins the

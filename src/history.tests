@@ -161,7 +161,7 @@ pub fn History.expect_change(
     if is_news and not notified.has(id) {
       own = @live_posts().map(post => post.1).filter(outage => outage.station == id)
       alone = settled.run(@network(), own, @diary.minute)
-      expect poster == id and not is_open and plain.periods(alone.at(id), @now) == ahead
+      expect poster == id and had is none and plain.periods(alone.at(id), @now) == ahead
     }
 
     began = min(first_minute(told, @now), first_minute(ahead, @now))

@@ -181,18 +181,19 @@ pub fn revise(earlier: Notice?, shift: Shift, revision: Revision) -> Notice? {
   if shift.before == shift.after and not shift.has_hidden_change { return earlier }
 
   // If the trouble is called off, the notice stays as an all-clear until it would have ended.
-  expires = max(shift.before.end() else revision.at, shift.after.end() else revision.at)
+  trouble_ends = max(shift.before.end() else revision.at, shift.after.end() else revision.at)
+  expires = max(trouble_ends, earlier?.expires else trouble_ends)
   if shift.only_reaches_further
       and not shift.has_hidden_change
       and shift.brought_forward() is none {
     notice = try earlier
-    return Notice { ..notice, expires: max(notice.expires, expires) }
+    return Notice { ..notice, expires }
   }
+
+  if earlier is none and shift.is_own_doing { return none }
 
   // An all-clear has nothing to carry over.
   standing = if shift.before.is_normal() { none } else { earlier }
-  if standing is none and shift.is_own_doing { return none }
-
   warnings = (standing?.warnings else []).filter(warning => shift.keeps(warning))
   overflow = shift.brought_forward()
     else return Notice { revision, expires, acknowledgment: standing?.acknowledgment, warnings }
