@@ -30,7 +30,8 @@ test "of two posts that say the same, one is named" {
 test "a search that's cut short still names every cause, and says so" {
   posts: List<(Text, Outage)> = [
     ("a", stop("works", 0, 60)),
-    ("b", stop("island", 0, 60)),
+    ("b", stop("mill", 0, 1)),
+    ("elsewhere", stop("island", 0, 60)),
     ("new", stop("works", 60, 120)),
   ]
   expect hill_causes(posts, max_work: 0)
