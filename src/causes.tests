@@ -57,6 +57,12 @@ test "the posts that are named cause the overflow, and each is needed" (
   }
 }
 
+// The stations that this one's sewage passes through.
+fn course(net: Network, id: StationId) -> Set<StationId> {
+  next = net.nodes.first_where(node => node.id == id)?.station.pumps_to
+  Set.of([id]).union(if next is some(it) { course(net, it) } else { Set() })
+}
+
 // As a change calls it: from a settled past, with the post that changed, and with limited work.
 test "the post that changed is named, with enough others, and each of those is needed" (
   stations: [StationSketch; 5],
@@ -78,6 +84,11 @@ test "the post that changed is named, with enough others, and each of those is n
         found = search.causes(station, overflow.from, overflow.from, changed)
         expect found.post_ids.has(changed) == (changed != "6")
         expect found.is_minimal or work == max_work
+
+        // However soon the search stops, it blames nobody whose sewage never meets this station's.
+        for (_, outage) in posts.filter(((id, _)) => found.post_ids.has(id) and id != changed) {
+          expect course(net, outage.station).has_any(course(net, station))
+        }
 
         minute = max(overflow.from, settled.minute)
         others = if found.is_minimal { found.post_ids.filter(id => id != changed) } else { [] }
