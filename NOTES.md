@@ -63,7 +63,8 @@ Notices
   warning stays until the next revision that finds its overflow over, gone or sooner still.
 - A warning names the post that changed, unless it was withdrawn, and just enough others to cause the
   overflow. Posts that ended over 7 days ago aren't named. If narrowing them down takes more than
-  about a second, some that play no part are named too, and `is_minimal` is false.
+  about a second, some at connected stations that play no part are named too, and `is_minimal` is
+  false.
 - Any one of a station's operators acknowledges for all of them.
 
 People

@@ -15,6 +15,7 @@ pub type Search {
   network: Network,
   start: Snapshot,
   posts: List<(Text, Outage)>,
+  outlets: Map<StationId, Int?>,
   trials: Map<List<Int>, Snapshot> = Map(),  // by the positions of the posts that were run
   work_left: Int,
 }
@@ -32,6 +33,7 @@ pub fn Search.new(
     network,
     start: Snapshot { minute: start.minute, stations },
     posts: posts.sorted_by(((_, outage)) => outage.from),
+    outlets: Map.of(network.nodes, node => (node.id, network.outlet(node.id))),
     work_left: max_work,
   }
 }
@@ -66,7 +68,11 @@ pub fn Search.causes(
 
     invariant every n in named { 0 <= n < at and changed == @posts[n].0 }
 
-    if changed == id { named.push(at) } else if outage.from <= through { suspects.push(at) }
+    if changed == id {
+      named.push(at)
+    } else if outage.from <= through and @can_reach(outage, station) {
+      suspects.push(at)
+    }
   }
 
   // Try leaving out all of them, then each half, and so on. An outage upstream can mask one
@@ -90,6 +96,11 @@ pub fn Search.causes(
   }
 
   Causes { post_ids: (named + suspects).sorted().map(at => @posts[at].0), is_minimal }
+}
+
+// An outage can't reach a station whose sewage leaves by another outlet.
+fn Search.can_reach(self, outage: Outage, station: StationId) -> Bool {
+  @outlets.get(outage.station) == @outlets.get(station)
 }
 
 // Returns none if the search has used up its work.
