@@ -14,6 +14,8 @@ data Login is Json { name: Text, password: Text }
 data Session is Json { token: Text }
 data Operator is Json { name: Text, password: Text, stations: List<Text> }
 data Post is Json { starts_at: Timestamp, ends_at: Timestamp, pump_liters_per_minute: Int }
+data Posted is Json { outage: Saved }
+data Saved is Json { id: Text }
 data Network is Json { stations: List<Station> }
 data Inbox is Json { notices: List<Notice> }
 data Notice is Json { station: Text, revision: Int }
@@ -52,6 +54,11 @@ fn log_in(name: Str) -> web.Client {
   api
 }
 
+fn record(planner: web.Client, stations: List<Station>) {
+  body = json.encode(Network { stations })
+  _ = planner.request("/network", web.Request { method: "PUT", body: :json(body) })
+}
+
 // Records one chain, which ends at s0. Its basins take hours each to fill, so that a level moves in
 // every minute and the forecast can skip none. Returns the stations' ids.
 fn record_chain(planner: web.Client, size: Int) -> List<Text> {
@@ -63,8 +70,7 @@ fn record_chain(planner: web.Client, size: Int) -> List<Text> {
     pumps_to: if n > 0 { "s{n - 1}" } else { none },
   })
 
-  body = json.encode(Network { stations })
-  _ = planner.request("/network", web.Request { method: "PUT", body: :json(body) })
+  record(planner, stations)
   stations.map(station => station.id)
 }
 
@@ -79,6 +85,29 @@ fn stop(operator: web.Client, station: Str, from: Duration, until: Duration) -> 
 
   request = web.Request { method: "POST", body: :json(json.encode(post)) }
   operator.send("/stations/{station}/outages", request).status() else panic("there's no response")
+}
+
+// Makes over a million periods, and then takes back the post that it adds. The basins are tiny, so
+// each stop reaches every station, and a slow pump at s0 falls behind in every other hour.
+fn crowd_the_forecasts(planner: web.Client, operator: web.Client) {
+  stations = List.filled_by(station_count, n => Station {
+    id: "s{n}",
+    capacity_liters: 10,
+    pump_liters_per_minute: if n > 0 { 60_000 } else { 40_000 },
+    inflow_liters_per_minute: List.filled_by(24, hour => 100 + hour % 2 * 50),
+    pumps_to: if n > 0 { "s{n - 1}" } else { none },
+  })
+
+  record(planner, stations)
+  now = Clock.now()
+  slow = Post {
+    starts_at: Timestamp.of(now),
+    ends_at: Timestamp.of(now + day * 59),
+    pump_liters_per_minute: 25_000,
+  }
+
+  id = operator.post_json<Posted>("/stations/s0/outages", json.encode(slow)).outage.id
+  _ = operator.request("/outages/{id}", web.Request { method: "DELETE" })
 }
 
 fn main() {
@@ -96,6 +125,7 @@ fn main() {
     if stop(operator, "s{n % 10}", from, from + 1m) != 201 { panic("post {n} failed") }
   }
 
+  crowd_the_forecasts(planner, operator)
   _ = record_chain(planner, station_count)
 
   // Each of these moves nearly every station's overflow.
