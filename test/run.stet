@@ -14,6 +14,8 @@ data Login is Json { name: Text, password: Text }
 data Session is Json { token: Text }
 data Operator is Json { name: Text, password: Text, stations: List<Text> }
 data Post is Json { starts_at: Timestamp, ends_at: Timestamp, pump_liters_per_minute: Int }
+data NewEnd is Json { ends_at: Timestamp }
+data Seen is Json { revision: Int }
 data Posted is Json { outage: Saved }
 data Saved is Json { id: Text }
 data Network is Json { stations: List<Station> }
@@ -87,8 +89,8 @@ fn stop(operator: web.Client, station: Str, from: Duration, until: Duration) -> 
   operator.send("/stations/{station}/outages", request).status() else panic("there's no response")
 }
 
-// Makes over a million periods, and then takes back the post that it adds. The basins are tiny, so
-// each stop reaches every station, and a slow pump at s0 falls behind in every other hour.
+// Calls each route that makes or shows a forecast, with over a million periods. The basins are
+// tiny, so each stop reaches every station, and a slow pump at s0 falls behind in every other hour.
 fn crowd_the_forecasts(planner: web.Client, operator: web.Client) {
   stations = List.filled_by(station_count, n => Station {
     id: "s{n}",
@@ -107,6 +109,15 @@ fn crowd_the_forecasts(planner: web.Client, operator: web.Client) {
   }
 
   id = operator.post_json<Posted>("/stations/s0/outages", json.encode(slow)).outage.id
+  sooner = json.encode(NewEnd { ends_at: Timestamp.of(now + day * 58) })
+  _ = operator.request("/outages/{id}", web.Request { method: "PATCH", body: :json(sooner) })
+  record(planner, stations)
+
+  notice = operator.get_json<Inbox>("/inbox").notices[0]
+  seen = json.encode(Seen { revision: notice.revision })
+  _ = operator.post("/stations/{notice.station}/acknowledgment", :json(seen))
+  _ = operator.get("/stations/s100/forecast")
+  _ = planner.request("/inbox", web.Request { max_body: 1 << 30 })
   _ = operator.request("/outages/{id}", web.Request { method: "DELETE" })
 }
 
