@@ -12,7 +12,8 @@ import ./state { database, State }
 import ./views { ForecastJson, PostJson }
 
 pub fn add_routes(edit router: http.Router<Text>) {
-  router.read("GET /inbox", list)
+  // A planner's inbox has every station's periods, which can be over a million.
+  router.with(http.Options { cpu: 10s, memory: 1 << 30 }, group => group.read("GET /inbox", list))
   router.write("POST /stations/:id/acknowledgment", acknowledge)
 }
 
@@ -82,14 +83,15 @@ fn warning_json(warning: Warning) -> WarningJson {
   }
 }
 
-fn list(caller: SignedIn<Text>, request: Request) -> InboxJson {
+fn list(caller: SignedIn<Text>, request: Request) -> Response {
   now = minutes.floor(Clock.now())
   database.read(request, state => {
     notices = access.inbox_stations(state, caller).filter_map(station => {
       notice_json(state, station, try state.live_notice(station, now), now)
     })
 
-    InboxJson { notices, outages: posts_named(state, notices) }
+    // This is encoded inside the read, where it doesn't hold up other requests.
+    http.json_of(200, InboxJson { notices, outages: posts_named(state, notices) })
   })
 }
 
