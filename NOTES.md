@@ -11,6 +11,20 @@
   acknowledgment stays, and the notice's status becomes `changed_since_acknowledged`.
 - **Where do the basins' levels come from?** From the posts alone, since nobody reports a real level.
   So a new network is taken as a correction, and also applies to outages of at least the last 7 days.
+  Removing a station forgets what it still stores, and adding its id again brings back its recent posts.
+- **Should a warning follow an overflow that moves later?** It stays as it was written, so that nobody
+  misses why their acknowledgment went. It can then give a sooner time than the forecast, and name a
+  post that has been withdrawn. The alternative is to find its causes again at each change.
+- **Should each overflow that a change brings forward get a warning?** Only the first does. The
+  others are in the forecast, without their causes.
+- **Should an overflow that only gets longer clear an acknowledgment?** It doesn't, even if it grows
+  from minutes to hours, unless it reaches the next one.
+- **Should a station's own post put a notice in its inbox?** The spec says "other stations", so it
+  doesn't, even if the station will overflow. Only the operator who posts is sent that forecast.
+- **Should the limit on posts be for each station?** It's shared, so one operator who makes 1,000
+  stops everyone else from posting.
+- **Should a hold of a liter a minute be shown?** It is. Where stations share a pump that only just
+  falls behind, rounding can turn one long hold into hundreds of short holds and paced releases.
 
 ## Rules that must always hold
 
@@ -43,7 +57,8 @@ Posts
 - A `storing` period ends when the basin is empty, even if the next one begins in that same instant.
 - A forecast stops 67 days ahead. A basin that's still draining then is shown as ending there. Each
   later change makes it reach further, which extends a notice without revising it, unless that brings
-  the station's first period of some kind into view, such as its first hold.
+  the station's first period of some kind into view, such as its first hold. If no change comes in
+  time, the notice runs out, and the next change opens a new one, even if it's a post elsewhere.
 - Posts and changes to the network take turns. One that has waited 30 seconds gets 503.
 
 Notices
