@@ -17,6 +17,8 @@
   post that has been withdrawn. The alternative is to find its causes again at each change.
 - **Should each overflow that a change brings forward get a warning?** Only the first does. The
   others are in the forecast, without their causes.
+- **Should a post that ended over 7 days ago be named, if its backlog is still a cause?** It isn't,
+  since only the levels are kept from then. A newer post then looks like the only cause.
 - **Should an overflow that only gets longer clear an acknowledgment?** It doesn't, even if it grows
   from minutes to hours, unless it reaches the next one.
 - **Should a station's own post put a notice in its inbox?** The spec says "other stations", so it
