@@ -448,6 +448,38 @@ test "what happened over a week ago can't be changed" with scenarios {
   })
 }
 
+test "a station may have 200 posts, which leaves room for the others'" with scenarios {
+  with_server(() => {
+    planner = plan_town()
+    (mill, works) = (operator(planner, "mill"), operator(planner, "works"))
+    first = stop(mill, "19:00", "19:05").text_at("outage.id")
+    for _ in 1..199 { _ = stop(mill, "19:00", "19:05") }
+
+    // Three race for the last place.
+    raced = tasks.map_index(3, _ => post_outage(mill, "mill", at("19:00"), at("19:05")).status())
+    expect raced.sorted() == [201, 409, 409]
+
+    inbox = planner.get("/inbox").body
+    refused = post_outage(mill, "mill", at("19:00"), at("22:00"))
+    expect refused.status() == 409 and refused.text_at("error") == "too_many_posts"
+    expect refused.text_at("message") == "mill has reached its limit of 200 open posts"
+    expect planner.get("/inbox").body == inbox
+      and mill.get("/outages").int_at("outages.size") == 200
+    _ = stop(works, "19:00", "21:00")
+
+    expect end_at(mill, first, at("19:10")).status() == 200
+    expect mill.delete("/outages/{first}").status() == 200
+    _ = stop(mill, "19:00", "19:05")
+
+    // A post counts for a week after it ends.
+    for (wait, answer) in [(day * 7, 409), (day, 201)] {
+      move_clock(wait)
+      expect post_outage(mill, "mill", "2027-03-10T00:00:00Z", "2027-03-10T00:05:00Z").status()
+        == answer
+    }
+  })
+}
+
 test "posts that arrive together are all counted" with scenarios {
   with_server(() => {
     planner = plan_town()

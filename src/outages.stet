@@ -15,6 +15,7 @@ import ./state { database, Note, Post, State }
 import ./views { ForecastJson, PostJson }
 
 const max_open_posts = 1000
+const max_open_posts_per_station = 200
 
 pub fn add_routes(edit router: http.Router<Text>) {
   router.read("GET /outages", list)
@@ -63,14 +64,26 @@ fn create(caller: SignedIn<Text>, request: Request, id: StationId, new: NewPost)
     (state, member_id, now) => {
       operator = access.operator_of(state, member_id, id)
       outage = new_outage(state, id, new, now)
-      if state.posts_ending_after(replay.earliest(now)).size >= max_open_posts {
-        fail error.conflict("{max_open_posts} posts are open already", code: "too_many_posts")
-      }
-
+      check_room(state, id, now)
       state.posts.insert(post_id, Post { outage, note: new.note, posted_by: operator.name })
     },
     (state, notified, now) => http.json_of(201, posted_json(state, post_id, notified, now)),
   )
+}
+
+fn check_room(state: State, station: StationId, now: Minute) {
+  open = state.posts_ending_after(replay.earliest(now))
+  if open.count(((_, post)) => post.outage.station == station) >= max_open_posts_per_station {
+    fail error.with_sentence(
+      error.conflict("the station has too many posts", code: "too_many_posts"),
+      `{station} has reached its limit of {limit} open posts`,
+      [("station", station), ("limit", "{max_open_posts_per_station}")],
+    )
+  }
+
+  if open.size >= max_open_posts {
+    fail error.conflict("{max_open_posts} posts are open already", code: "too_many_posts")
+  }
 }
 
 data NewEnd is Json { ends_at: Timestamp }
