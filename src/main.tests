@@ -2,6 +2,7 @@
 // just after 09:00.
 import json
 import tasks
+import time
 import server/access_test { Customer }
 import server/request_search
 import server/scenarios {
@@ -414,6 +415,159 @@ test "a withdrawn post gives an all-clear, until its trouble would have ended" w
     expect inbox.json_at("notices.0.is_all_clear") == "true"
     move_clock(3h)
     expect inbox_size(mill) == 0
+  })
+}
+
+// README.md's network, where mill pumps to works. Times are in minutes from 19:00.
+data Pair { planner: TestClient, mill: TestClient, works: TestClient }
+
+fn evening(minute: Int) -> Moment {
+  (time.parse(at("19:00")) else panic("it's a time")) + 1m * minute
+}
+
+fn pair_network(mill_capacity: Int) -> Text {
+  """
+    \{"stations": [
+      \{"id": "mill", "capacity_liters": {mill_capacity}, "pump_liters_per_minute": 400,
+        "inflow_liters_per_minute": [200], "pumps_to": "works"},
+      \{"id": "works", "capacity_liters": 9000, "pump_liters_per_minute": 600,
+        "inflow_liters_per_minute": [100]}
+    ]}
+    """
+}
+
+// Posts at works. Each has its name as its note.
+table Job | from: Int | until: Int | rate: Int {
+  a       | 0         | 120        | 0
+  b       | -20       | 0          | 0
+  c       | 0         | 120        | 0
+  d       | 400       | 520        | 0
+  e       | -100      | 400        | 300
+  h       | -120      | -100       | 0
+}
+
+fn Pair.new(jobs: List<Job>) -> Pair {
+  planner = log_in("pat")
+  expect planner.put("/network", pair_network(6000)).status() == 200
+  pair = Pair { mill: operator(planner, "mill"), works: operator(planner, "works"), planner }
+  for job in jobs { pair.post(job) }
+
+  pair
+}
+
+fn Pair.post(self, job: Job) {
+  body = json.object()
+    .put("starts_at", "{evening(job.from)}")
+    .put("ends_at", "{evening(job.until)}")
+    .put("pump_liters_per_minute", job.rate)
+    .put("note", job.name)
+  expect @works.post("/stations/works/outages", body.finish()).status() == 201
+}
+
+fn Pair.id(self, job: Job) -> Text {
+  listed = json.parse(@works.get("/outages").body)
+  for post in listed.at("outages").items() {
+    if post.at("note").text() == job.name { return post.at("id").text() }
+  }
+
+  panic("it hasn't been posted")
+}
+
+fn Pair.withdraw(self, job: Job) -> Reply { @works.delete("/outages/{@id(job)}") }
+
+fn Pair.move_end(self, job: Job, minute: Int) {
+  expect end_at(@works, @id(job), "{evening(minute)}").status() == 200
+}
+
+fn Pair.resize_mill(self, capacity: Int) {
+  expect @planner.put("/network", pair_network(capacity)).status() == 200
+}
+
+fn Pair.acknowledge(self) {
+  expect acknowledge(@mill, "mill", revision(@mill)).status() == 200
+}
+
+// Mill's entries, each as "revision: overflow_at, was, caused_by". The inbox has to list each post
+// that they name.
+fn Pair.warnings(self) -> List<Text> {
+  inbox = json.parse(@mill.get("/inbox").body)
+  var names = Map<Text, Text>()
+  for post in inbox.at("outages").items() { names[post.at("id").text()] = post.at("note").text() }
+
+  inbox.at("notices").item(0).at("brought_forward").items().map(entry => {
+    number = entry.at("revision").int()
+    (from, was) = (minute_of(entry.at("overflow_at")), minute_of(entry.at("was")))
+    causes =
+      entry.at("caused_by").items().map(id => names.get(id.text()) else panic("it isn't listed"))
+    "{number}: {from}, {was}, {causes.join(" ")}"
+  })
+}
+
+fn minute_of(field: json.Node) -> Text {
+  moment = time.parse(field.opt_text() else return "null") else panic("it isn't a time")
+  "{(moment - evening(0)).seconds() / 60}"
+}
+
+test "a warning follows its overflow when one of its causes is withdrawn" with scenarios {
+  with_server(() => {
+    pair = Pair([:a, :b])
+    pair.acknowledge()
+    expect pair.warnings() == ["3: 40, 60, b a"]
+
+    expect pair.withdraw(:b).status() == 200
+    expect pair.warnings() == ["3: 60, null, a"]
+    expect status(pair.mill) == "changed_since_acknowledged"
+  })
+}
+
+test "a post whose end moves is named only while it's needed" with scenarios {
+  with_server(() => {
+    pair = Pair([:a, :b])
+    pair.move_end(:b, -5)
+    expect pair.warnings() == ["3: 50, 60, b a"]
+    pair.move_end(:b, -19)
+    expect pair.warnings() == ["3: 60, null, a"]
+
+    kill()
+    start([])
+    expect pair.warnings() == ["3: 60, null, a"]
+
+    // Either would do now, so the one that changed isn't needed.
+    pair.post(:c)
+    expect pair.warnings() == ["3: 60, null, a"]
+    pair.move_end(:a, 130)
+    expect pair.warnings() == ["3: 60, null, c"]
+  })
+}
+
+test "a warning is corrected where the flows are the same, with no new notice" with scenarios {
+  with_server(() => {
+    pair = Pair([:a, :c])
+    pair.acknowledge()
+    pair.move_end(:a, 120)  // This is where it ended already.
+    expect pair.warnings() == ["2: 60, null, a"]
+
+    expect pair.withdraw(:a).json_at("notified") == "[]"
+    expect revision(pair.mill) == 2 and status(pair.mill) == "acknowledged"
+    expect pair.warnings() == ["2: 60, null, c"]
+  })
+}
+
+test "a warning follows its overflow through a new network" with scenarios {
+  with_server(() => {
+    pair = Pair([:a, :b])
+    pair.resize_mill(8000)
+    expect pair.warnings() == ["3: 50, 60, b a"]
+  })
+}
+
+test "a warning leaves the inbox when its overflow leaves the forecast" with scenarios {
+  with_server(() => {
+    pair = Pair([:a, :d])
+    move_clock(10h + 119m)
+    expect pair.warnings() == ["3: 460, null, d", "2: 60, null, a"]
+    move_clock(1m)
+    expect pair.warnings() == ["3: 460, null, d"]
   })
 }
 
