@@ -131,7 +131,7 @@ pub fn History.expect_inboxes(self, state: State) {
   expect state.notices.all().keys().all(station => state.stations.has(station))
 }
 
-// Rules 4 and 5, for the change that led from `earlier` and `saved` to this and `state`.
+// Rules 4, 5 and 8, for the change that led from `earlier` and `saved` to this and `state`.
 pub fn History.expect_change(
   self,
   earlier: History,
@@ -173,7 +173,13 @@ pub fn History.expect_change(
     if had is some(it) { expect state.live_notice(id, it.expires - 1) is not none }
     if has is not some(notice) { continue }
     if not notified.has(id) {
-      expect had?.revision == notice.revision and had?.warnings == notice.warnings
+      expect had?.revision == notice.revision and had?.acknowledgment == notice.acknowledgment
+    }
+
+    // Nobody is sent to call about an overflow or a post that isn't going to happen.
+    for warning in notice.warnings {
+      expect ahead.overflows.any(it => it.from == warning.overflow.from)
+      expect warning.causes.post_ids.all(post => @posts.get(post)?.is_withdrawn == false)
     }
 
     // Nobody is warned of a time at which they'd already be spilling.
@@ -197,11 +203,22 @@ pub fn History.expect_change(
 
     expected = told.overflows.flat_map(it => List.filled_by(it.until - it.from, n => it.from + n))
     starts = told.overflows.map(spell => spell.from)
-    sooner = ahead.overflows.first_where(spell => {
+    sooner = ahead.overflows.filter(spell => {
       not expected.has(spell.from) or starts.any(start => spell.from < start < spell.until)
     })
 
-    if sooner is some(overflow) {
+    // Each older warning follows its overflow, unless that's gone or has a new one.
+    followed = (had?.warnings else []).filter_map(warning => {
+      own = try told.overflows.first_where(it => it.from == warning.overflow.from)
+      next = try ahead.overflows.first_where(it => max(it.from, own.from) < min(it.until, own.until))
+      if sooner.has(next) { none } else { some((warning, next.from)) }
+    })
+
+    older = notice.warnings.filter(warning => warning.revision < state.last_revision)
+    expect older.map(it => (it.revision, it.overflow.from)) == followed.map(it => (it.0.revision, it.1))
+    for at, warning in older { @expect_corrected(earlier, settled, id, followed[at].0, warning) }
+
+    if sooner.first() is some(overflow) {
       warning = notice.warnings[0]
       expect notice.acknowledgment is none and warning.revision == state.last_revision
       expect warning.overflow == overflow
@@ -214,7 +231,8 @@ pub fn History.expect_change(
         overflow.from
       }
 
-      @expect_causes(settled, id, warning, last, reason)
+      if reason is :posted(post) | :rescheduled(post) { expect warning.causes.post_ids.has(post) }
+      @expect_causes(settled, id, warning, last, reason.post_id())
     } else {
       expect notice.warnings.all(warning => warning.revision < state.last_revision)
       if is_open { expect notice.acknowledgment == had?.acknowledgment }
@@ -223,27 +241,64 @@ pub fn History.expect_change(
   }
 }
 
-// The posts that are named cause the overflow, up to its minute `last`. Each is needed, but for the
-// one that changed.
+// A warning keeps its `was` and its causes for just as long as they're true.
+fn History.expect_corrected(
+  self,
+  earlier: History,
+  settled: Diary,
+  station: StationId,
+  had: Warning,
+  has: Warning,
+) {
+  start = has.overflow.from
+  expect has.was == if had.was is some(was) and was > start { had.was } else { none }
+
+  unchanged = @live_posts()
+    .filter(((id, outage)) => earlier.posts.get(id)?.outage == outage and outage.until > settled.minute)
+    .map(post => post.0)
+  if start == had.overflow.from
+      and had.causes.post_ids.all(id => unchanged.has(id))
+      and @overflows_with(settled, had.causes.post_ids, station, start, start) {
+    expect has.causes == had.causes
+  } else {
+    @expect_causes(settled, station, has, start, none)
+    if @overflows_with(settled, unchanged, station, start, start) {
+      expect has.causes.post_ids.all(id => unchanged.has(id))
+    }
+  }
+}
+
+// The posts that are named cause the overflow, up to its minute `last`. Each is needed, but for
+// `always_named`.
 fn History.expect_causes(
   self,
   settled: Diary,
   station: StationId,
   warning: Warning,
   last: Minute,
-  reason: Reason,
+  always_named: Text?,
 ) {
-  named = @live_posts().filter(((id, _)) => warning.causes.post_ids.has(id))
-  expect warning.causes.is_minimal and named.size == warning.causes.post_ids.size
-  if reason is :posted(id) | :rescheduled(id) { expect warning.causes.post_ids.has(id) }
-
-  (from, until) = (max(warning.overflow.from, settled.minute), max(last, settled.minute) + 1)
-  for left_out in [""] + warning.causes.post_ids.filter(id => reason.post_id() != id) {
-    others = named.filter(post => post.0 != left_out).map(post => post.1)
-    readings = settled.run(@network(), others, until).at(station)
-    spilling = readings.count(it => it.minute >= from and it.is_overflow())
-    expect (spilling == until - from) == (left_out == "")
+  named = warning.causes.post_ids
+  expect warning.causes.is_minimal and @live_posts().count(((id, _)) => named.has(id)) == named.size
+  for left_out in [""] + named.filter(id => always_named != id) {
+    others = named.filter(id => id != left_out)
+    expect @overflows_with(settled, others, station, warning.overflow.from, last) == (left_out == "")
   }
+}
+
+// Whether these posts alone make the station overflow throughout `first..=last`.
+fn History.overflows_with(
+  self,
+  settled: Diary,
+  post_ids: [Text],
+  station: StationId,
+  first: Minute,
+  last: Minute,
+) -> Bool {
+  (from, until) = (max(first, settled.minute), max(last, settled.minute) + 1)
+  outages = @live_posts().filter(((id, _)) => post_ids.has(id)).map(post => post.1)
+  readings = settled.run(@network(), outages, until).at(station)
+  readings.count(it => it.minute >= from and it.is_overflow()) == until - from
 }
 
 fn first_overflow(diary: Diary, station: StationId, now: Minute) -> Minute? {

@@ -147,6 +147,11 @@ pub fn revise(earlier: Notice?, shift: Shift, revision: Revision) -> Notice? {
       and warning.causes == shift.causes
   }
 
+  // Each warning is about an overflow that's in the forecast.
+  claim if result is some(notice) {
+    every warning in notice.warnings { shift.after.overflows.has(warning.overflow) }
+  }
+
   // No warning gives a later time than its overflow's start.
   claim if shift.is_different() and in_order(shift.after.overflows) and result is some(notice) {
     every warning in notice.warnings {

@@ -223,3 +223,15 @@ test "the same holds as days pass, with the real week and horizon" (
   set_time_limit(120s)
   follow(History(stations, Window {}, tick: 13 * 60 + 7), [Step.post(first)] + steps)
 }
+
+test "the same holds where most posts cause overflows, so that there are many warnings" (
+  stations: [StationSketch; 5],
+  first: [OutageSketch; 5],
+  steps: [Step; 10],
+) {
+  var busy = stations
+  for edit station in busy { station.even_hours = 9 - station.even_hours / 2 }
+
+  stops = first.map(it => Step.post(OutageSketch { ..it, length: 3 + it.length / 2 }))
+  follow(History(busy, Window { back: 120, ahead: 260 }, tick: 13), stops + steps)
+}
