@@ -15,6 +15,7 @@ pub type Search {
   network: Network,
   start: Snapshot,
   posts: List<(Text, Outage)>,
+  positions: Map<Text, Int>,  // in `posts`
   outlets: Map<StationId, Int?>,
   trials: Map<List<Int>, Snapshot> = Map(),  // by the positions of the posts that were run
   work_left: Int,
@@ -29,23 +30,26 @@ pub fn Search.new(
   // Only the levels matter, and each trial would copy the timelines.
   stations =
     Map.of_pairs(start.stations.map((id, progress) => (id, Progress { stored: progress.stored })))
+  sorted = posts.sorted_by(((_, outage)) => outage.from)
   Search {
     network,
     start: Snapshot { minute: start.minute, stations },
-    posts: posts.sorted_by(((_, outage)) => outage.from),
+    posts: sorted,
+    positions: Map.of_pairs(List.filled_by(sorted.size, at => (sorted[at].0, at))),
     outlets: Map.of(network.nodes, node => (node.id, network.outlet(node.id))),
     work_left: max_work,
   }
 }
 
-// The station has to overflow throughout `first..=last` under all of the posts. The post that has
-// just changed is always named, since it's what made the difference.
+// The station has to overflow throughout `first..=last` under all of the posts. `changed` is always
+// named, since it's what made the difference. `last_resort` isn't named if the others are enough.
 pub fn Search.causes(
   edit self,
   station: StationId,
   first: Minute,
   last: Minute,
   changed: Text?,
+  last_resort: Text? = none,
 ) -> Causes {
   claim every post in old @posts {
     if changed == post.0 { result.post_ids.has(post.0) }
@@ -75,6 +79,12 @@ pub fn Search.causes(
     }
   }
 
+  others = suspects.filter(at => last_resort != @posts[at].0)
+  if others.size < suspects.size
+      and @overflows_with((copy named + others).sorted(), station, from, through) == true {
+    suspects = others
+  }
+
   // Try leaving out all of them, then each half, and so on. An outage upstream can mask one
   // downstream, so leaving out one post may free another, and the last round is repeated.
   var group = suspects.size, is_minimal = true
@@ -96,6 +106,17 @@ pub fn Search.causes(
   }
 
   Causes { post_ids: (named + suspects).sorted().map(at => @posts[at].0), is_minimal }
+}
+
+// A post that's withdrawn or settled isn't in the search.
+pub fn Search.has_post(self, id: Str) -> Bool { @positions.has(id) }
+
+// Whether these posts alone make the station overflow in that minute. Returns none if the search
+// has used up its work.
+pub fn Search.are_enough(edit self, post_ids: [Text], station: StationId, minute: Minute) -> Bool? {
+  chosen = post_ids.map(id => @positions.get(id) else panic("a post isn't in the search"))
+  from = max(minute, @start.minute)
+  @overflows_with(chosen.sorted(), station, from, from)
 }
 
 // An outage can't reach a station whose sewage leaves by another outlet.

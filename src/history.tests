@@ -210,13 +210,17 @@ pub fn History.expect_change(
     // Each older warning follows its overflow, unless that's gone or has a new one.
     followed = (had?.warnings else []).filter_map(warning => {
       own = try told.overflows.first_where(it => it.from == warning.overflow.from)
-      next = try ahead.overflows.first_where(it => max(it.from, own.from) < min(it.until, own.until))
+      next =
+        try ahead.overflows.first_where(it => max(it.from, own.from) < min(it.until, own.until))
       if sooner.has(next) { none } else { some((warning, next.from)) }
     })
 
     older = notice.warnings.filter(warning => warning.revision < state.last_revision)
-    expect older.map(it => (it.revision, it.overflow.from)) == followed.map(it => (it.0.revision, it.1))
-    for at, warning in older { @expect_corrected(earlier, settled, id, followed[at].0, warning) }
+    expect older.map(it => (it.revision, it.overflow.from))
+      == followed.map(it => (it.0.revision, it.1))
+    for at, warning in older {
+      @expect_corrected(earlier, settled, id, followed[at].0, warning)
+    }
 
     if sooner.first() is some(overflow) {
       warning = notice.warnings[0]
@@ -254,7 +258,9 @@ fn History.expect_corrected(
   expect has.was == if had.was is some(was) and was > start { had.was } else { none }
 
   unchanged = @live_posts()
-    .filter(((id, outage)) => earlier.posts.get(id)?.outage == outage and outage.until > settled.minute)
+    .filter(
+      ((id, outage)) => earlier.posts.get(id)?.outage == outage and outage.until > settled.minute
+    )
     .map(post => post.0)
   if start == had.overflow.from
       and had.causes.post_ids.all(id => unchanged.has(id))
@@ -282,7 +288,8 @@ fn History.expect_causes(
   expect warning.causes.is_minimal and @live_posts().count(((id, _)) => named.has(id)) == named.size
   for left_out in [""] + named.filter(id => always_named != id) {
     others = named.filter(id => id != left_out)
-    expect @overflows_with(settled, others, station, warning.overflow.from, last) == (left_out == "")
+    expect @overflows_with(settled, others, station, warning.overflow.from, last)
+      == (left_out == "")
   }
 }
 

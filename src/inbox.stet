@@ -55,6 +55,9 @@ fn notice_json(state: State, station: StationId, notice: Notice, now: Minute) ->
   }
 
   ahead = state.timeline(station).ahead_of(now)
+
+  // An overflow may have ended since the last change.
+  warnings = notice.warnings.filter(it => ahead.first_overflow_during(it.overflow) is not none)
   NoticeJson {
     station,
     revision: notice.revision.number,
@@ -67,7 +70,7 @@ fn notice_json(state: State, station: StationId, notice: Notice, now: Minute) ->
       at: minutes.timestamp(given.at),
       revision: given.revision,
     }),
-    brought_forward: notice.warnings.map(warning_json),
+    brought_forward: warnings.map(warning_json),
     is_all_clear: ahead.is_normal(),
     forecast: views.forecast_json(ahead, now),
   }

@@ -85,6 +85,12 @@ pub fn Network.outlet(self, id: StationId) -> Int? {
   at
 }
 
+// Returns the stations whose sewage leaves by the same outlet as this one's.
+pub fn Network.connected_to(self, id: StationId) -> List<(StationId, Station)> {
+  outlet = @outlet(id)
+  @nodes.filter(node => @outlet(node.id) == outlet).map(node => (node.id, node.station))
+}
+
 // Returns, for each station, the position of the one that it pumps to.
 fn find_links(stations: [(StationId, Station)]) -> List<Size?> {
   var positions = Map<Text, Size>()

@@ -20,6 +20,7 @@ pub data Revision { number: Int, at: Minute, reason: Reason }
 pub data Acknowledgment { by: Text, at: Minute, revision: Int }
 
 // Says that a revision brought an overflow forward. `was` is when the next one had been expected.
+// Each later change corrects all but `revision`.
 pub data Warning { revision: Int, overflow: Spell, was: Minute?, causes: Causes }
 
 pub data Notice {
@@ -29,25 +30,80 @@ pub data Notice {
   warnings: List<Warning> = [],  // newest first
 }
 
-// What's ahead for one station, before and after a change.
-pub data Shift {
-  before: Timeline,
-  after: Timeline,
-  has_hidden_change: Bool = false,  // Its flows differ in a way that the timelines don't show.
+// What's ahead for one station, before and after a change, and the warnings that it then needs.
+pub type Shift {
+  pub readonly before: Timeline,
+  pub readonly after: Timeline,
+  pub readonly warnings: List<Warning> = [],
+  pub has_hidden_change: Bool = false,  // Its flows differ in a way that the timelines don't show.
   // `after` just adds more of the same to where `before` stopped.
-  only_reaches_further: Bool = false,
-  is_own_doing: Bool,          // This station made the change, and only its own posts affect it.
-  causes: Causes = Causes {},  // of the overflow that it brings forward, if there is one
+  pub only_reaches_further: Bool = false,
+  // This station made the change, and only its own posts affect it.
+  pub is_own_doing: Bool = false,
+}
+  claim every warning in @warnings { is_true(warning, @after) }
+
+// It's about an overflow that's in the forecast, and sooner than it says that it was.
+spec fn is_true(warning: Warning, ahead: Timeline) -> Bool {
+  ahead.overflows.has(warning.overflow)
+    and if warning.was is some(was) { warning.overflow.from < was }
 }
 
-// Returns the first overflow that begins at a time when none was expected, or that's already under
-// way when one was expected to begin. So a second overflow counts too, even though the first is
-// where it was, and even if the two have joined.
-pub fn Shift.brought_forward(self) -> Spell? {
-  @after.overflows.first_where(spell => {
-    not @before.overflows_at(spell.from)
-      or @before.overflows.any(told => spell.from < told.from < spell.until)
-  })
+// `earlier` are the station's warnings from before the change. A warning that's new or has a new
+// start is left without causes, for the caller to find.
+pub fn Shift.new(
+  take before: Timeline,
+  take after: Timeline,
+  earlier: [Warning],
+  revision: Int,
+) -> Shift {
+  claim result.before == before and result.after == after
+
+  // It has a new warning about the first overflow that's brought forward.
+  claim if before != after and result.has_surprise() {
+    result.warnings.first() is some(warning)
+      and warning.revision == revision
+      and result.is_first_surprise(warning.overflow)
+      and result.is_next_expected(warning.was, warning.overflow.from)
+  }
+
+  // No other warning is made up.
+  claim every warning in result.warnings {
+    if result.is_surprise(warning.overflow) {
+      warning.revision == revision
+    } else {
+      any had in earlier {
+        had.revision == warning.revision and (warning.was is none or warning.was == had.was)
+      }
+    }
+  }
+
+  var shift = Shift { before, after }, warnings = List<Warning>()
+  if shift.brought_forward() is some(overflow) {
+    warnings.push(Warning {
+      revision,
+      overflow,
+      was: shift.next_expected(overflow),
+      causes: Causes {},
+    })
+  }
+
+  shift.warnings = warnings + earlier.filter_map(warning => shift.follow(warning))
+  shift
+}
+
+pub fn Shift.set_causes(edit self, at: Int, take causes: Causes) { @warnings[at].causes = causes }
+
+fn Shift.brought_forward(self) -> Spell? {
+  @after.overflows.first_where(spell => @brings_forward(spell))
+}
+
+// Whether an overflow begins at a time when none was expected, or is already under way when one was
+// expected to begin. So a second overflow counts too, even though the first is where it was, and
+// even if the two have joined.
+fn Shift.brings_forward(self, overflow: Spell) -> Bool {
+  not @before.overflows_at(overflow.from)
+    or @before.overflows.any(told => overflow.from < told.from < overflow.until)
 }
 
 // When the first overflow after this one's start had been expected.
@@ -65,11 +121,20 @@ pub fn Shift.last_to_explain(self, overflow: Spell) -> Minute {
   }
 }
 
-// An earlier warning stays until its overflow is gone, is sooner than it says or gets a new one.
-fn Shift.keeps(self, warning: Warning) -> Bool {
-  current =
-    @after.overflows.first_where(spell => spell.overlaps(warning.overflow)) else return false
-  current.from >= warning.overflow.from and @brought_forward() != current
+// Moves a warning to the first overflow that shares a minute with its own. Returns none if there
+// isn't one, or if that gets a new warning.
+fn Shift.follow(self, warning: Warning) -> Warning? {
+  // Earlier versions saved warnings whose overflows had since moved or grown.
+  own = try @before.first_overflow_during(warning.overflow)
+  overflow = try @after.first_overflow_during(own)
+  if @brings_forward(overflow) { return none }
+
+  Warning {
+    revision: warning.revision,
+    overflow,
+    was: if warning.was is some(was) and was > overflow.from { was } else { none },
+    causes: if overflow.from == warning.overflow.from { warning.causes } else { Causes {} },
+  }
 }
 
 spec fn Shift.is_surprise(self, new: Spell) -> Bool {
@@ -112,7 +177,12 @@ spec fn Shift.is_different(self) -> Bool {
 pub fn revise(earlier: Notice?, shift: Shift, revision: Revision) -> Notice? {
   // A station whose flows are the same hears nothing, and any other does, unless it's its own
   // doing.
-  claim if shift.before == shift.after and not shift.has_hidden_change { result == earlier }
+  claim if shift.before == shift.after and not shift.has_hidden_change {
+    result?.revision == earlier?.revision
+      and result?.acknowledgment == earlier?.acknowledgment
+      and result?.expires == earlier?.expires
+  }
+
   claim if shift.only_reaches_further and not shift.has_hidden_change and not shift.has_surprise() {
     result?.revision == earlier?.revision and result?.acknowledgment == earlier?.acknowledgment
   }
@@ -137,36 +207,10 @@ pub fn revise(earlier: Notice?, shift: Shift, revision: Revision) -> Notice? {
 
   claim result?.acknowledgment is none or result?.acknowledgment == earlier?.acknowledgment
 
-  // The notice then has a warning about the first such overflow, with the causes that were found.
-  claim if shift.before != shift.after and shift.has_surprise() and result is some(notice) {
-    notice.warnings.first() is some(warning)
-      and warning.revision == revision.number
-      and shift.after.overflows.has(warning.overflow)
-      and shift.is_first_surprise(warning.overflow)
-      and shift.is_next_expected(warning.was, warning.overflow.from)
-      and warning.causes == shift.causes
-  }
-
-  // Each warning is about an overflow that's in the forecast.
+  // Revised or not, it has the shift's warnings, each about an overflow that's in the forecast.
   claim if result is some(notice) {
-    every warning in notice.warnings { shift.after.overflows.has(warning.overflow) }
-  }
-
-  // No warning gives a later time than its overflow's start.
-  claim if shift.is_different() and in_order(shift.after.overflows) and result is some(notice) {
-    every warning in notice.warnings {
-      shift.after.overflows.has(warning.overflow) or every spell in shift.after.overflows {
-        not spell.overlaps(warning.overflow) or spell.from >= warning.overflow.from
-      }
-    }
-  }
-
-  // No other warning is made up or altered.
-  claim if result is some(notice) {
-    every at in 0..notice.warnings.size {
-      (at == 0 and shift.has_surprise())
-        or (earlier is some(old_notice) and old_notice.warnings.has(notice.warnings[at]))
-    }
+    notice.warnings == shift.warnings
+      and every warning in notice.warnings { is_true(warning, shift.after) }
   }
 
   // Nobody counts as having agreed to an overflow that's sooner than any they were told of.
@@ -183,7 +227,11 @@ pub fn revise(earlier: Notice?, shift: Shift, revision: Revision) -> Notice? {
     }
   }
 
-  if shift.before == shift.after and not shift.has_hidden_change { return earlier }
+  warnings = shift.warnings
+  if shift.before == shift.after and not shift.has_hidden_change {
+    notice = try earlier
+    return Notice { ..notice, warnings }
+  }
 
   // If the trouble is called off, the notice stays as an all-clear until it would have ended.
   trouble_ends = max(shift.before.end() else revision.at, shift.after.end() else revision.at)
@@ -192,25 +240,15 @@ pub fn revise(earlier: Notice?, shift: Shift, revision: Revision) -> Notice? {
       and not shift.has_hidden_change
       and shift.brought_forward() is none {
     notice = try earlier
-    return Notice { ..notice, expires }
+    return Notice { ..notice, expires, warnings }
   }
 
   if earlier is none and shift.is_own_doing { return none }
 
-  // An all-clear has nothing to carry over.
-  standing = if shift.before.is_normal() { none } else { earlier }
-  warnings = (standing?.warnings else []).filter(warning => shift.keeps(warning))
-  overflow = shift.brought_forward()
-    else return Notice { revision, expires, acknowledgment: standing?.acknowledgment, warnings }
-
-  newest = Warning {
-    revision: revision.number,
-    overflow,
-    was: shift.next_expected(overflow),
-    causes: shift.causes,
-  }
-
-  Notice { revision, expires, acknowledgment: none, warnings: [newest] + warnings }
+  // To acknowledge an all-clear isn't to agree to new trouble.
+  is_cleared = shift.before.is_normal() or shift.brought_forward() is not none
+  acknowledgment = if is_cleared { none } else { earlier?.acknowledgment }
+  Notice { revision, expires, acknowledgment, warnings }
 }
 
 pub fn Notice.is_live(self, now: Minute) -> Bool { now < @expires }

@@ -18,7 +18,9 @@ fn overflowing(spans: List<(Minute, Minute)>) -> Timeline {
 fn status_after(before: Timeline, after: Timeline, is_own_doing: Bool = false) -> Status? {
   acknowledgment = Acknowledgment { by: "ann", at: 0, revision: 1 }
   earlier = Notice { revision: first, expires: 900, acknowledgment }
-  revise(earlier, Shift { before, after, is_own_doing }, second)?.status()
+  var shift = Shift(before, after, [], second.number)
+  shift.is_own_doing = is_own_doing
+  revise(earlier, shift, second)?.status()
 }
 
 test "an overflow that's sooner, or new, clears the acknowledgment" {
@@ -46,7 +48,8 @@ test "an acknowledged all-clear doesn't cover new trouble" {
 }
 
 test "a station's own post doesn't open a notice" {
-  shift = Shift { before: Timeline {}, after: overflowing([(100, 200)]), is_own_doing: true }
+  var shift = Shift(Timeline {}, overflowing([(100, 200)]), [], first.number)
+  shift.is_own_doing = true
   expect revise(none, shift, first) is none
 }
 
@@ -63,8 +66,21 @@ test "a warning lasts until its overflow is called off or brought forward again"
   ]
   for (overflows, warned) in steps {
     after = overflowing(overflows)
-    notice = revise(notice, Shift { before, after, is_own_doing: false }, first)
+    notice = revise(notice, Shift(before, after, notice?.warnings else [], first.number), first)
     expect notice?.warnings.map(warning => (warning.overflow.from, warning.was)) == warned
     before = after
   }
+}
+
+test "a warning follows its overflow as that last stood, even if it was saved with an older one" {
+  saved = Warning {
+    revision: 1,
+    overflow: overflowing([(100, 200)]).overflows[0],
+    was: 300,
+    causes: Causes {},
+  }
+
+  (from, was) = each((299, some(300)), (300, none))
+  shift = Shift(overflowing([(150, 600)]), overflowing([(from, 400), (500, 600)]), [saved], 2)
+  expect shift.warnings == [Warning { ..saved, overflow: shift.after.overflows[0], was }]
 }

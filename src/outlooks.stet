@@ -63,13 +63,20 @@ fn prepare(saved: State, edited: State, reason: Reason, now: Minute, window: Win
     old_outage: outage_of(saved, reason),
     new_outage: outage_of(edited, reason),
     window,
-    network: Network(edited.stations.all().to_list()) catch _ {
-      panic("the saved network is invalid")
-    },
+    old_network: network_in(saved),
+    network: network_in(edited),
     posts: edited.posts_ending_after(start.minute).map(((id, post)) => (id, post.outage)),
     start,
     before: Map.of(saved.outlooks.all().to_list(), ((id, outlook)) => (id, outlook.timeline)),
+    warnings: Map.of(
+      saved.stations.all().keys(),
+      id => (id, saved.live_notice(id, now)?.warnings else []),
+    ),
   }
+}
+
+fn network_in(state: State) -> Network {
+  Network(state.stations.all().to_list()) catch _ { panic("the saved network is invalid") }
 }
 
 fn outage_of(state: State, reason: Reason) -> Outage? {

@@ -125,6 +125,21 @@ test "a backlog that outlasts the forecast isn't news each time that the forecas
     and state.live_notice("slow", 40 * day) is none
 }
 
+test "any change corrects a warning that an earlier version left as it was written" {
+  var state = planned(town())
+  _ = post(edit state, "a", stop("works", 100, 220), 0)
+  _ = post(edit state, "b", stop("works", each(80, 100), 220), 0)
+  stale = state.notices.get("mill") else panic("mill has a notice")
+  (gone, left) = each(("a", "b"), ("b", "a"))
+  _ = withdraw(edit state, gone, 0)
+  state.notices.put("mill", stale)
+
+  expect post(edit state, "elsewhere", stop("island", 0, 5), 0).is_empty()
+  warnings = state.notices.get("mill")?.warnings else []
+  expect warnings.map(it => it.overflow) == state.timeline("mill").overflows
+  expect warnings[0].causes.post_ids == [left]
+}
+
 // The worst that can happen: an operator relies on a notice, or on having none, and is wrong.
 test "after any posts, each inbox agrees with a forecast made from scratch" (
   stations: [StationSketch; 5],

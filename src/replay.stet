@@ -4,7 +4,7 @@ import ./causes { Search }
 import ./forecast { Outage, Snapshot }
 import ./minutes { Minute }
 import ./network { Network, StationId }
-import ./notices { Revision, Shift }
+import ./notices { Revision, Shift, Warning }
 import ./timeline { Timeline }
 
 // How far back a post may reach. What happened before that is settled, and isn't run again.
@@ -34,16 +34,18 @@ fn Replay.horizon(self, settled: Snapshot) -> Minute {
   settled.minute + @window.back + @window.ahead
 }
 
-// The network and the posts after a change, and the forecast from before it.
+// The network and the posts after a change, and the forecasts and warnings from before it.
 pub data Replay {
   revision: Revision,
   old_outage: Outage?,  // The post that has changed, as it was. A new one has none.
   new_outage: Outage?,  // A withdrawn one has none.
   window: Window,
+  old_network: Network,
   network: Network,
   posts: List<(Text, Outage)>,
   start: Snapshot,
   before: Map<StationId, Timeline>,
+  warnings: Map<StationId, List<Warning>>,
 }
 
 // `settled` is where the next replay starts.
@@ -65,28 +67,75 @@ pub fn Replay.run(self) -> Outcome {
   alike = as_far.stations.keys().filter(id => as_far.timeline(id).ahead_of(@now()) == @told(id))
   hidden = @hidden_changes(fork, alike, end.minute)
 
-  unsettled = @posts.filter(((_, outage)) => outage.until > settled.minute)
-  var search = Search(@network, settled, unsettled, max_search_work)
   var shifts = Map<StationId, Shift>()
   for id, progress in end.stations {
     after = progress.timeline.ahead_of(@now())
-    var shift = Shift {
-      before: @told(id),
-      after,
-      has_hidden_change: hidden.has(id),
-      only_reaches_further: alike.has(id) and @told(id).has_each_kind_in(after),
-      is_own_doing: @changed_period()?.station == id and @is_own_doing(settled, id, after),
-    }
-
-    if shift.brought_forward() is some(overflow) {
-      last = shift.last_to_explain(overflow)
-      shift.causes = search.causes(id, overflow.from, last, @revision.reason.post_id())
-    }
-
+    var shift = Shift(@told(id), after, @warnings.get(id) else [], @revision.number)
+    shift.has_hidden_change = hidden.has(id)
+    shift.only_reaches_further = alike.has(id) and shift.before.has_each_kind_in(shift.after)
+    shift.is_own_doing =
+      @changed_period()?.station == id and @is_own_doing(settled, id, shift.after)
     shifts[id] = shift
   }
 
+  @explain(edit shifts, settled, max_search_work)
   Outcome { revision: @revision, settled, shifts }
+}
+
+// What a warning needs of the search, most urgent first.
+type Need = first_causes | fresh_causes | check
+
+// Gives each warning its causes. The search may run out of work, so the stations take turns.
+fn Replay.explain(self, edit shifts: Map<StationId, Shift>, settled: Snapshot, max_work: Int) {
+  unsettled = @posts.filter(((_, outage)) => outage.until > settled.minute)
+  var search = Search(@network, settled, unsettled, max_work)
+  var queue = List<(Need, Int, StationId)>()
+  for station, shift in shifts {
+    for at, warning in shift.warnings { queue.push((@need_of(warning, search), at, station)) }
+  }
+
+  replanned = @replanned()
+  for (need, at, station) in queue.sorted_by(it => (Int(it.0), it.1)) {
+    edit shift = shifts.get(station) else panic("each station has a shift")
+    Warning { overflow, causes, .. } = shift.warnings[at]
+
+    // With no work left to check them, the same posts are taken to do the same in the same network.
+    is_presumed = not replanned.has(station)
+    if need is :check
+        and (search.are_enough(causes.post_ids, station, overflow.from) else is_presumed) {
+      continue
+    }
+
+    changed = @revision.reason.post_id()
+    found = if need is :first_causes {
+      search.causes(station, overflow.from, shift.last_to_explain(overflow), changed)
+    } else {
+      search.causes(station, overflow.from, overflow.from, none, last_resort: changed)
+    }
+
+    shift.set_causes(at, found)
+  }
+}
+
+fn Replay.need_of(self, warning: Warning, search: Search) -> Need {
+  if warning.revision == @revision.number { return :first_causes }
+  named = warning.causes.post_ids
+  is_intact = named.all(id => {
+    search.has_post(id) and (@revision.reason.post_id() != id or @old_outage == @new_outage)
+  })
+
+  if is_intact and not named.is_empty() { :check } else { :fresh_causes }
+}
+
+// The stations in those parts of the network that the change alters.
+fn Replay.replanned(self) -> Set<StationId> {
+  var found = Set<StationId>()
+  for outlet in @network.nodes.filter(node => node.downstream is none) {
+    connected = @network.connected_to(outlet.id)
+    if connected != @old_network.connected_to(outlet.id) { found.extend(connected.map(it => it.0)) }
+  }
+
+  found
 }
 
 // What was still ahead for the station, until this change.

@@ -115,3 +115,9 @@ pub fn Timeline.end(self) -> Minute? { @kinds().filter_map(spells => spells.last
 pub fn Timeline.overflows_at(self, minute: Minute) -> Bool {
   @overflows.any(spell => spell.from <= minute < spell.until)
 }
+
+// Returns the first overflow that shares a minute with `period`.
+pub fn Timeline.first_overflow_during(self, period: Spell) -> Spell? {
+  next = try @overflows.get(@overflows.partition_point(spell => spell.until <= period.from))
+  if next.overlaps(period) { next } else { none }
+}
