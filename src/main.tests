@@ -367,8 +367,9 @@ test "a warning doesn't outlast its time, when two overflows are brought forward
     expect planner.put("/network", town.replace("9000", "3000")).status() == 200
     inbox = hill.get("/inbox")
     expect inbox.text_at("notices.0.forecast.overflows.1.from") == at("19:10")
-    expect inbox.int_at("notices.0.brought_forward.size") == 1
+    expect inbox.int_at("notices.0.brought_forward.size") == 2
     expect inbox.text_at("notices.0.brought_forward.0.overflow_at") == at("11:10")
+    expect inbox.text_at("notices.0.brought_forward.1.overflow_at") == at("19:10")
   })
 }
 
@@ -558,6 +559,26 @@ test "a warning follows its overflow through a new network" with scenarios {
     pair = Pair([:a, :b])
     pair.resize_mill(8000)
     expect pair.warnings() == ["3: 50, 60, b a"]
+  })
+}
+
+test "each overflow that a post brings forward has its own warning" with scenarios {
+  with_server(() => {
+    pair = Pair([:h, :a, :d])
+    pair.acknowledge()
+    pair.post(:e)
+    expect status(pair.mill) == "unacknowledged"
+    expect pair.warnings() == ["5: 40, 60, h e a", "5: 400, 460, e a d"]
+  })
+}
+
+test "each overflow that a new network brings forward has its own warning" with scenarios {
+  with_server(() => {
+    pair = Pair([:a, :d])
+    pair.acknowledge()
+    pair.resize_mill(4000)
+    expect status(pair.mill) == "unacknowledged"
+    expect pair.warnings() == ["4: 50, 60, a", "4: 450, 460, d"]
   })
 }
 
