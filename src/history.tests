@@ -222,8 +222,11 @@ pub fn History.expect_change(
       @expect_corrected(earlier, settled, id, followed[at].0, warning)
     }
 
-    if sooner.first() is some(overflow) {
-      warning = notice.warnings[0]
+    // The new ones come first, and each revision's are in order of time.
+    expect notice.warnings.size == sooner.size + older.size
+    expect notice.warnings.map(it => (-it.revision, it.overflow.from)).is_sorted()
+    for at, overflow in sooner {
+      warning = notice.warnings[at]
       expect notice.acknowledgment is none and warning.revision == state.last_revision
       expect warning.overflow == overflow
       expect warning.was == starts.filter(start => start > overflow.from).min()
@@ -237,8 +240,9 @@ pub fn History.expect_change(
 
       if reason is :posted(post) | :rescheduled(post) { expect warning.causes.post_ids.has(post) }
       @expect_causes(settled, id, warning, last, reason.post_id())
-    } else {
-      expect notice.warnings.all(warning => warning.revision < state.last_revision)
+    }
+
+    if sooner.is_empty() {
       if is_open { expect notice.acknowledgment == had?.acknowledgment }
       if notified.has(id) and not is_open { expect notice.acknowledgment is none }
     }

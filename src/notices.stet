@@ -59,12 +59,15 @@ pub fn Shift.new(
 ) -> Shift {
   claim result.before == before and result.after == after
 
-  // It has a new warning about the first overflow that's brought forward.
-  claim if before != after and result.has_surprise() {
-    result.warnings.first() is some(warning)
-      and warning.revision == revision
-      and result.is_first_surprise(warning.overflow)
-      and result.is_next_expected(warning.was, warning.overflow.from)
+  // Each overflow that's brought forward has a new warning of its own.
+  claim every overflow in result.after.overflows {
+    if result.is_surprise(overflow) {
+      any warning in result.warnings {
+        warning.overflow == overflow
+          and warning.revision == revision
+          and result.is_next_expected(warning.was, overflow.from)
+      }
+    }
   }
 
   // No other warning is made up.
@@ -150,13 +153,6 @@ spec fn in_order(spells: [Spell]) -> Bool {
   every later in 0..spells.size {
     every at in 0..later { spells[at].from <= spells[later].from }
   }
-}
-
-spec fn Shift.is_first_surprise(self, overflow: Spell) -> Bool {
-  @is_surprise(overflow)
-    and if in_order(@after.overflows) {
-      every new in @after.overflows { new.from >= overflow.from or not @is_surprise(new) }
-    }
 }
 
 // Whether `was` is when the first overflow after `minute` had been expected, or none if none was.
