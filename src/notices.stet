@@ -27,20 +27,22 @@ pub data Notice {
   revision: Revision,
   expires: Minute,
   acknowledgment: Acknowledgment?,
-  warnings: List<Warning> = [],  // newest first
+  warnings: List<Warning> = [],  // newest revision first, and then soonest first
 }
 
 // What's ahead for one station, before and after a change, and the warnings that it then needs.
 pub type Shift {
   pub readonly before: Timeline,
   pub readonly after: Timeline,
-  pub readonly warnings: List<Warning> = [],
+  pub readonly warnings: List<Warning>,
+  is_sooner: Bool,                      // It brings an overflow forward.
   pub has_hidden_change: Bool = false,  // Its flows differ in a way that the timelines don't show.
   // `after` just adds more of the same to where `before` stopped.
   pub only_reaches_further: Bool = false,
   // This station made the change, and only its own posts affect it.
   pub is_own_doing: Bool = false,
 }
+  claim @is_sooner == any new in @after.overflows { is_surprise(new, @before) }
   claim every warning in @warnings { is_true(warning, @after) }
 
 // It's about an overflow that's in the forecast, and sooner than it says that it was.
@@ -61,7 +63,7 @@ pub fn Shift.new(
 
   // Each overflow that's brought forward has a new warning of its own.
   claim every overflow in result.after.overflows {
-    if result.is_surprise(overflow) {
+    if is_surprise(overflow, before) {
       any warning in result.warnings {
         warning.overflow == overflow
           and warning.revision == revision
@@ -72,7 +74,7 @@ pub fn Shift.new(
 
   // No other warning is made up.
   claim every warning in result.warnings {
-    if result.is_surprise(warning.overflow) {
+    if is_surprise(warning.overflow, before) {
       warning.revision == revision
     } else {
       any had in earlier {
@@ -81,43 +83,37 @@ pub fn Shift.new(
     }
   }
 
-  var shift = Shift { before, after }, warnings = List<Warning>()
-  if shift.brought_forward() is some(overflow) {
-    warnings.push(Warning {
-      revision,
-      overflow,
-      was: shift.next_expected(overflow),
-      causes: Causes {},
-    })
-  }
+  sooner = after.overflows.filter(overflow => is_brought_forward(overflow, before))
+  new = sooner.map(overflow => Warning {
+    revision,
+    overflow,
+    was: next_expected(overflow, before),
+    causes: Causes {},
+  })
 
-  shift.warnings = warnings + earlier.filter_map(warning => shift.follow(warning))
-  shift
+  warnings = new + earlier.filter_map(warning => warning.follow(before, after))
+  Shift { before, after, warnings, is_sooner: not sooner.is_empty() }
 }
 
 pub fn Shift.set_causes(edit self, at: Int, take causes: Causes) { @warnings[at].causes = causes }
 
-fn Shift.brought_forward(self) -> Spell? {
-  @after.overflows.first_where(spell => @brings_forward(spell))
-}
-
 // Whether an overflow begins at a time when none was expected, or is already under way when one was
 // expected to begin. So a second overflow counts too, even though the first is where it was, and
 // even if the two have joined.
-fn Shift.brings_forward(self, overflow: Spell) -> Bool {
-  not @before.overflows_at(overflow.from)
-    or @before.overflows.any(told => overflow.from < told.from < overflow.until)
+fn is_brought_forward(overflow: Spell, before: Timeline) -> Bool {
+  not before.overflows_at(overflow.from)
+    or before.overflows.any(told => overflow.from < told.from < overflow.until)
 }
 
 // When the first overflow after this one's start had been expected.
-fn Shift.next_expected(self, overflow: Spell) -> Minute? {
-  @before.overflows.first_where(told => told.from > overflow.from)?.from
+fn next_expected(overflow: Spell, before: Timeline) -> Minute? {
+  before.overflows.first_where(told => told.from > overflow.from)?.from
 }
 
 // The causes of an overflow that was brought forward have to keep it going up to this minute.
 // That's its first, unless it joins two that were expected, when they have to close the gap.
 pub fn Shift.last_to_explain(self, overflow: Spell) -> Minute {
-  if @before.overflows_at(overflow.from) and @next_expected(overflow) is some(was) {
+  if @before.overflows_at(overflow.from) and next_expected(overflow, @before) is some(was) {
     was - 1
   } else {
     overflow.from
@@ -126,27 +122,27 @@ pub fn Shift.last_to_explain(self, overflow: Spell) -> Minute {
 
 // Moves a warning to the first overflow that shares a minute with its own. Returns none if there
 // isn't one, or if that gets a new warning.
-fn Shift.follow(self, warning: Warning) -> Warning? {
+fn Warning.follow(self, before: Timeline, after: Timeline) -> Warning? {
   // Earlier versions saved warnings whose overflows had since moved or grown.
-  own = try @before.first_overflow_during(warning.overflow)
-  overflow = try @after.first_overflow_during(own)
-  if @brings_forward(overflow) { return none }
+  own = try before.first_overflow_during(@overflow)
+  overflow = try after.first_overflow_during(own)
+  if is_brought_forward(overflow, before) { return none }
 
   Warning {
-    revision: warning.revision,
+    revision: @revision,
     overflow,
-    was: if warning.was is some(was) and was > overflow.from { was } else { none },
-    causes: if overflow.from == warning.overflow.from { warning.causes } else { Causes {} },
+    was: if @was is some(was) and was > overflow.from { was } else { none },
+    causes: if overflow.from == @overflow.from { @causes } else { Causes {} },
   }
 }
 
-spec fn Shift.is_surprise(self, new: Spell) -> Bool {
-  (every expected in @before.overflows { new.from < expected.from or new.from >= expected.until })
-    or any expected in @before.overflows { new.from < expected.from < new.until }
+spec fn is_surprise(new: Spell, before: Timeline) -> Bool {
+  (every expected in before.overflows { new.from < expected.from or new.from >= expected.until })
+    or any expected in before.overflows { new.from < expected.from < new.until }
 }
 
 spec fn Shift.has_surprise(self) -> Bool {
-  any new in @after.overflows { @is_surprise(new) }
+  any new in @after.overflows { is_surprise(new, @before) }
 }
 
 spec fn in_order(spells: [Spell]) -> Bool {
@@ -232,9 +228,7 @@ pub fn revise(earlier: Notice?, shift: Shift, revision: Revision) -> Notice? {
   // If the trouble is called off, the notice stays as an all-clear until it would have ended.
   trouble_ends = max(shift.before.end() else revision.at, shift.after.end() else revision.at)
   expires = max(trouble_ends, earlier?.expires else trouble_ends)
-  if shift.only_reaches_further
-      and not shift.has_hidden_change
-      and shift.brought_forward() is none {
+  if shift.only_reaches_further and not shift.has_hidden_change and not shift.is_sooner {
     notice = try earlier
     return Notice { ..notice, expires, warnings }
   }
@@ -242,7 +236,7 @@ pub fn revise(earlier: Notice?, shift: Shift, revision: Revision) -> Notice? {
   if earlier is none and shift.is_own_doing { return none }
 
   // To acknowledge an all-clear isn't to agree to new trouble.
-  is_cleared = shift.before.is_normal() or shift.brought_forward() is not none
+  is_cleared = shift.before.is_normal() or shift.is_sooner
   acknowledgment = if is_cleared { none } else { earlier?.acknowledgment }
   Notice { revision, expires, acknowledgment, warnings }
 }
