@@ -2,13 +2,27 @@
 import ./forecast { Outage, Progress, Snapshot }
 import ./minutes { Minute }
 import ./network { Network, StationId }
+import ./timeline { Timeline }
 
-// These posts are enough to cause the overflow. If `is_minimal`, none of the older ones can be
-// left out. Otherwise the search was cut short, and some may play no part.
+// If `is_minimal`, these posts are enough to cause the overflow, and the search could leave none of
+// the older ones out. Otherwise it was cut short, so some may play no part, and a list that fills
+// its share may lack some that do.
 pub data Causes { post_ids: List<Text> = [], is_minimal: Bool = true }
+
+// What one change's search may use. Tests pass smaller ones.
+pub data Limits {
+  // The next post waits while this one looks for causes, so this limits that to about a second.
+  work: Int = 25_000_000,
+  // The lists share this many names equally. There can be over 300,000 lists, which couldn't be
+  // saved or sent if each named 1,000 posts.
+  names: Int = 500_000,
+}
 
 // The cost of setting a trial up, for each station, in the units of `Snapshot.work`.
 const work_to_start = 50
+
+// The cost of looking a trial up, besides one for each of its posts.
+const work_to_look_up = 20
 
 // The stations in one change share a search, since they mostly try the same sets of posts.
 pub type Search {
@@ -17,27 +31,39 @@ pub type Search {
   posts: List<(Text, Outage)>,
   positions: Map<Text, Int>,  // in `posts`
   outlets: Map<StationId, Int?>,
+  post_outlets: List<Int?>,
   trials: Map<List<Int>, Snapshot> = Map(),  // by the positions of the posts that were run
   work_left: Int,
+  // This is counted apart, so that one long trial can still answer for every station.
+  lookup_work_left: Int,
+  share: Int,        // how many posts any list may name
+  spare_names: Int,  // for the minimal lists that are longer than that
 }
 
+// `list_count` is how many overflows have to be explained.
 pub fn Search.new(
   network: Network,
   start: Snapshot,
   posts: [(Text, Outage)],
-  max_work: Int,
+  limits: Limits,
+  list_count: Int,
 ) -> Search {
   // Only the levels matter, and each trial would copy the timelines.
   stations =
     Map.of_pairs(start.stations.map((id, progress) => (id, Progress { stored: progress.stored })))
+  outlets = Map.of(network.nodes, node => (node.id, network.outlet(node.id)))
   sorted = posts.sorted_by(((_, outage)) => outage.from)
   Search {
     network,
     start: Snapshot { minute: start.minute, stations },
     posts: sorted,
     positions: Map.of_pairs(List.filled_by(sorted.size, at => (sorted[at].0, at))),
-    outlets: Map.of(network.nodes, node => (node.id, network.outlet(node.id))),
-    work_left: max_work,
+    outlets,
+    post_outlets: sorted.map(((_, outage)) => outlets.get(outage.station) else none),
+    work_left: limits.work,
+    lookup_work_left: limits.work,
+    share: limits.names.ceil_div(list_count),
+    spare_names: limits.names,
   }
 }
 
@@ -64,6 +90,9 @@ pub fn Search.causes(
 
   // What's before the start can't be run again.
   (from, through) = (max(first, @start.minute), max(last, @start.minute))
+
+  // An outage can't reach a station whose sewage leaves by another outlet.
+  outlet = @outlets.get(station) else panic("the station isn't in the network")
   var named = List<Int>(), suspects = List<Int>()
   for at, (id, outage) in @posts {
     invariant every done in 0..at {
@@ -74,7 +103,7 @@ pub fn Search.causes(
 
     if changed == id {
       named.push(at)
-    } else if outage.from <= through and @can_reach(outage, station) {
+    } else if outage.from <= through and @post_outlets[at] == outlet {
       suspects.push(at)
     }
   }
@@ -105,23 +134,49 @@ pub fn Search.causes(
     if group > 1 or suspects.size == count_before { group /= 2 }
   }
 
+  if not @make_room(named.size + suspects.size, is_minimal) {
+    suspects = @likeliest(suspects, from, @share - named.size)
+    is_minimal = false
+  }
+
   Causes { post_ids: (named + suspects).sorted().map(at => @posts[at].0), is_minimal }
 }
 
-// A post that's withdrawn or settled isn't in the search.
-pub fn Search.has_post(self, id: Str) -> Bool { @positions.has(id) }
-
-// Whether these posts alone make the station overflow in that minute. Returns none if the search
-// has used up its work.
-pub fn Search.are_enough(edit self, post_ids: [Text], station: StationId, minute: Minute) -> Bool? {
-  chosen = post_ids.map(id => @positions.get(id) else panic("a post isn't in the search"))
+// Whether an earlier search's causes can stay, since they alone still make the station overflow in
+// that minute. They have to be unchanged posts. So with no work left to try them, they're taken to
+// do what they did, unless the network is new.
+pub fn Search.keeps(
+  edit self,
+  causes: Causes,
+  station: StationId,
+  minute: Minute,
+  is_replanned: Bool,
+) -> Bool {
+  chosen = causes.post_ids.map(id => @positions.get(id) else panic("a post isn't in the search"))
   from = max(minute, @start.minute)
-  @overflows_with(chosen.sorted(), station, from, from)
+  are_enough = @overflows_with(chosen.sorted(), station, from, from) else (not is_replanned)
+  are_enough and @make_room(chosen.size, causes.is_minimal)
 }
 
-// An outage can't reach a station whose sewage leaves by another outlet.
-fn Search.can_reach(self, outage: Outage, station: StationId) -> Bool {
-  @outlets.get(outage.station) == @outlets.get(station)
+// Returns whether a list of this size may be kept. Only a minimal one may go over its share.
+fn Search.make_room(edit self, size: Size, is_minimal: Bool) -> Bool {
+  if size <= @share { return true }
+  if not is_minimal or size > @spare_names { return false }
+  @spare_names -= size
+  true
+}
+
+// Picks the posts that hadn't ended by `minute` and then the others, each by latest start.
+fn Search.likeliest(self, suspects: [Int], minute: Minute, count: Int) -> List<Int> {
+  var picked = List<Int>()
+  for has_ended in [false, true] {
+    for at in reverse suspects {
+      if picked.size >= count { return picked }
+      if (@posts[at].1.until <= minute) == has_ended { picked.push(at) }
+    }
+  }
+
+  picked
 }
 
 // Returns none if the search has used up its work.
@@ -132,13 +187,27 @@ fn Search.overflows_with(
   from: Minute,
   through: Minute,
 ) -> Bool? {
-  edit trial = @trials.get_or_insert_by(chosen, () => @start)
-  if trial.minute <= through {
+  if @lookup_work_left <= 0 { return none }
+  @lookup_work_left -= work_to_look_up + chosen.size
+
+  if (@trials.get(chosen)?.minute else @start.minute) <= through {
     if @work_left <= 0 { return none }
-    further = trial.run(@network, chosen.map(at => @posts[at].1), through + 1)
-    @work_left -= further.work - trial.work + work_to_start * @network.nodes.size
-    trial = further
+    paused = @trials.swap_remove(chosen) else @start
+    work_before = paused.work
+    var further = paused.run(@network, chosen.map(at => @posts[at].1), through + 1)
+    @work_left -= further.work - work_before + work_to_start * @network.nodes.size
+
+    // Only the overflows are kept, which saves most of a trial's memory.
+    for _, edit it in further.stations {
+      it.timeline = Timeline { overflows: replace(edit it.timeline.overflows, []) }
+    }
+
+    @trials[chosen] = further
   }
 
-  trial.timeline(station).overflows.any(spell => spell.from <= from and through < spell.until)
+  trial = @trials.get(chosen) else panic("the trial has been run")
+  progress = trial.stations.get(station) else panic("the station isn't in the network")
+  progress.timeline.next_overflow(from) is some(spell)
+    and spell.from <= from
+    and through < spell.until
 }

@@ -6,7 +6,7 @@ const start = Snapshot { minute: 0 }
 // Explains the first overflow at hill, after the post called "new".
 fn hill_causes(posts: List<(Text, Outage)>, max_work: Int = 1_000_000) -> Causes {
   overflows = start.run(town(), posts.map(post => post.1), 9000).timeline("hill").overflows
-  var search = Search(town(), start, posts, max_work)
+  var search = Search(town(), start, posts, Limits { work: max_work }, 1)
   search.causes("hill", overflows[0].from, overflows[0].from, "new")
 }
 
@@ -38,13 +38,44 @@ test "a search that's cut short still names every cause, and says so" {
     == Causes { post_ids: ["a", "b", "new"], is_minimal: false }
 }
 
+const busy_day: List<(Text, Outage)> = [
+  ("long ago", stop("mill", 0, 1)),
+  ("long", stop("works", 100, 300)),
+  ("new", stop("works", 110, 111)),
+  ("lately", stop("works", 120, 121)),
+  ("short", stop("works", 180, 200)),
+  ("later", stop("works", 250, 400)),
+]
+
+test "a list that's cut short keeps to its share, and has the likeliest posts" {
+  (share, named): (Int, List<Text>) = each(
+    (1, ["new"]),
+    (2, ["new", "short"]),
+    (3, ["long", "new", "short"]),
+    (4, ["long", "new", "lately", "short"]),
+    (9, ["long ago", "long", "new", "lately", "short"]),
+  )
+  var search = Search(town(), start, busy_day, Limits { work: 0, names: share * 10 }, 10)
+  expect search.causes("hill", 190, 190, "new") == Causes { post_ids: named, is_minimal: false }
+}
+
+test "a minimal list may go over its share, until the spare names are used up" {
+  var search = Search(town(), start, busy_day, Limits { names: 4 }, 4)
+  whole = search.causes("hill", 190, 190, "new")
+  expect whole == Causes { post_ids: ["long", "new"], is_minimal: true }
+  expect search.keeps(whole, "hill", 190, false)
+
+  expect not search.keeps(whole, "hill", 190, false)
+  expect search.causes("hill", 190, 190, "new") == Causes { post_ids: ["new"], is_minimal: false }
+}
+
 test "the posts that are named cause the overflow, and each is needed" (
   stations: [StationSketch; 5],
   sketches: List<OutageSketch>,
 ) {
   (net, outages) = (network_of(stations), outages_of(sketches))
   posts = List.filled_by(outages.size, at => ("{at}", outages[at]))
-  var search = Search(net, start, posts, 1_000_000_000)
+  var search = Search(net, start, posts, Limits { work: 1_000_000_000 }, 1)
   for station, progress in start.run(net, outages, 400).stations {
     minute = progress.timeline.overflows.last()?.from else continue
     found = search.causes(station, minute, minute, none)
@@ -78,7 +109,7 @@ test "the post that changed is named, with enough others, and each of those is n
   plain_start = Diary { minute: 0 }.run(net, outages, settled.minute)
 
   for work in [Int(max_work), 1_000_000_000] {
-    var search = Search(net, settled, posts, work)
+    var search = Search(net, settled, posts, Limits { work }, 1)
     for station, progress in settled.run(net, outages, 400).stations {
       for overflow in progress.timeline.ahead_of(settled.minute).overflows {
         found = search.causes(station, overflow.from, overflow.from, changed)

@@ -23,7 +23,7 @@ pub fn Snapshot.timeline(self, station: StationId) -> Timeline {
 
 // Returns the network as it is at `until`. Running in two parts gives the same stations as running
 // at once. An outage at a station that has left the network has no effect.
-pub fn Snapshot.run(self, network: Network, outages: [Outage], until: Minute) -> Snapshot {
+pub fn Snapshot.run(take self, network: Network, outages: [Outage], until: Minute) -> Snapshot {
   nodes = network.nodes
   placed = place(network, outages)
 
@@ -39,7 +39,8 @@ pub fn Snapshot.run(self, network: Network, outages: [Outage], until: Minute) ->
 
   var stations = Map<StationId, Progress>()
   for at, node in nodes {
-    stations[node.id] = Progress { stored: run.basins[at].stored, timeline: run.timelines[at] }
+    timeline = replace(edit run.timelines[at], Timeline {})
+    stations[node.id] = Progress { stored: run.basins[at].stored, timeline }
   }
 
   Snapshot { minute: run.minute, stations, work: run.work }
@@ -91,7 +92,7 @@ fn place(network: Network, outages: [Outage]) -> List<(Int, Outage)> {
 // The lists are in the order of the network's nodes.
 type Run { minute: Minute, basins: List<Basin>, timelines: List<Timeline>, work: Int }
 
-fn Run.new(network: Network, start: Snapshot) -> Run {
+fn Run.new(network: Network, take start: Snapshot) -> Run {
   basins = network.nodes.map(node => Basin {
     capacity: node.station.capacity,
     stored: start.stations.get(node.id)?.stored else 0,
@@ -100,7 +101,12 @@ fn Run.new(network: Network, start: Snapshot) -> Run {
     downstream: node.downstream,
   })
 
-  timelines = network.nodes.map(node => start.timeline(node.id))
+  // These are moved and not copied, since a search for causes resumes a run many times.
+  timelines = network.nodes.map(node => {
+    progress = start.stations.swap_remove(node.id) else Progress {}
+    take progress.timeline
+  })
+
   Run { minute: start.minute, basins, timelines, work: start.work }
 }
 

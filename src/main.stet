@@ -48,9 +48,12 @@ fn main() {
   port = settings.port("PORT") else 8080
   http_config = http.Config { max_body: 65_536, staff_role: planner_role, logged_params: ["id"] }
 
+  // Each change saves every forecast and warning, which can come to over 100 MB.
+  store_options = saved_state.Options { max_change_bytes: 512 << 20 }
+
   // Check the settings first, since opening the data may upgrade it, and that can't be undone.
   http_config.validate(host)
-  with saved_state.Store = database.open(), slots.Slots = slots.SlotTable.new() {
+  with saved_state.Store = database.open(store_options), slots.Slots = slots.SlotTable.new() {
     members.add_admin_from_env("PLANNER_NAME", "PLANNER_PASSWORD", database, planner_role)
     cores.each(config.core_count(port), _ => {
       http.serve(

@@ -1,3 +1,4 @@
+import ./causes { Causes, Limits }
 import ./forecast { Outage }
 import ./history { History, Step }
 import ./network { Station }
@@ -140,6 +141,24 @@ test "any change corrects a warning that an earlier version left as it was writt
   expect warnings[0].causes.post_ids == [left]
 }
 
+test "with no time to check them, causes stay unless their part of the network is new" {
+  var state = planned(town())
+  _ = post(edit state, "needless", stop("mill", 0, 1), 0)
+  _ = post(edit state, "cause", stop("works", 100, 220), 0)
+
+  saved = copy state
+  station = each("island", "works")
+  expect state.stations.update(station, row => { row.pump_rate += 1 })
+  replay = prepare(saved, state, :network_changed, 0, Window {})
+  _ = apply(edit state, Replay { ..replay, limits: Limits { work: 0 } }.run())
+  expect state.notices.get("hill")?.warnings[0].causes
+    == if station == "island" {
+      Causes { post_ids: ["cause"], is_minimal: true }
+    } else {
+      Causes { post_ids: ["needless", "cause"], is_minimal: false }
+    }
+}
+
 // The worst that can happen: an operator relies on a notice, or on having none, and is wrong.
 test "after any posts, each inbox agrees with a forecast made from scratch" (
   stations: [StationSketch; 5],
@@ -239,14 +258,53 @@ test "the same holds as days pass, with the real week and horizon" (
   follow(History(stations, Window {}, tick: 13 * 60 + 7), [Step.post(first)] + steps)
 }
 
+// Makes most of the posts cause overflows, so that there are many warnings.
+fn wet_history(stations: [StationSketch; 5], first: [OutageSketch]) -> (History, List<Step>) {
+  var busy = stations
+  for edit station in busy { station.even_hours = 9 - station.even_hours / 2 }
+
+  stops = first.map(it => Step.post(OutageSketch { ..it, length: 3 + it.length / 2 }))
+  (History(busy, Window { back: 120, ahead: 260 }, tick: 13), stops)
+}
+
 test "the same holds where most posts cause overflows, so that there are many warnings" (
   stations: [StationSketch; 5],
   first: [OutageSketch; 5],
   steps: [Step; 10],
 ) {
-  var busy = stations
-  for edit station in busy { station.even_hours = 9 - station.even_hours / 2 }
+  (start, stops) = wet_history(stations, first)
+  follow(start, stops + steps)
+}
 
-  stops = first.map(it => Step.post(OutageSketch { ..it, length: 3 + it.length / 2 }))
-  follow(History(busy, Window { back: 120, ahead: 260 }, tick: 13), stops + steps)
+test "however soon the search stops, only the causes differ, and they're live posts that fit" (
+  stations: [StationSketch; 5],
+  first: [OutageSketch; 5],
+  steps: [Step; 10],
+  work: Few,
+  names: Few,
+) {
+  (start, stops) = wet_history(stations, first)
+  limits = Limits { work: work * work * 500, names: 1 + names }
+  var history = copy start, state = planned(start.network())
+  for step in stops + steps {
+    reason = history.take_step(step) else continue
+    saved = copy state
+    history.write_to(edit state)
+    replay = prepare(saved, state, reason, history.now, history.window)
+    var unhurried = copy state
+    expect apply(edit state, Replay { ..replay, limits }.run())
+      == apply(edit unhurried, replay.run())
+
+    (warnings, whole) = (all_warnings(state), all_warnings(unhurried))
+    expect warnings.map(it => (it.revision, it.overflow, it.was))
+      == whole.map(it => (it.revision, it.overflow, it.was))
+
+    named = warnings.flat_map(it => it.causes.post_ids)
+    expect named.all(id => state.posts.get(id)?.is_withdrawn == false)
+    expect named.size <= 2 * limits.names + warnings.size
+  }
+}
+
+fn all_warnings(state: State) -> List<notices.Warning> {
+  state.notices.all().values().flat_map(notice => notice.warnings)
 }

@@ -1,6 +1,6 @@
 // The slow part of a change: what it does to each station's forecast, and why. It works on plain
 // values, so that it can run on a helper thread.
-import ./causes { Search }
+import ./causes { Limits, Search }
 import ./forecast { Outage, Snapshot }
 import ./minutes { Minute }
 import ./network { Network, StationId }
@@ -15,9 +15,6 @@ pub const days_ahead = 60
 
 // How much further the forecast goes, to show the basins emptying.
 const days_to_drain = 7
-
-// The next post waits while this one looks for causes, so this limits that to about a second.
-const max_search_work = 25_000_000
 
 pub fn earliest(now: Minute) -> Minute { now - days_back * minutes.per_day }
 pub fn latest(now: Minute) -> Minute { now + days_ahead * minutes.per_day }
@@ -40,6 +37,7 @@ pub data Replay {
   old_outage: Outage?,  // The post that has changed, as it was. A new one has none.
   new_outage: Outage?,  // A withdrawn one has none.
   window: Window,
+  limits: Limits = Limits {},
   old_network: Network,
   network: Network,
   posts: List<(Text, Outage)>,
@@ -78,7 +76,7 @@ pub fn Replay.run(self) -> Outcome {
     shifts[id] = shift
   }
 
-  @explain(edit shifts, settled, max_search_work)
+  @explain(edit shifts, settled)
   Outcome { revision: @revision, settled, shifts }
 }
 
@@ -86,45 +84,42 @@ pub fn Replay.run(self) -> Outcome {
 type Need = first_causes | fresh_causes | check
 
 // Gives each warning its causes. The search may run out of work, so the stations take turns.
-fn Replay.explain(self, edit shifts: Map<StationId, Shift>, settled: Snapshot, max_work: Int) {
+fn Replay.explain(self, edit shifts: Map<StationId, Shift>, settled: Snapshot) {
   unsettled = @posts.filter(((_, outage)) => outage.until > settled.minute)
-  var search = Search(@network, settled, unsettled, max_work)
+  changed = @revision.reason.post_id()
+  unchanged =
+    Set.of(unsettled.map(post => post.0).filter(id => changed != id or @old_outage == @new_outage))
+
   var queue = List<(Need, Int, StationId)>()
   for station, shift in shifts {
-    for at, warning in shift.warnings { queue.push((@need_of(warning, search), at, station)) }
+    for at, warning in shift.warnings { queue.push((@need_of(warning, unchanged), at, station)) }
   }
 
+  if queue.is_empty() { return }
+  queue.sort_by(((need, at, _)) => (Int(need), at))
+
   replanned = @replanned()
-  for (need, at, station) in queue.sorted_by(it => (Int(it.0), it.1)) {
+  var search = Search(@network, settled, unsettled, @limits, queue.size)
+  for (need, at, station) in queue {
     edit shift = shifts.get(station) else panic("each station has a shift")
     Warning { overflow, causes, .. } = shift.warnings[at]
-
-    // With no work left to check them, the same posts are taken to do the same in the same network.
-    is_presumed = not replanned.has(station)
-    if need is :check
-        and (search.are_enough(causes.post_ids, station, overflow.from) else is_presumed) {
-      continue
+    if need is :first_causes {
+      last = shift.last_to_explain(overflow)
+      shift.set_causes(at, search.causes(station, overflow.from, last, changed))
+    } else if need is :fresh_causes
+        or not search.keeps(causes, station, overflow.from, replanned.has(station)) {
+      shift.set_causes(
+        at,
+        search.causes(station, overflow.from, overflow.from, none, last_resort: changed),
+      )
     }
-
-    changed = @revision.reason.post_id()
-    found = if need is :first_causes {
-      search.causes(station, overflow.from, shift.last_to_explain(overflow), changed)
-    } else {
-      search.causes(station, overflow.from, overflow.from, none, last_resort: changed)
-    }
-
-    shift.set_causes(at, found)
   }
 }
 
-fn Replay.need_of(self, warning: Warning, search: Search) -> Need {
+fn Replay.need_of(self, warning: Warning, unchanged: Set<Text>) -> Need {
   if warning.revision == @revision.number { return :first_causes }
   named = warning.causes.post_ids
-  is_intact = named.all(id => {
-    search.has_post(id) and (@revision.reason.post_id() != id or @old_outage == @new_outage)
-  })
-
-  if is_intact and not named.is_empty() { :check } else { :fresh_causes }
+  if not named.is_empty() and named.all(id => unchanged.has(id)) { :check } else { :fresh_causes }
 }
 
 // The stations in those parts of the network that the change alters.

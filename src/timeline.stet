@@ -116,8 +116,13 @@ pub fn Timeline.overflows_at(self, minute: Minute) -> Bool {
   @overflows.any(spell => spell.from <= minute < spell.until)
 }
 
+// Returns the first overflow that isn't over by `minute`.
+pub fn Timeline.next_overflow(self, minute: Minute) -> Spell? {
+  @overflows.get(@overflows.partition_point(spell => spell.until <= minute))
+}
+
 // Returns the first overflow that shares a minute with `period`.
 pub fn Timeline.first_overflow_during(self, period: Spell) -> Spell? {
-  next = try @overflows.get(@overflows.partition_point(spell => spell.until <= period.from))
+  next = try @next_overflow(period.from)
   if next.overlaps(period) { next } else { none }
 }

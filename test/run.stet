@@ -20,7 +20,17 @@ data Posted is Json { outage: Saved }
 data Saved is Json { id: Text }
 data Network is Json { stations: List<Station> }
 data Inbox is Json { notices: List<Notice> }
-data Notice is Json { station: Text, revision: Int }
+
+data Notice is Json {
+  station: Text,
+  revision: Int,
+  brought_forward: List<Warning>,
+  forecast: Forecast,
+}
+
+data Warning { overflow_at: Timestamp, caused_by: List<Text> }
+data Forecast { overflows: List<Period> }
+data Period { from: Timestamp }
 
 data Station is Json {
   id: Text,
@@ -50,7 +60,7 @@ fn start() -> exec.Child {
 
 fn log_in(name: Str) -> web.Client {
   url = settings.url("URL") else panic("URL isn't set")
-  var api = web.Client { site: web.site(url) }
+  var api = web.Client { site: web.site(url), timeout: 60s }
   token = api.post_json<Session>("/login", json.encode(Login { name, password })).token
   api.auth = web.bearer_from_secret(copy token, url)
   api
@@ -89,14 +99,16 @@ fn stop(operator: web.Client, station: Str, from: Duration, until: Duration) -> 
   operator.send("/stations/{station}/outages", request).status() else panic("there's no response")
 }
 
-// Calls each route that makes or shows a forecast, with over a million periods. The basins are
-// tiny, so each stop reaches every station, and a slow pump at s0 falls behind in every other hour.
+// Calls each route that makes or shows a forecast, with over a million periods and some 200,000
+// warnings. The basins fill in under a minute, so each stop reaches every station, and a slow pump
+// at s0 falls behind in every other hour. The rates are near the limit, since large numbers take
+// more to save.
 fn crowd_the_forecasts(planner: web.Client, operator: web.Client) {
   stations = List.filled_by(station_count, n => Station {
     id: "s{n}",
-    capacity_liters: 10,
-    pump_liters_per_minute: if n > 0 { 60_000 } else { 40_000 },
-    inflow_liters_per_minute: List.filled_by(24, hour => 100 + hour % 2 * 50),
+    capacity_liters: 14_000,
+    pump_liters_per_minute: if n > 0 { 9_600_000 } else { 6_400_000 },
+    inflow_liters_per_minute: List.filled_by(24, hour => 16_000 + hour % 2 * 8000),
     pumps_to: if n > 0 { "s{n - 1}" } else { none },
   })
 
@@ -105,7 +117,7 @@ fn crowd_the_forecasts(planner: web.Client, operator: web.Client) {
   slow = Post {
     starts_at: Timestamp.of(now),
     ends_at: Timestamp.of(now + day * 59),
-    pump_liters_per_minute: 25_000,
+    pump_liters_per_minute: 4_000_000,
   }
 
   id = operator.post_json<Posted>("/stations/s0/outages", json.encode(slow)).outage.id
@@ -117,8 +129,22 @@ fn crowd_the_forecasts(planner: web.Client, operator: web.Client) {
   seen = json.encode(Seen { revision: notice.revision })
   _ = operator.post("/stations/{notice.station}/acknowledgment", :json(seen))
   _ = operator.get("/stations/s100/forecast")
-  _ = planner.request("/inbox", web.Request { max_body: 1 << 30 })
+  _ = whole_inbox(planner)
   _ = operator.request("/outages/{id}", web.Request { method: "DELETE" })
+
+  for it in whole_inbox(planner).notices {
+    starts = Set.of(it.forecast.overflows.map(overflow => "{overflow.from}"))
+    if it.station == "s199" and it.brought_forward.size < 800 { panic("warnings are missing") }
+    for warning in it.brought_forward {
+      if not starts.has("{warning.overflow_at}") or warning.caused_by.has(id) {
+        panic("a warning is stale")
+      }
+    }
+  }
+}
+
+fn whole_inbox(planner: web.Client) -> Inbox {
+  json.decode<Inbox>(planner.request("/inbox", web.Request { max_body: 1 << 30 }).body)
 }
 
 fn main() {
@@ -146,12 +172,12 @@ fn main() {
   Console.print("the two slowest posts took {Clock.monotonic() - began}")
   if stop(operator, "s0", 1h, 2h) != 409 { panic("there's no limit on posts") }
 
-  told = planner.get_json<Inbox>("/inbox")
+  told = whole_inbox(planner)
   if told.notices.size != station_count { panic("a station has no notice") }
 
   // The notices are really on the disk.
   _ = exec.stop(server, :kill, 0s)
   server = start()
-  if planner.get_json<Inbox>("/inbox") != told { panic("a notice is lost") }
+  if whole_inbox(planner) != told { panic("a notice is lost") }
   if exec.stop(server, :term, 10s) is not :exited(0) { panic("the server didn't stop cleanly") }
 }
