@@ -88,6 +88,11 @@ pub fn Search.causes(
     }
   }
 
+  // A list that's cut short keeps to its share, or has only the post that changed.
+  claim result.is_minimal
+    or result.post_ids.size <= old @share
+    or every id in result.post_ids { changed == id }
+
   // What's before the start can't be run again.
   (from, through) = (max(first, @start.minute), max(last, @start.minute))
 
@@ -168,6 +173,8 @@ fn Search.make_room(edit self, size: Size, is_minimal: Bool) -> Bool {
 
 // Picks the posts that hadn't ended by `minute` and then the others, each by latest start.
 fn Search.likeliest(self, suspects: [Int], minute: Minute, count: Int) -> List<Int> {
+  claim result.size <= max(count, 0) and every at in result { suspects.has(at) }
+
   var picked = List<Int>()
   for has_ended in [false, true] {
     for at in reverse suspects {

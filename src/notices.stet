@@ -45,7 +45,7 @@ pub type Shift {
   claim @is_sooner == any new in @after.overflows { is_surprise(new, @before) }
   claim every warning in @warnings { is_true(warning, @after) }
 
-// It's about an overflow that's in the forecast, and sooner than it says that it was.
+// It's about an overflow that's in the forecast, and any `was` is later than that starts.
 spec fn is_true(warning: Warning, ahead: Timeline) -> Bool {
   ahead.overflows.has(warning.overflow)
     and if warning.was is some(was) { warning.overflow.from < was }
@@ -95,7 +95,14 @@ pub fn Shift.new(
   Shift { before, after, warnings, is_sooner: not sooner.is_empty() }
 }
 
-pub fn Shift.set_causes(edit self, at: Int, take causes: Causes) { @warnings[at].causes = causes }
+pub fn Shift.set_causes(edit self, at: Int, take causes: Causes) {
+  claim @warnings.size == (old @warnings).size
+  claim every n, had in old @warnings {
+    @warnings[n] == if n == at { Warning { ..had, causes } } else { had }
+  }
+
+  @warnings[at].causes = causes
+}
 
 // Whether an overflow begins at a time when none was expected, or is already under way when one was
 // expected to begin. So a second overflow counts too, even though the first is where it was, and
