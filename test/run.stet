@@ -5,19 +5,19 @@ import settings
 import time { Timestamp }
 import web
 
-const station_count = 200
+pub const station_count = 200
 const post_count = 1000
-const day = 24h
-const password = "a long password"
+pub const day = 24h
+pub const password = "a long password"
 
 data Login is Json { name: Text, password: Text }
 data Session is Json { token: Text }
-data Operator is Json { name: Text, password: Text, stations: List<Text> }
-data Post is Json { starts_at: Timestamp, ends_at: Timestamp, pump_liters_per_minute: Int }
+pub data Operator is Json { name: Text, password: Text, stations: List<Text> }
+pub data Post is Json { starts_at: Timestamp, ends_at: Timestamp, pump_liters_per_minute: Int }
 data NewEnd is Json { ends_at: Timestamp }
 data Seen is Json { revision: Int }
-data Posted is Json { outage: Saved }
-data Saved is Json { id: Text }
+pub data Posted is Json { outage: Saved }
+pub data Saved is Json { id: Text }
 data Network is Json { stations: List<Station> }
 data Inbox is Json { notices: List<Notice> }
 
@@ -32,7 +32,7 @@ data Warning { overflow_at: Timestamp, caused_by: List<Text> }
 data Forecast { overflows: List<Period> }
 data Period { from: Timestamp }
 
-data Station is Json {
+pub data Station is Json {
   id: Text,
   capacity_liters: Int,
   pump_liters_per_minute: Int,
@@ -41,7 +41,7 @@ data Station is Json {
 }
 
 // Starts the server, and waits until it says that it's ready.
-fn start() -> exec.Child {
+pub fn start() -> exec.Child {
   program = settings.program("PROGRAM") else panic("PROGRAM isn't set")
   options = exec.Start {
     output: :pipe,
@@ -58,7 +58,7 @@ fn start() -> exec.Child {
   server
 }
 
-fn log_in(name: Str) -> web.Client {
+pub fn log_in(name: Str) -> web.Client {
   url = settings.url("URL") else panic("URL isn't set")
   var api = web.Client { site: web.site(url), timeout: 60s }
   token = api.post_json<Session>("/login", json.encode(Login { name, password })).token
@@ -66,7 +66,7 @@ fn log_in(name: Str) -> web.Client {
   api
 }
 
-fn record(planner: web.Client, stations: List<Station>) {
+pub fn record(planner: web.Client, stations: List<Station>) {
   body = json.encode(Network { stations })
   _ = planner.request("/network", web.Request { method: "PUT", body: :json(body) })
 }
@@ -87,7 +87,7 @@ fn record_chain(planner: web.Client, size: Int) -> List<Text> {
 }
 
 // Returns the status. The times are from now.
-fn stop(operator: web.Client, station: Str, from: Duration, until: Duration) -> Int {
+pub fn stop(operator: web.Client, station: Str, from: Duration, until: Duration) -> Int {
   now = Clock.now()
   post = Post {
     starts_at: Timestamp.of(now + from),
