@@ -12,8 +12,8 @@ import ./state { database, State }
 import ./views { ForecastJson, PostJson }
 
 pub fn add_routes(edit router: http.Router<Text>) {
-  // A planner's inbox has every station's periods, which can be over a million.
-  router.with(http.Options { cpu: 10s, memory: 1 << 30 }, group => group.read("GET /inbox", list))
+  // A planner's inbox has every station's periods, which can be many millions.
+  router.with(http.Options { cpu: 30s, memory: 8 << 30 }, group => group.read("GET /inbox", list))
   router.write("POST /stations/:id/acknowledgment", acknowledge)
 }
 

@@ -48,8 +48,8 @@ fn main() {
   port = settings.port("PORT") else 8080
   http_config = http.Config { max_body: 65_536, staff_role: planner_role, logged_params: ["id"] }
 
-  // Each change saves every forecast and warning, which can come to over 100 MB.
-  store_options = saved_state.Options { max_change_bytes: 512 << 20 }
+  // Each change saves every forecast and warning, which can come to over 200 MB.
+  store_options = saved_state.Options { max_change_bytes: 1 << 30 }
 
   // Check the settings first, since opening the data may upgrade it, and that can't be undone.
   http_config.validate(host)

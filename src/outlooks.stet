@@ -11,7 +11,7 @@ import ./replay { Outcome, Replay, Window }
 import ./state { database, Outlook, State }
 
 // For the routes that call `publish`. They take turns, so only one at a time needs the memory.
-pub const slow = http.Options { cpu: 30s, time_limit: 60s, memory: 2 << 30 }
+pub const slow = http.Options { cpu: 30s, time_limit: 60s, memory: 8 << 30 }
 
 // Makes an edit to the network or a post, and saves it along with the notices that follow from it.
 // `make_edit` is given the caller's id and the time. `respond` is given the stations that got a
