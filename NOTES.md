@@ -2,7 +2,10 @@
 
 ## Open questions about the spec
 
-None. The owner has settled the rules below.
+- **Should warnings that an earlier version saved be corrected at startup?** They're corrected by the
+  first change, so until then one can break rule 8. Recording the same network again is enough.
+- **Should a warning about two overflows that joined go on explaining the join?** It names the posts
+  that close the gap while its causes stay. Once they're named afresh, they only explain its start.
 
 ## Rules that must always hold
 
@@ -13,7 +16,8 @@ None. The owner has settled the rules below.
 4. If a neighbor's post changes my flows I'm told. If my flows don't change, I get no new notice, and
    my acknowledgment stands.
 5. If a post brings my overflow forward, my acknowledgment is cleared. Each of my overflows that's
-   brought forward has its own warning, with the posts that combine to cause it.
+   brought forward has its own warning, with the posts that combine to cause it. README.md says when
+   a search that's cut short can leave some out.
 6. Only a station's own operators post or acknowledge for it, and only a planner changes the network.
 7. A post that was accepted is never lost, and is never saved without its notices.
 8. A warning gives a start that's in the forecast, and names no withdrawn post.
@@ -71,10 +75,14 @@ Notices
 - An overflow that only gets longer keeps the acknowledgment, even if it grows from minutes to hours,
   unless it reaches the next one.
 - A new warning names the post that changed, unless it was withdrawn, and just enough others to cause
-  the overflow. If narrowing them down takes more than about a second, some at connected stations
-  that play no part are named too, and `is_minimal` is false.
+  the overflow. It leaves the inbox when its overflow is over.
+- The search for causes takes new warnings first, then those that need causes afresh, and then checks
+  the rest, a warning from each station in turn. Causes that it has no time to check stay, unless a new
+  network altered a connected station. They're then replaced by a list that's cut short.
+- Moving a post's end to where it already is doesn't count as changing it.
 - A post that ended over 7 days ago isn't named, even if its backlog is still a cause, since only the
-  levels are kept from then. A newer post then looks like the only cause.
+  levels are kept from then. A newer post then looks like the only cause. A warning that names such a
+  post gets its causes afresh at the next change.
 - Any one of a station's operators acknowledges for all of them.
 
 People
