@@ -2,17 +2,18 @@
 
 ## Open questions about the spec
 
-- **Should warnings that an earlier version saved be corrected at startup?** They're corrected by the
-  first change, so until then one can break rule 8. Recording the same network again is enough.
-- **Should a warning about two overflows that joined go on explaining the join?** It names the posts
-  that close the gap while its causes stay. Once they're named afresh, they only explain its start.
+- **Is a station held if an early hold only slows what passes through it?** It pumps all that it has
+  and stores nothing, so it isn't. Its notice shows a lull, and has no post in `held_for` for that.
+- **Should an early hold resume when a post that has ended is extended?** It's kept, so the forecast
+  takes the stations upstream to have held since the old end too, though nobody had told them to.
 
 ## Rules that must always hold
 
 1. No liter appears or vanishes. In every step, the whole liters that enter a station equal those
    that it pumps, stores or overflows, and what it pumps is what the next one receives.
 2. No basin holds more than its capacity, and no pump does more than its outages allow.
-3. Nobody is sent sewage that they have no room for, and nobody is held while there's room.
+3. Nobody is sent sewage that they have no room for. If I'm held in a minute that leaves room in the
+   next basin, an early hold is in force downstream, and I don't overflow in that minute.
 4. If a neighbor's post changes my flows I'm told. If my flows don't change, I get no new notice, and
    my acknowledgment stands.
 5. If a post brings my overflow forward, my acknowledgment is cleared. Each of my overflows that's
@@ -21,6 +22,9 @@
 6. Only a station's own operators post or acknowledge for it, and only a planner changes the network.
 7. A post that was accepted is never lost, and is never saved without its notices.
 8. A warning gives a start that's in the forecast, and names no withdrawn post.
+9. With empty basins and no other post, a full stop that holds upstream from its start spills only what
+   no way of holding could save.
+10. A trial changes nothing, and answers as the real request would in that minute.
 
 ## Other rules
 
@@ -56,7 +60,17 @@ Posts
   later change makes it reach further, which extends a notice without revising it, unless that brings
   the station's first period of some kind into view, such as its first hold. If no change comes in
   time, the notice runs out, and the next change opens a new one, even if it's a post elsewhere.
-- Posts and changes to the network take turns. One that has waited 30 seconds gets 503.
+- Posts, trials and changes to the network take turns. One that has waited 30 seconds gets 503.
+- A trial ignores an `Idempotency-Key`, so the real request can have the same one.
+
+Early holds
+- Any time in the minute that's shown keeps a hold. Null for a post that has none changes nothing.
+- A `PATCH` with a new hold and a new end checks the one against the other. If it keeps or removes the
+  hold, an end at or before the hold's start drops it, even once it has begun.
+- Moving a hold that has begun gets `hold_begun`, even if the new time is also too late.
+- A hold that was dropped doesn't come back when the end moves later again.
+- `ends_at` can be left out of a `PATCH`, but can't be null.
+- A hold stays in force if a new network makes its post's rate no lower than the usual one.
 
 Notices
 - A station has one notice, which covers all posts and lasts until its flows are back to normal.
@@ -79,7 +93,11 @@ Notices
 - The search for causes takes new warnings first, then those that need causes afresh, and then checks
   the rest, a warning from each station in turn. Causes that it has no time to check stay, unless a new
   network altered a connected station. They're then replaced by a list that's cut short.
-- Moving a post's end to where it already is doesn't count as changing it.
+- A warning about two overflows that joined names the posts that close the gap while its causes stay.
+  Once they're named afresh, they only explain its start.
+- Warnings that an earlier version saved are corrected by the first change, and not at startup, so
+  until then one can break rule 8. Recording the same network again is enough.
+- Moving a post's end or its hold to where it already is doesn't count as changing it.
 - A post that ended over 7 days ago isn't named, even if its backlog is still a cause, since only the
   levels are kept from then. A newer post then looks like the only cause. A warning that names such a
   post gets its causes afresh at the next change.
