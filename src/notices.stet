@@ -44,6 +44,7 @@ pub type Shift {
 }
   claim @is_sooner == any new in @after.overflows { is_surprise(new, @before) }
   claim every warning in @warnings { is_true(warning, @after) }
+  claim if @is_sooner { begins_with_soonest(@warnings, @before, @after) }
 
 // It's about an overflow that's in the forecast, and any `was` is later than that starts.
 spec fn is_true(warning: Warning, ahead: Timeline) -> Bool {
@@ -70,6 +71,11 @@ pub fn Shift.new(
           and result.is_next_expected(warning.was, overflow.from)
       }
     }
+  }
+
+  // The soonest of those is listed first.
+  claim if result.has_surprise() {
+    begins_with_soonest(result.warnings, before, after) and result.warnings[0].revision == revision
   }
 
   // No other warning is made up.
@@ -158,6 +164,17 @@ spec fn in_order(spells: [Spell]) -> Bool {
   }
 }
 
+// The first warning is about an overflow that's brought forward, and no sooner one is.
+spec fn begins_with_soonest(warnings: [Warning], before: Timeline, after: Timeline) -> Bool {
+  warnings.first() is some(warning)
+    and is_surprise(warning.overflow, before)
+    and if in_order(after.overflows) {
+      every new in after.overflows {
+        new.from >= warning.overflow.from or not is_surprise(new, before)
+      }
+    }
+}
+
 // Whether `was` is when the first overflow after `minute` had been expected, or none if none was.
 spec fn Shift.is_next_expected(self, was: Minute?, minute: Minute) -> Bool {
   next = was else return every told in @before.overflows { told.from <= minute }
@@ -210,6 +227,11 @@ pub fn revise(earlier: Notice?, shift: Shift, revision: Revision) -> Notice? {
   claim if result is some(notice) {
     notice.warnings == shift.warnings
       and every warning in notice.warnings { is_true(warning, shift.after) }
+  }
+
+  // The soonest new warning is still the first, whatever causes they've been given.
+  claim if result is some(notice) and shift.has_surprise() {
+    begins_with_soonest(notice.warnings, shift.before, shift.after)
   }
 
   // Nobody counts as having agreed to an overflow that's sooner than any they were told of.
