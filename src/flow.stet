@@ -13,6 +13,7 @@ pub data Basin {
   inflow: Rate,
   pump_limit: Rate,
   downstream: Size?,
+  keeps_room: Bool = false,  // An early hold is in force, here or further downstream.
 }
 
 // What a step did at one station, in liters.
@@ -21,7 +22,7 @@ pub data Flow {
   pumped: Int,
   stored: Int,  // at the end of the step
   overflowed: Int,
-  is_held: Bool,  // It would have pumped more, if the next basin had room.
+  is_held: Bool,  // It has sewage left that it would have pumped, if the next basin had taken it.
 }
 
 pub fn step(basins: [Basin]) -> List<Flow> {
@@ -34,11 +35,21 @@ pub fn step(basins: [Basin]) -> List<Flow> {
   // Nobody is sent what they have no room for, so only a station's own sewers overflow.
   claim every at in 0..basins.size { result[at].overflowed == 0 or result[at].received == 0 }
 
-  // Nobody is held while there's room.
+  // Nobody is held while there's room, unless the next basin keeps it and they don't overflow.
   claim every at in 0..basins.size { result[at].is_held == holds_back(basins[at], result[at]) }
   claim every at in 0..basins.size {
     if holds_back(basins[at], result[at]) {
-      basins[at].downstream is some(next) and result[next].stored == basins[next].capacity
+      basins[at].downstream is some(next)
+        and (result[next].stored == basins[next].capacity
+          or (basins[next].keeps_room and result[at].overflowed == 0))
+    }
+  }
+
+  // A basin that keeps its room ends the step empty, or takes sewage only from those that end it
+  // full.
+  claim every at in 0..basins.size {
+    if basins[at].downstream is some(next) and basins[next].keeps_room {
+      result[next].stored == 0 or result[at].pumped == 0 or result[at].stored == basins[at].capacity
     }
   }
 
@@ -76,14 +87,13 @@ spec fn pumped_to(target: Int, basins: [Basin], flows: [Flow]) -> Int {
   pumped_to(target, basins, flows[..at]) + if is_feeder { last.pumped } else { 0 }
 }
 
-data Allowance { liters: Size, is_held: Bool }
-
-fn move(basins: [Basin], allowed: [Allowance]) -> List<Flow> {
+fn move(basins: [Basin], allowed: [Size]) -> List<Flow> {
   proved require runs_downstream(basins)
   claim result.size == basins.size
   claim every at in 0..basins.size { is_balanced(basins[at], result[at]) }
   claim every at in 0..basins.size { is_within_limits(basins[at], result[at]) }
   claim every at in 0..basins.size { result[at].received == pumped_to(at, basins, result) }
+  claim every at in 0..basins.size { result[at].is_held == holds_back(basins[at], result[at]) }
 
   claim if fit_the_room(basins, allowed) {
     every at in 0..basins.size { follows(basins, allowed, at, result[at]) }
@@ -100,7 +110,7 @@ fn move(basins: [Basin], allowed: [Allowance]) -> List<Flow> {
     }
 
     present = basin.stored + basin.inflow + received[at]
-    pumped = min(min(allowed[at].liters, basin.pump_limit), present)
+    pumped = min(min(allowed[at], basin.pump_limit), present)
     stored = min(present - pumped, basin.capacity)
     overflowed = present - pumped - stored
     flows.push(Flow {
@@ -108,7 +118,7 @@ fn move(basins: [Basin], allowed: [Allowance]) -> List<Flow> {
       pumped,
       stored,
       overflowed,
-      is_held: allowed[at].is_held,
+      is_held: pumped < min(present, basin.pump_limit),
     })
 
     if basin.downstream is some(next) { received[next] += pumped }
@@ -126,7 +136,7 @@ data Intake { room: Int = 0, waiting: Demand = Demand {} }
 
 // Demand adds up going downstream, and then room is handed out going upstream. A station's own
 // sewers can't be held, so they come before anything that's pumped to it.
-fn allowances(basins: [Basin]) -> List<Allowance> {
+fn allowances(basins: [Basin]) -> List<Size> {
   proved require runs_downstream(basins)
   claim fit_the_room(basins, result)
 
@@ -151,31 +161,26 @@ fn allowances(basins: [Basin]) -> List<Allowance> {
     }
   }
 
-  var allowed = List.filled(basins.size, Allowance { liters: 0, is_held: false })
+  var allowed = List<Size>.filled(basins.size, 0)
   for at, basin in reverse basins {
     invariant allowed.size == basins.size and intakes.size == basins.size
     invariant every target in 0..basins.size {
       is_waiting(intakes[target].waiting, target, basins, demands, at)
     }
 
-    invariant every done in at..basins.size { meets(allowed[done], demands[done]) }
+    invariant every done in at..basins.size { is_share(basins, demands, allowed, done) }
     invariant every done in at..basins.size {
       intakes[done].room >= 0
         and intakes[done].to_come() + allowed_to(done, basins, allowed, at, basins.size)
-          == min(room(basins[done], allowed[done]), wanted_of(done, basins, demands, done))
+          == min(offer(basins, demands, allowed, done), wanted_of(done, basins, demands, done))
     }
 
     invariant every done in at..basins.size {
-      if allowed[done].is_held {
-        basins[done].downstream is some(next)
-          and room(basins[next], allowed[next]) < wanted_of(next, basins, demands, next)
-      }
-    }
-
-    invariant every done in at..basins.size {
-      if room(basins[done], allowed[done]) >= wanted_of(done, basins, demands, done) {
-        intakes[done].room >= intakes[done].waiting.wanted
-      }
+      intakes[done].goes_as_far(
+        offer(basins, demands, allowed, done),
+        wanted_of(done, basins, demands, done),
+        urgent_of(done, basins, demands, done),
+      )
     }
 
     spec earlier = allowed
@@ -187,8 +192,14 @@ fn allowances(basins: [Basin]) -> List<Allowance> {
       demand.wanted
     }
 
-    allowed[at] = Allowance { liters, is_held: liters < demand.wanted }
-    intakes[at].room = max(basin.capacity + liters - basin.stored - basin.inflow, 0)
+    allowed[at] = liters
+    spare_pumping = liters - basin.stored - basin.inflow
+    var offered = max(basin.capacity + spare_pumping, 0)
+    if basin.keeps_room {
+      offered = min(offered, max(spare_pumping, intakes[at].waiting.urgent))
+    }
+
+    intakes[at].room = offered
     proof one_more_is_allowed(basins, earlier, allowed, at)
     prove allowed_to(at, basins, allowed, at, basins.size) == 0
   }
@@ -211,6 +222,10 @@ fn Intake.admit(edit self, demand: Demand) -> Int {
   } else {
     @room <= @waiting.wanted
   }
+
+  // The same goes for the urgent liters.
+  claim if old @room >= old @waiting.urgent { result >= demand.urgent and @room >= @waiting.urgent }
+  claim if old @room <= old @waiting.urgent { result <= demand.urgent and @room <= @waiting.urgent }
 
   share = if @room >= @waiting.wanted {
     demand.wanted
