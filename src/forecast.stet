@@ -5,7 +5,15 @@ import ./network { Network, Rate, StationId }
 import ./timeline { Timeline }
 
 // A period of reduced pumping, which doesn't include `until`.
-pub data Outage { station: StationId, from: Minute, until: Minute, pump_rate: Rate }
+pub data Outage {
+  station: StationId,
+  from: Minute,
+  until: Minute,
+  pump_rate: Rate,
+  // An early hold starts within the period. From then until its end, the station and all those
+  // upstream of it keep their room.
+  hold_from: Minute? = none,
+}
 
 // A station's basin at some minute, and what has happened there so far.
 pub data Progress { stored: Size = 0, timeline: Timeline = Timeline {} }
@@ -110,8 +118,9 @@ fn Run.new(network: Network, take start: Snapshot) -> Run {
   Run { minute: start.minute, basins, timelines, work: start.work }
 }
 
-// Sets each basin's inflow and pump limit for this minute. Where outages overlap, the lowest rate
-// applies. Returns the next minute at which one starts or ends, or `until` if that's sooner.
+// Sets each basin's inflow and pump limit for this minute, and whether it keeps its room. Where
+// outages overlap, the lowest rate applies. Returns the next minute at which one or its early hold
+// starts or ends, or `until` if that's sooner.
 fn Run.set_conditions(
   edit self,
   network: Network,
@@ -150,6 +159,7 @@ fn Run.set_conditions(
   for at, node in network.nodes {
     @basins[at].inflow = node.station.inflow_in(hour)
     @basins[at].pump_limit = node.station.pump_rate
+    @basins[at].keeps_room = false
   }
 
   var next_edge = until
@@ -159,7 +169,19 @@ fn Run.set_conditions(
     } else if @minute < outage.until {
       next_edge = min(next_edge, outage.until)
       @basins[at].pump_limit = min(@basins[at].pump_limit, outage.pump_rate)
+
+      hold_from = outage.hold_from else continue
+      if @minute < hold_from {
+        next_edge = min(next_edge, hold_from)
+      } else {
+        @basins[at].keeps_room = true
+      }
     }
+  }
+
+  for at in reverse 0..@basins.size {
+    next = @basins[at].downstream else continue
+    if @basins[next].keeps_room { @basins[at].keeps_room = true }
   }
 
   @work += @basins.size + outages.size

@@ -1,5 +1,5 @@
 import ./plain { Diary }
-import ./samples { OutageSketch, StationSketch, network_of, outages_of, stop, town }
+import ./samples { Few, OutageSketch, StationSketch, network_of, outages_of, stop, town }
 import ./timeline { Spell }
 
 fn in_town(outages: [Outage]) -> Snapshot { Snapshot { minute: 0 }.run(town(), outages, 1000) }
@@ -48,6 +48,63 @@ test "a release is paced by a full basin downstream" {
   expect spans(tight.timeline("mill").holds) == [(30, 60)]
   expect tight.timeline("mill").paced_releases[0].from == 60
   expect tight.timeline("mill").paced_releases[0].most == 250
+}
+
+test "an early hold fills the basins from upstream, and a second one adds nothing" {
+  held = Outage { ..stop("works", 100, 150), hold_from: 110 }
+  day = in_town([held])
+  expect spans(day.timeline("hill").holds) == [(110, 140)]
+  expect spans(day.timeline("hill").paced_releases) == [(140, 150)]
+  expect spans(day.timeline("mill").holds) == [(110, 150)]
+  expect day.stations.all((_, it) => it.timeline.overflows.is_empty())
+  expect in_town([held, Outage { ..stop("works", 120, 130), hold_from: 120 }]).stations
+    == day.stations
+}
+
+test "a station that's held while there's room is under an early hold, and doesn't overflow" (
+  stations: [StationSketch; 5],
+  sketches: List<OutageSketch>,
+) {
+  (net, outages) = (network_of(stations), outages_of(sketches))
+  var day = Snapshot { minute: 0 }
+  for minute in 0..320 {
+    day = day.run(net, outages, minute + 1)
+    for node in net.nodes {
+      found = day.timeline(node.id).ahead_of(minute)
+      if found.holds.is_empty() and found.paced_releases.is_empty() { continue }
+      next = net.nodes[node.downstream else panic("an outlet was held")]
+      if day.stations.get(next.id)?.stored == next.station.capacity { continue }
+
+      expect found.overflows.is_empty()
+      holding = outages.filter(it => it.hold_from is some(from) and from <= minute < it.until)
+      expect holding.any(it => plain.is_upstream(net, node.id, it.station))
+    }
+  }
+}
+
+// However the stations hold, this much has to leave this one or spill by `until`, since neither it
+// nor the basins upstream can store it.
+fn unstorable(net: Network, node: network.Node, from: Minute, until: Minute) -> Int {
+  own = List
+    .filled_by(until - from, n => node.station.inflow[(from + n) / 60 % 24])
+    .sum(it => Int(it))
+  feeders = net.nodes.filter(it => it.station.pumps_to == node.id)
+  max(own + feeders.sum(it => unstorable(net, it, from, until)) - node.station.capacity, 0)
+}
+
+test "a full stop that holds from its start spills only what no way of holding could save" (
+  stations: [StationSketch; 5],
+  from: u8,
+  length: u8,
+) {
+  (net, until) = (network_of(stations), 1 + Int(from) + length)
+  for node in net.nodes {
+    held = Outage { ..stop(node.id, from, until), hold_from: from }
+    end = Snapshot { minute: 0 }.run(net, [held], 9000).stations.values()
+    expect end.all(it => it.stored == 0)
+    expect end.flat_map(it => it.timeline.overflows).sum(it => it.total)
+      == unstorable(net, node, from, until)
+  }
 }
 
 test "an outage at a station that's gone changes nothing" {

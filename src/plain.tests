@@ -64,6 +64,7 @@ pub fn Diary.run(self, net: Network, outages: [Outage], until: Minute) -> Diary 
 }
 
 fn step(net: Network, outages: [Outage], minute: Minute, levels: [Size]) -> List<Flow> {
+  holding = outages.filter(it => it.hold_from is some(from) and from <= minute < it.until)
   flow.step(List.filled_by(levels.size, at => {
     (id, station) = (net.nodes[at].id, net.nodes[at].station)
     var pump_limit = station.pump_rate
@@ -79,8 +80,14 @@ fn step(net: Network, outages: [Outage], minute: Minute, levels: [Size]) -> List
       inflow: station.inflow[minute / 60 % station.inflow.size],
       pump_limit,
       downstream: net.nodes.find_where(node => station.pumps_to == node.id),
+      keeps_room: holding.any(it => it.station == id or is_upstream(net, id, it.station)),
     }
   }))
+}
+
+pub fn is_upstream(net: Network, station: StationId, of: StationId) -> Bool {
+  next = net.nodes.first_where(node => node.id == station)?.station.pumps_to else return false
+  next == of or is_upstream(net, next, of)
 }
 
 pub fn Reading.is_hold(self) -> Bool { @flow.is_held and @flow.pumped < @usual.pumped }

@@ -19,7 +19,12 @@ pub fn stop(station: StationId, from: Minute, until: Minute) -> Outage {
 
 pub type Few = Int where 0 <= it <= 9
 pub data StationSketch { capacity: Few, even_hours: Few, odd_hours: Few, spare: Few, skip: Few }
-pub data OutageSketch { station: Few, from: Few, length: Few, pump_rate: Few }
+pub data OutageSketch { station: Few, from: Few, length: Few, pump_rate: Few, hold: Few }
+
+// Half of the choices are no early hold, and the others start it within `from..until`.
+pub fn hold_within(from: Minute, until: Minute, choice: Few) -> Minute? {
+  if choice < 5 { none } else { from + (until - from) * (choice - 5) / 5 }
+}
 
 // Makes a network that works, with branches and more than one outlet.
 pub fn network_of(sketches: [StationSketch; 5]) -> Network {
@@ -47,10 +52,15 @@ pub fn network_of(sketches: [StationSketch; 5]) -> Network {
 
 // These all end by minute 300.
 pub fn outages_of(sketches: [OutageSketch]) -> List<Outage> {
-  sketches.first_items(6).map(sketch => Outage {
-    station: "s{4 - sketch.station % 5}",
-    from: sketch.from * 17,
-    until: sketch.from * 17 + 1 + sketch.length * 13,
-    pump_rate: sketch.pump_rate,
+  sketches.first_items(6).map(sketch => {
+    from = sketch.from * 17
+    until = from + 1 + sketch.length * 13
+    Outage {
+      station: "s{4 - sketch.station % 5}",
+      from,
+      until,
+      pump_rate: sketch.pump_rate,
+      hold_from: hold_within(from, until, sketch.hold),
+    }
   })
 }

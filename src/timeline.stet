@@ -9,7 +9,7 @@ pub fn Spell.overlaps(self, other: Spell) -> Bool { @from < other.until and othe
 
 // Each list is in order of time.
 pub data Timeline {
-  holds: List<Spell> = [],           // The next basin is full, so it pumps less than usual.
+  holds: List<Spell> = [],           // The next basin limits it to less than usual.
   paced_releases: List<Spell> = [],  // It pumps at least as usual, but the next basin limits it.
   storing: List<Spell> = [],         // Its basin isn't empty. The amount is what's stored.
   full: List<Spell> = [],
