@@ -54,29 +54,46 @@ pub fn Snapshot.run(take self, network: Network, outages: [Outage], until: Minut
   Snapshot { minute: run.minute, stations, work: run.work }
 }
 
-// Returns those of `suspects` whose flows differ in some minute of `from..until`, if `extra` is
-// added to the outages. It runs both ways side by side, for as long as they may differ.
+// One post's outage, as it was and as it is. A new post had none, and a withdrawn one has none.
+pub data Change { was: Outage?, new: Outage? }
+
+pub fn Change.station(self) -> StationId? { (@was else @new)?.station }
+
+// Returns a minute before which the change makes no difference, or none if there's no post.
+pub fn Change.start(self) -> Minute? {
+  (some(was), some(new)) = (@was, @new) else return (@was else @new)?.from
+  end = min(was.until, new.until)
+  if was.hold_from == new.hold_from { return end }
+  min(end, min(was.hold_from else end, new.hold_from else end))
+}
+
+// Returns those of `suspects` whose flows the change alters in some minute of `from..until`, given
+// the other outages. It runs both ways side by side, for as long as they may differ.
 pub fn Snapshot.changed_by(
   self,
-  extra: Outage,
+  change: Change,
   network: Network,
-  outages: [Outage],
+  others: [Outage],
   suspects: [StationId],
   from: Minute,
   until: Minute,
 ) -> Set<StationId> {
-  (fewer, more) = (place(network, outages), place(network, outages + [extra]))
+  versions = [change.was, change.new].filter_map(it => it)
+  longer = versions.max_by(it => it.until) else return Set()
+  var before = place(network, others), after = place(network, others)
+  if change.was is some(outage) { before += place(network, [outage]) }
+  if change.new is some(outage) { after += place(network, [outage]) }
 
   // An outage can't reach a station whose sewage leaves by another outlet.
-  outlet = network.outlet(extra.station)
+  outlet = network.outlet(longer.station)
   watched =
     suspects.filter(id => network.outlet(id) == outlet).filter_map(id => network.position(id))
 
   var same = copy watched, one = Run.new(network, self), other = Run.new(network, self)
   while one.minute < until and not same.is_empty() {
-    _ = one.set_conditions(network, fewer, until)
-    next_edge = other.set_conditions(network, more, until)
-    if one.minute >= extra.until and one.basins == other.basins { break }
+    next_edge =
+      min(one.set_conditions(network, before, until), other.set_conditions(network, after, until))
+    if one.minute >= longer.until and one.basins == other.basins { break }
 
     if one.is_at_rest(network) and other.is_at_rest(network) {
       one.minute = next_edge

@@ -152,6 +152,28 @@ test "one more outage changes just the stations that have a different minute ahe
   one = Diary { minute: 0 }.run(net, outages, 400)
   other = Diary { minute: 0 }.run(net, outages + [extra], 400)
 
-  changed = Snapshot { minute: 0 }.changed_by(extra, net, outages, ids, now, 400)
+  changed =
+    Snapshot { minute: 0 }.changed_by(Change { was: none, new: extra }, net, outages, ids, now, 400)
+  expect changed == Set.of(ids.filter(id => one.since(id, now) != other.since(id, now)))
+}
+
+test "a new end or hold changes just the stations that have a different minute ahead" (
+  stations: [StationSketch; 5],
+  sketches: List<OutageSketch>,
+  last: OutageSketch,
+  length: Few?,
+  hold: Few,
+  now: u8,
+) {
+  (net, outages, was) = (network_of(stations), outages_of(sketches), outages_of([last])[0])
+  new = outages_of([OutageSketch { ..last, length: length else last.length, hold }])[0]
+  ids = net.nodes.map(node => node.id)
+  one = Diary { minute: 0 }.run(net, outages + [was], 400)
+  other = Diary { minute: 0 }.run(net, outages + [new], 400)
+
+  change = Change { was, new }
+  fork =
+    Snapshot { minute: 0 }.run(net, outages + [new], change.start() else panic("it has a post"))
+  changed = fork.changed_by(change, net, outages, ids, now, 400)
   expect changed == Set.of(ids.filter(id => one.since(id, now) != other.since(id, now)))
 }

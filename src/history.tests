@@ -6,13 +6,14 @@ import ./network { Network, StationId }
 import ./notices { Reason, Warning }
 import ./plain { Diary }
 import ./replay { Window }
-import ./samples { Few, OutageSketch, StationSketch, network_of }
+import ./samples { Few, OutageSketch, StationSketch, hold_within, network_of }
 import ./state { Post, State }
 import ./timeline { Spell, Timeline }
 
 pub type Step =
   | post(OutageSketch)
   | move_end(post: Few, length: Few)
+  | move_hold(post: Few, hold: Few, length: Few?)  // With a length, it moves the end too.
   | withdraw(post: Few)
   | replan(station: Few, sketch: StationSketch)
   | remove_or_restore_s0
@@ -60,16 +61,26 @@ pub fn History.take_step(edit self, step: Step) -> Reason? {
       (id, station) = ("{@posts.size}", "s{4 - sketch.station % 5}")
       if station == "s0" and not @has_s0 { return none }
       from = @now + [0, 1, -1, 2, 4, -3, 6, 9, -6, -9][sketch.from] * @tick
-      until = from + (1 + sketch.length * sketch.length / 5) * @tick
-      outage = Outage { station, from, until: min(until, @latest()), pump_rate: sketch.pump_rate }
+      until = min(from + (1 + sketch.length * sketch.length / 5) * @tick, @latest())
+      hold_from = @new_hold(from, until, sketch.hold)
+      outage = Outage { station, from, until, pump_rate: sketch.pump_rate, hold_from }
       @posts[id] = Post { outage, note: "", posted_by: "" }
       :posted(id)
     }
     :move_end(which, length) => {
       (id, outage) = try @pick(which)
-      until = min(outage.from + 1 + length * 3 * @tick, @latest())
+      until = @new_end(outage, length)
       if min(until, outage.until) <= earliest { return none }
-      @posts[id] = Post { outage: Outage { ..outage, until }, note: "", posted_by: "" }
+      hold_from = if (outage.hold_from else until) < until { outage.hold_from } else { none }
+      @posts[id] = Post { outage: Outage { ..outage, until, hold_from }, note: "", posted_by: "" }
+      :rescheduled(id)
+    }
+    :move_hold(which, hold, length) => {
+      (id, outage) = try @pick(which)
+      until = length.map(it => @new_end(outage, it)) else outage.until
+      if min(until, outage.until) <= earliest or (outage.hold_from else @now) < @now { return none }
+      hold_from = @new_hold(outage.from, until, hold)
+      @posts[id] = Post { outage: Outage { ..outage, until, hold_from }, note: "", posted_by: "" }
       :rescheduled(id)
     }
     :withdraw(which) => {
@@ -97,6 +108,15 @@ pub fn History.take_step(edit self, step: Step) -> Reason? {
 }
 
 fn History.latest(self) -> Minute { @now + @window.ahead - @tick }
+
+fn History.new_end(self, outage: Outage, length: Few) -> Minute {
+  min(outage.from + 1 + length * 3 * @tick, @latest())
+}
+
+// Nobody can hold in the past.
+fn History.new_hold(self, from: Minute, until: Minute, choice: Few) -> Minute? {
+  if until <= @now { none } else { hold_within(max(from, @now), until, choice) }
+}
 
 // Counts back from the newest post.
 fn History.pick(self, which: Few) -> (Text, Outage)? {

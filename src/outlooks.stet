@@ -3,7 +3,7 @@ import error
 import server/http { Request, Response }
 import server/saved_state { Author }
 import server/slots
-import ./forecast { Outage, Progress, Snapshot }
+import ./forecast { Change, Outage, Progress, Snapshot }
 import ./minutes { Minute }
 import ./network { Network, StationId }
 import ./notices { Notice, Reason, Revision }
@@ -60,8 +60,7 @@ fn prepare(saved: State, edited: State, reason: Reason, now: Minute, window: Win
   start = last_settled(saved, now, window)
   Replay {
     revision: Revision { number: saved.last_revision + 1, at: now, reason },
-    old_outage: outage_of(saved, reason),
-    new_outage: outage_of(edited, reason),
+    change: Change { was: outage_of(saved, reason), new: outage_of(edited, reason) },
     window,
     old_network: network_in(saved),
     network: network_in(edited),

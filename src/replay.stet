@@ -1,7 +1,7 @@
 // The slow part of a change: what it does to each station's forecast, and why. It works on plain
 // values, so that it can run on a helper thread.
 import ./causes { Limits, Search }
-import ./forecast { Outage, Snapshot }
+import ./forecast { Change, Outage, Snapshot }
 import ./minutes { Minute }
 import ./network { Network, StationId }
 import ./notices { Revision, Shift, Warning }
@@ -34,8 +34,7 @@ fn Replay.horizon(self, settled: Snapshot) -> Minute {
 // The network and the posts after a change, and the forecasts and warnings from before it.
 pub data Replay {
   revision: Revision,
-  old_outage: Outage?,  // The post that has changed, as it was. A new one has none.
-  new_outage: Outage?,  // A withdrawn one has none.
+  change: Change,  // A new network has neither outage.
   window: Window,
   limits: Limits = Limits {},
   old_network: Network,
@@ -57,8 +56,7 @@ pub fn Replay.run(self) -> Outcome {
 
   // The run pauses where the change begins, and where the last forecast stopped.
   old_horizon = @horizon(@start)
-  fork =
-    settled.run(@network, outages, min(@changed_period()?.from else settled.minute, old_horizon))
+  fork = settled.run(@network, outages, min(@change.start() else settled.minute, old_horizon))
   as_far = fork.run(@network, outages, old_horizon)
   end = as_far.run(@network, outages, @horizon(settled))
 
@@ -71,8 +69,7 @@ pub fn Replay.run(self) -> Outcome {
     var shift = Shift(@told(id), after, @warnings.get(id) else [], @revision.number)
     shift.has_hidden_change = hidden.has(id)
     shift.only_reaches_further = alike.has(id) and shift.before.has_each_kind_in(shift.after)
-    shift.is_own_doing =
-      @changed_period()?.station == id and @is_own_doing(settled, id, shift.after)
+    shift.is_own_doing = @change.station() == id and @is_own_doing(settled, id, shift.after)
     shifts[id] = shift
   }
 
@@ -88,7 +85,7 @@ fn Replay.explain(self, edit shifts: Map<StationId, Shift>, settled: Snapshot) {
   unsettled = @posts.filter(((_, outage)) => outage.until > settled.minute)
   changed = @revision.reason.post_id()
   unchanged =
-    Set.of(unsettled.map(post => post.0).filter(id => changed != id or @old_outage == @new_outage))
+    Set.of(unsettled.map(post => post.0).filter(id => changed != id or @change.was == @change.new))
 
   var queue = List<(Need, Int, StationId)>()
   for station, shift in shifts {
@@ -138,18 +135,6 @@ fn Replay.told(self, station: StationId) -> Timeline {
   (@before.get(station) else Timeline {}).ahead_of(@now())
 }
 
-// The reduced pumping that the change adds or takes away. A new network has none.
-fn Replay.changed_period(self) -> Outage? {
-  match (@old_outage, @new_outage) {
-    (some(was), some(new)) => Outage {
-      ..new,
-      from: min(was.until, new.until),
-      until: max(was.until, new.until),
-    }
-    (was, new) => was else new
-  }
-}
-
 // Of the stations whose timelines are `alike`, returns those whose flows the post changes all the
 // same. That happens when liters move from one minute to another within a period.
 fn Replay.hidden_changes(
@@ -158,16 +143,9 @@ fn Replay.hidden_changes(
   alike: [StationId],
   until: Minute,
 ) -> Set<StationId> {
-  period = @changed_period() else return Set()
   suspects = alike.filter(id => not @told(id).is_normal())
-
-  // Before the change or after it, whichever is without that period.
-  var others = @posts.filter(((id, _)) => @revision.reason.post_id() != id).map(post => post.1)
-  if @old_outage is some(was) and @new_outage is not none {
-    others.push(Outage { ..was, until: period.from })
-  }
-
-  fork.changed_by(period, @network, others, suspects, @now(), until)
+  others = @posts.filter(((id, _)) => @revision.reason.post_id() != id).map(post => post.1)
+  fork.changed_by(@change, @network, others, suspects, @now(), until)
 }
 
 // Whether the station would have the same forecast without its neighbors' posts.
