@@ -15,6 +15,10 @@ pub data Outage {
   hold_from: Minute? = none,
 }
 
+pub spec fn Outage.holds_at(self, minute: Minute) -> Bool {
+  @hold_from is some(start) and max(@from, start) <= minute < @until
+}
+
 // A station's basin at some minute, and what has happened there so far.
 pub data Progress { stored: Size = 0, timeline: Timeline = Timeline {} }
 

@@ -457,12 +457,7 @@ fn Pair.new(jobs: List<Job>) -> Pair {
 }
 
 fn Pair.post(self, job: Job) {
-  body = json.object()
-    .put("starts_at", "{evening(job.from)}")
-    .put("ends_at", "{evening(job.until)}")
-    .put("pump_liters_per_minute", job.rate)
-    .put("note", job.name)
-  expect @works.post("/stations/works/outages", body.finish()).status() == 201
+  _ = make_post(@works, post_body(job.name, job.from, job.until, rate: job.rate))
 }
 
 fn Pair.id(self, job: Job) -> Text {
@@ -589,6 +584,179 @@ test "a warning leaves the inbox when its overflow leaves the forecast" with sce
     expect pair.warnings() == ["3: 460, null, d", "2: 60, null, a"]
     move_clock(1m)
     expect pair.warnings() == ["3: 460, null, d"]
+  })
+}
+
+// The body of a post, with its name as its note.
+fn post_body(name: Str, from: Int, until: Int, hold: Int? = none, rate: Int = 0) -> Text {
+  var body = json.object()
+    .put("starts_at", "{evening(from)}")
+    .put("ends_at", "{evening(until)}")
+    .put("pump_liters_per_minute", rate)
+    .put("note", name)
+  if hold is some(minute) { body = body.put("hold_upstream_from", "{evening(minute)}") }
+
+  body.finish()
+}
+
+// Has an operator from `operator` post for their own station, and returns the post's path.
+fn make_post(client: TestClient, body: Str) -> Text {
+  reply = client.post("/stations/{client.name}/outages", body)
+  expect reply.status() == 201
+  "/outages/{reply.text_at("outage.id")}"
+}
+
+const no_hold = `{"hold_upstream_from":null}`
+
+fn new_times(hold: Int? = none, end: Int? = none) -> Text {
+  var body = json.object()
+  if hold is some(minute) { body = body.put("hold_upstream_from", "{evening(minute)}") }
+  if end is some(minute) { body = body.put("ends_at", "{evening(minute)}") }
+
+  body.finish()
+}
+
+// The hold that a response shows, or else its refusal.
+fn hold_of(reply: Reply) -> Text {
+  if reply.status() >= 400 { return "{reply.status()} {reply.text_at("error")}" }
+  minute_of(json.parse(reply.json_at("outage.hold_upstream_from")).root())
+}
+
+// One list of a station's forecast, each as "from..until", and then these fields.
+fn Pair.periods(self, station: Str, list: Str, fields: [Str] = []) -> List<Text> {
+  forecast = json.parse(@planner.get("/stations/{station}/forecast").body)
+  forecast.at(list).items().map(it => {
+    amounts = fields.map(field => " {it.at(field).int()}").join("")
+    "{minute_of(it.at("from"))}..{minute_of(it.at("until"))}{amounts}"
+  })
+}
+
+const rates = ["min_liters_per_minute", "max_liters_per_minute"]
+
+fn Pair.is_dry(self) -> Bool {
+  ["mill", "works"].all(it => @periods(it, "overflows").is_empty())
+}
+
+test "an early hold uses the room upstream, and survives a crash" with scenarios {
+  with_server(() => {
+    pair = Pair([])
+    _ = make_post(pair.works, post_body("w", 0, 45, hold: 0))
+    kill()
+    start([])
+
+    expect pair.mill.get("/outages").text_at("outages.0.hold_upstream_from") == at("19:00")
+    expect pair.is_dry()
+    expect pair.periods("mill", "holds", rates) == ["0..30 0 0"]
+    expect pair.periods("mill", "full") == ["30..45"]
+    expect pair.periods("mill", "paced_releases", rates) == ["30..45 200 200"]
+    expect pair.mill.get("/inbox").int_at("notices.0.forecast.storage_lasts_minutes") == 30
+    expect pair.works.get("/stations/works/forecast").int_at("storing.0.peak_liters") == 7500
+    expect pair.periods("works", "surges") == ["45..75"]
+  })
+}
+
+test "a slow pump that holds early takes only what it can pump on" with scenarios {
+  with_server(() => {
+    pair = Pair([])
+    _ = make_post(pair.works, post_body("w", 0, 60, hold: 0, rate: 250))
+    expect pair.periods("works", "storing").is_empty()
+    expect pair.periods("mill", "holds", rates) == ["0..60 150 150"]
+    expect pair.mill.get("/inbox").int_at("notices.0.forecast.storing.0.peak_liters") == 3000
+  })
+}
+
+test "a hold that makes a neighbor overflow is warned of, as one cause with its post"
+    with scenarios {
+  with_server(() => {
+    pair = Pair([])
+    _ = make_post(pair.mill, post_body("m", 20, 45))
+    path = make_post(pair.works, post_body("w", 0, 25, hold: 15))
+    expect pair.is_dry()
+    pair.acknowledge()
+
+    expect hold_of(pair.works.patch(path, new_times(hold: 0))) == "0"
+    expect status(pair.mill) == "unacknowledged"
+    expect pair.mill.get("/inbox").text_at("notices.0.reason") == "rescheduled"
+    expect pair.periods("mill", "overflows", ["liters"]) == ["30..45 3000"]
+    expect pair.warnings() == ["4: 30, null, w m"]
+
+    expect hold_of(pair.works.patch(path, no_hold)) == "null"
+    expect pair.is_dry() and pair.warnings().is_empty()
+  })
+}
+
+test "a hold is rounded down, and has to start within its post" with scenarios {
+  with_server(() => {
+    works = Pair([]).works
+    for (body, shown) in [
+      (post_body("w", 0, 45), "null"),
+      (post_body("w", 0, 45, hold: 7).replace(json.quote("{evening(7)}"), "null"), "null"),
+      (post_body("w", 0, 45, hold: -30), "0"),
+      (post_body("w", 0, 45, hold: 7).replace("{evening(7)}", "0000-01-01T00:00:00Z"), "0"),
+      (post_body("w", 0, 45, hold: 44).replace("19:44:00", "19:44:59"), "44"),
+      (post_body("w", 0, 45, hold: 45), "400 hold_too_late"),
+      (
+        post_body("w", 0, 45, hold: 7).replace("{evening(7)}", "9999-12-31T23:59:59Z"),
+        "400 hold_too_late",
+      ),
+      (post_body("just ended", -700, -600, hold: -700), "400 hold_too_late"),
+    ] {
+      expect hold_of(works.post("/stations/works/outages", body)) == shown
+    }
+  })
+}
+
+test "a hold is added, kept, moved and dropped" with scenarios {
+  with_server(() => {
+    works = Pair([]).works
+    path = make_post(works, post_body("w", 0, 45))
+    for body in [`{}`, `{"ends_at":null}`, `{"ends_at":null,"hold_upstream_from":null}`] {
+      expect works.patch(path, body).status() == 400
+    }
+
+    expect hold_of(works.patch(path, no_hold)) == "null"
+    for (body, shown) in [
+      (new_times(hold: 45), "400 hold_too_late"),
+      (new_times(hold: 45, end: 46), "45"),
+      (new_times(end: 60), "45"),
+      (new_times(hold: 40, end: 30), "400 hold_too_late"),
+      (new_times(hold: 20, end: 30), "20"),
+      (new_times(hold: 20, end: 20), "null"),
+      (new_times(end: 60), "null"),
+      (new_times(hold: -30), "0"),
+    ] {
+      expect hold_of(works.patch(path, body)) == shown
+    }
+  })
+}
+
+test "a hold can't start in the past, or change once its first minute is over" with scenarios {
+  with_server(() => {
+    (works, now) = (Pair([]).works, -600)
+    path = make_post(works, post_body("w", now - 10, now + 60, hold: now - 10))
+    expect works.get("/outages").text_at("outages.0.hold_upstream_from") == at("09:00")
+    expect hold_of(works.patch(path, no_hold)) == "null"
+    expect hold_of(works.patch(path, new_times(hold: now - 10))) == "{now}"
+
+    move_clock(each(1m, 2m))
+    expect hold_of(works.patch(path, no_hold)) == "409 hold_begun"
+    for minute in [now - 10, now + 5, now + 60] {
+      expect hold_of(works.patch(path, new_times(hold: minute))) == "409 hold_begun"
+    }
+
+    expect hold_of(works.patch(path, new_times(end: now + 70))) == "{now}"
+    expect hold_of(works.patch(path, new_times(hold: now, end: now + 1))) == "{now}"
+
+    // It still goes with its post, or with the part of its post that it's in.
+    match each(0..4) {
+      0 => expect works.delete(path).status() == 200
+      1 => expect hold_of(works.patch(path, new_times(end: now))) == "null"
+      2 => expect hold_of(works.patch(path, new_times(hold: now, end: now - 1))) == "null"
+      else => {
+        both = `{"ends_at":"2027-03-01T09:00:00Z","hold_upstream_from":null}`
+        expect hold_of(works.patch(path, both)) == "null"
+      }
+    }
   })
 }
 

@@ -47,6 +47,7 @@ fn show_forecast(_: SignedIn<Text>, request: Request, id: StationId) -> Forecast
 data NewPost is Json {
   starts_at: Timestamp?,
   ends_at: Timestamp,
+  hold_upstream_from: Timestamp?,
   pump_liters_per_minute: Rate,
   note: Note = "",
 }
@@ -86,10 +87,15 @@ fn check_room(state: State, station: StationId, now: Minute) {
   }
 }
 
-data NewEnd is Json { ends_at: Timestamp }
+// A field that's left out stays as it is, and a null removes the hold.
+data NewTimes { ends_at: Timestamp?, hold_upstream_from: Timestamp?? }
+  where ends_at is not none or hold_upstream_from is not none,
+    "must have ends_at or hold_upstream_from"
 
-// For work that finishes early or runs late.
-fn reschedule(caller: SignedIn<Text>, request: Request, id: Str, new: NewEnd) -> Response {
+NewTimes is Json { null_is_none = false }
+
+// For work that finishes early or runs late, and to add, move or remove an early hold.
+fn reschedule(caller: SignedIn<Text>, request: Request, id: Str, new: NewTimes) -> Response {
   outlooks.publish(
     request,
     caller,
@@ -97,10 +103,7 @@ fn reschedule(caller: SignedIn<Text>, request: Request, id: Str, new: NewEnd) ->
     :rescheduled(id),
     (state, member_id, now) => {
       var post = own_post(state, member_id, id)
-      until = checked_end(new.ends_at, minutes.timestamp(post.outage.from).moment(), now)
-      if min(post.outage.until, until) <= replay.earliest(now) { fail settled() }
-
-      post.outage.until = until
+      post.outage = rescheduled(post.outage, new, now)
       state.posts.put(id, post)
     },
     (state, notified, now) => http.json_of(200, posted_json(state, id, notified, now)),
@@ -162,7 +165,57 @@ fn new_outage(state: State, station: StationId, new: NewPost, now: Minute) -> Ou
   )
 
   until = checked_end(new.ends_at, start, now)
-  Outage { station, from, until, pump_rate: new.pump_liters_per_minute }
+  outage = Outage { station, from, until, pump_rate: new.pump_liters_per_minute }
+  with_hold(outage, minute_of(new.hold_upstream_from), now)
+}
+
+fn rescheduled(outage: Outage, new: NewTimes, now: Minute) -> Outage {
+  start = minutes.timestamp(outage.from).moment()
+  until = if new.ends_at is some(end) { checked_end(end, start, now) } else { outage.until }
+  if min(outage.until, until) <= replay.earliest(now) { fail settled() }
+
+  asked = if new.hold_upstream_from is some(time) { minute_of(time) } else { outage.hold_from }
+  with_hold(Outage { ..outage, until }, asked, now)
+}
+
+fn minute_of(time: Timestamp?) -> Minute? { time.map(it => minutes.floor(it.moment())) }
+
+// `outage` has its new end, and the hold that it had before.
+fn with_hold(outage: Outage, asked: Minute?, now: Minute) -> Outage {
+  claim if succeeds { result == Outage { ..outage, hold_from: result.hold_from } }
+
+  // A hold starts before its post ends, and a new one no sooner than the post or the time asked
+  // for.
+  claim if succeeds and result.hold_from is some(from) {
+    from < outage.until
+      and asked is some(wanted)
+      and (from == max(wanted, max(outage.from, now))
+        or (from == wanted and outage.hold_from == from))
+  }
+
+  // The harm: it never alters whether a minute that's over was held.
+  claim if succeeds {
+    every minute in outage.from..min(now, outage.until) {
+      result.holds_at(minute) == outage.holds_at(minute)
+    }
+  }
+
+  // An end at or before the hold's start drops the hold, even one that has begun.
+  kept = if outage.hold_from is some(from) and from < outage.until { from } else { none }
+  if asked == outage.hold_from or asked == kept { return Outage { ..outage, hold_from: kept } }
+
+  if outage.hold_from is some(from) and from < now {
+    fail error.conflict("a hold that has begun can't be moved or removed", code: "hold_begun")
+  }
+
+  wanted = asked else return Outage { ..outage, hold_from: none }
+  hold_from = max(wanted, max(outage.from, now))
+  error.check(
+    hold_from < outage.until,
+    "the hold has to start before the post ends",
+    code: "hold_too_late",
+  )
+  Outage { ..outage, hold_from }
 }
 
 fn checked_end(ends_at: Timestamp, start: Moment, now: Minute) -> Minute {

@@ -10,13 +10,14 @@ pub data PostJson {
   station: Text,
   starts_at: Timestamp,
   ends_at: Timestamp,
+  hold_upstream_from: Timestamp?,
   pump_liters_per_minute: Int,
   note: Text,
   posted_by: Text,
   is_withdrawn: Bool,
 }
 
-pub PostJson is Json
+pub PostJson is Json { writes_null = true }
 
 pub fn post_json(id: Str, post: Post) -> PostJson {
   PostJson {
@@ -24,6 +25,7 @@ pub fn post_json(id: Str, post: Post) -> PostJson {
     station: post.outage.station,
     starts_at: timestamp(post.outage.from),
     ends_at: timestamp(post.outage.until),
+    hold_upstream_from: post.outage.hold_from.map(timestamp),
     pump_liters_per_minute: post.outage.pump_rate,
     note: post.note,
     posted_by: post.posted_by,
