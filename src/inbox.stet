@@ -9,6 +9,7 @@ import ./minutes { Minute }
 import ./network { StationId }
 import ./notices { Notice, Outdated, Status, Warning }
 import ./state { database, State }
+import ./timeline { Timeline }
 import ./views { ForecastJson, PostJson }
 
 pub fn add_routes(edit router: http.Router<Text>) {
@@ -39,6 +40,7 @@ data NoticeJson {
   status: Status,
   acknowledgment: AcknowledgmentJson?,
   brought_forward: List<WarningJson>,
+  held_for: List<Text>,  // posts' ids
   is_all_clear: Bool,
   forecast: ForecastJson,
 }
@@ -46,7 +48,38 @@ data NoticeJson {
 NoticeJson is Json { writes_null = true }
 WarningJson is Json { writes_null = true }
 
-fn notice_json(state: State, station: StationId, notice: Notice, now: Minute) -> NoticeJson {
+data EarlyHold { post_id: Text, station: StationId, from: Minute, until: Minute }
+
+// Those that haven't ended, by start and then id.
+fn early_holds(state: State, now: Minute) -> List<EarlyHold> {
+  holds = state.posts_ending_after(now).filter_map(((post_id, post)) => {
+    outage = post.outage
+    EarlyHold { post_id, station: outage.station, from: try outage.hold_from, until: outage.until }
+  })
+
+  holds.sorted_by(hold => (hold.from, hold.post_id[..]))
+}
+
+// This isn't saved with the notice, so a change to it revises nothing.
+fn held_for(state: State, holds: [EarlyHold], station: StationId, ahead: Timeline) -> List<Text> {
+  var downstream = Set<StationId>(), at = station
+  while state.stations.get(at)?.pumps_to is some(next) {
+    downstream.add(next)
+    at = next
+  }
+
+  holds
+    .filter(hold => downstream.has(hold.station) and ahead.is_held_during(hold.from, hold.until))
+    .map(hold => hold.post_id)
+}
+
+fn notice_json(
+  state: State,
+  holds: [EarlyHold],
+  station: StationId,
+  notice: Notice,
+  now: Minute,
+) -> NoticeJson {
   reason = match notice.revision.reason {
     :posted(_) => "posted"
     :rescheduled(_) => "rescheduled"
@@ -71,6 +104,7 @@ fn notice_json(state: State, station: StationId, notice: Notice, now: Minute) ->
       revision: given.revision,
     }),
     brought_forward: warnings.map(warning_json),
+    held_for: held_for(state, holds, station, ahead),
     is_all_clear: ahead.is_normal(),
     forecast: views.forecast_json(ahead, now),
   }
@@ -89,8 +123,9 @@ fn warning_json(warning: Warning) -> WarningJson {
 fn list(caller: SignedIn<Text>, request: Request) -> Response {
   now = minutes.floor(Clock.now())
   database.read(request, state => {
+    holds = early_holds(state, now)
     notices = access.inbox_stations(state, caller).filter_map(station => {
-      notice_json(state, station, try state.live_notice(station, now), now)
+      notice_json(state, holds, station, try state.live_notice(station, now), now)
     })
 
     // This is encoded inside the read, where it doesn't hold up other requests.
@@ -103,6 +138,7 @@ fn posts_named(state: State, shown: [NoticeJson]) -> List<PostJson> {
   for notice in shown {
     if notice.outage_id is some(id) { ids.add(id) }
     for warning in notice.brought_forward { ids.extend(warning.caused_by) }
+    ids.extend(notice.held_for)
   }
 
   ids.map(id => views.post_json(id, state.posts.get(id) else panic("a post is never removed")))
@@ -120,6 +156,6 @@ fn acknowledge(caller: SignedIn<Text>, request: Request, id: StationId, seen: Se
     }
 
     state.notices.put(id, notice)
-    http.json_of(200, notice_json(state, id, notice, now))
+    http.json_of(200, notice_json(state, early_holds(state, now), id, notice, now))
   })
 }

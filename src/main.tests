@@ -483,20 +483,27 @@ fn Pair.acknowledge(self) {
   expect acknowledge(@mill, "mill", revision(@mill)).status() == 200
 }
 
-// Mill's entries, each as "revision: overflow_at, was, caused_by". The inbox has to list each post
-// that they name.
+// Mill's entries, each as "revision: overflow_at, was, caused_by".
 fn Pair.warnings(self) -> List<Text> {
   inbox = json.parse(@mill.get("/inbox").body)
-  var names = Map<Text, Text>()
-  for post in inbox.at("outages").items() { names[post.at("id").text()] = post.at("note").text() }
-
   inbox.at("notices").item(0).at("brought_forward").items().map(entry => {
     number = entry.at("revision").int()
     (from, was) = (minute_of(entry.at("overflow_at")), minute_of(entry.at("was")))
-    causes =
-      entry.at("caused_by").items().map(id => names.get(id.text()) else panic("it isn't listed"))
-    "{number}: {from}, {was}, {causes.join(" ")}"
+    "{number}: {from}, {was}, {names_in(inbox, entry.at("caused_by")).join(" ")}"
   })
+}
+
+fn held_for(client: TestClient) -> List<Text> {
+  inbox = json.parse(client.get("/inbox").body)
+  names_in(inbox, inbox.at("notices").item(0).at("held_for"))
+}
+
+// The inbox has to list each of these posts.
+fn names_in(inbox: json.Doc, ids: json.Node) -> List<Text> {
+  var names = Map<Text, Text>()
+  for post in inbox.at("outages").items() { names[post.at("id").text()] = post.at("note").text() }
+
+  ids.items().map(id => names.get(id.text()) else panic("it isn't listed"))
 }
 
 fn minute_of(field: json.Node) -> Text {
@@ -645,7 +652,7 @@ test "an early hold uses the room upstream, and survives a crash" with scenarios
     start([])
 
     expect pair.mill.get("/outages").text_at("outages.0.hold_upstream_from") == at("19:00")
-    expect pair.is_dry()
+    expect pair.is_dry() and held_for(pair.mill) == ["w"]
     expect pair.periods("mill", "holds", rates) == ["0..30 0 0"]
     expect pair.periods("mill", "full") == ["30..45"]
     expect pair.periods("mill", "paced_releases", rates) == ["30..45 200 200"]
@@ -681,7 +688,30 @@ test "a hold that makes a neighbor overflow is warned of, as one cause with its 
     expect pair.warnings() == ["4: 30, null, w m"]
 
     expect hold_of(pair.works.patch(path, no_hold)) == "null"
-    expect pair.is_dry() and pair.warnings().is_empty()
+    expect pair.is_dry() and pair.warnings().is_empty() and held_for(pair.mill).is_empty()
+  })
+}
+
+test "a hold that adds nothing is named until its post ends, and revises nothing" with scenarios {
+  with_server(() => {
+    pair = Pair([])
+    _ = make_post(pair.works, post_body("first", 0, 45, hold: 0))
+    expect acknowledge(pair.mill, "mill", 2).int_at("held_for.size") == 1
+
+    second = pair.works.post("/stations/works/outages", post_body("second", 10, 40, hold: 10))
+    expect second.json_at("notified") == "[]"
+    expect revision(pair.mill) == 2 and status(pair.mill) == "acknowledged"
+    expect held_for(pair.mill) == ["first", "second"]
+
+    move_clock(10h + 39m)
+    expect held_for(pair.mill) == ["first", "second"]
+    if each(true, false) {
+      move_clock(1m)
+    } else {
+      expect pair.works.delete("/outages/{second.text_at("outage.id")}").status() == 200
+    }
+
+    expect held_for(pair.mill) == ["first"] and status(pair.mill) == "acknowledged"
   })
 }
 

@@ -116,6 +116,16 @@ pub fn Timeline.overflows_at(self, minute: Minute) -> Bool {
   @overflows.any(spell => spell.from <= minute < spell.until)
 }
 
+// Whether a hold or a paced release shares a minute with `from..until`.
+pub fn Timeline.is_held_during(self, from: Minute, until: Minute) -> Bool {
+  any_during(@holds, from, until) or any_during(@paced_releases, from, until)
+}
+
+fn any_during(spells: [Spell], from: Minute, until: Minute) -> Bool {
+  spells.get(spells.partition_point(spell => spell.until <= from)) is some(next)
+    and next.from < until
+}
+
 // Returns the first overflow that isn't over by `minute`.
 pub fn Timeline.next_overflow(self, minute: Minute) -> Spell? {
   @overflows.get(@overflows.partition_point(spell => spell.until <= minute))
