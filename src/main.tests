@@ -8,6 +8,7 @@ import server/request_search
 import server/scenarios {
   Reply, TestClient, anonymous, as_user, day, kill, move_clock, power_loss, start,
 }
+import ./samples { Few, OutageSketch }
 
 fn with_server(scenario: fn()) {
   settings = ["PLANNER_NAME=pat", "PLANNER_PASSWORD=pat password"]
@@ -790,6 +791,159 @@ test "a hold can't start in the past, or change once its first minute is over" w
   })
 }
 
+const new_trial = "/stations/works/outages/trial"
+
+fn spills(trial: Reply) -> List<(Text, Int, Int)> {
+  expect trial.status() == 200
+  json.parse(trial.body).at("spills").items().map(it => {
+    (copy it.at("station").text(), it.at("liters_before").int(), it.at("liters_after").int())
+  })
+}
+
+// All that a change to a post could alter.
+fn all_shown(planner: TestClient) -> List<Text> {
+  forecasts = ["hill", "mill", "works"].map(id => planner.get("/stations/{id}/forecast").body)
+  forecasts + [planner.get("/inbox").body, planner.get("/outages").body]
+}
+
+test "a trial shows what a hold would save, and changes nothing" with scenarios {
+  with_server(() => {
+    pair = Pair([])
+    path = make_post(pair.works, post_body("w", 0, 45))
+    expect pair.periods("works", "overflows", ["liters"]) == ["30..45 1500"]
+    expect held_for(pair.mill).is_empty()
+
+    (shown, works) = (all_shown(pair.planner), pair.works.with_header("idempotency-key", "same"))
+    for (hold, left) in [(25, 500), (20, 0)] {
+      trial = works.post("{path}/trial", new_times(hold))
+      expect spills(trial) == [("works", 1500, left)] and trial.json_at("notified") == `["mill"]`
+      expect all_shown(pair.planner) == shown and revision(pair.mill) == 2
+    }
+
+    expect hold_of(works.patch(path, new_times(hold: 20))) == "20"
+    expect pair.periods("mill", "holds") == ["20..45"] and revision(pair.mill) == 3
+
+    expect hold_of(pair.works.patch(path, new_times(end: 20))) == "null"
+    expect pair.mill.get("/inbox").json_at("notices.0.is_all_clear") == "true"
+  })
+}
+
+test "a new post is tried with and without a hold, which reaches every station upstream"
+    with scenarios {
+  with_server(() => {
+    pair = Pair([])
+    with_hill = """
+      [\{"id": "hill", "capacity_liters": 3000, "pump_liters_per_minute": 150,
+        "inflow_liters_per_minute": [50], "pumps_to": "mill"},
+      """
+    expect pair.planner.put("/network", pair_network(6000).replace("[\n", with_hill)).status()
+      == 200
+    hill = operator(pair.planner, "hill")
+
+    expect spills(pair.works.post(new_trial, post_body("w", 0, 50)))
+      == [("mill", 0, 50), ("works", 0, 2400)]
+    trial = pair.works.post(new_trial, post_body("w", 0, 50, hold: 0))
+    expect spills(trial).is_empty() and trial.json_at("notified") == `["hill","mill"]`
+
+    _ = make_post(pair.works, post_body("w", 0, 50, hold: 0))
+    expect pair.periods("hill", "holds") == ["0..50"] and pair.periods("mill", "full") == ["30..50"]
+    expect hill.get("/inbox").int_at("notices.0.forecast.storing.0.peak_liters") == 2500
+    expect held_for(hill) == ["w"] and held_for(pair.mill) == ["w"]
+  })
+}
+
+test "a trial has the real request's callers and refusals" with scenarios {
+  with_server(() => {
+    pair = Pair([])
+    (works, body) = (pair.works, post_body("w", 0, 45, hold: 0))
+    path = make_post(works, body)
+    for (trial, sent) in [("{new_trial}", body), ("{path}/trial", new_times(hold: 5))] {
+      expect [anonymous(), pair.planner, pair.mill, works].map(it => it.post(trial, sent).status())
+        == [401, 403, 403, 200]
+      expect works.post(trial, `{}`).status() == 400
+    }
+
+    expect works.post("/stations/nowhere/outages/trial", body).status() == 404
+    expect works.post("/outages/trial/trial", no_hold).status() == 404
+    expect hold_of(works.post(new_trial, post_body("w", 0, 45, hold: 45))) == "400 hold_too_late"
+    expect hold_of(works.post("{path}/trial", new_times(hold: 45))) == "400 hold_too_late"
+
+    move_clock(10h + 1m)
+    expect hold_of(works.post("{path}/trial", no_hold)) == "409 hold_begun"
+    expect works.delete(path).status() == 200
+    expect hold_of(works.post("{path}/trial", no_hold)) == "409 withdrawn"
+  })
+}
+
+// A new post, or a PATCH of an earlier one, after a wait.
+data Attempt { wait: Few, patched: Few?, post: OutageSketch }
+
+fn spilled_at(client: TestClient, station: Str) -> Int {
+  forecast = json.parse(client.get("/stations/{station}/forecast").body)
+  forecast.at("overflows").items().map(it => it.at("liters").int()).sum()
+}
+
+test "any trial changes nothing, and answers as the real request then does" (attempts: [Attempt; 8])
+    with scenarios {
+  with_server(() => {
+    planner = plan_town()
+    stations: List<Text> = ["hill", "mill", "works"]
+    expect add_operator(planner, "crew", stations).status() == 201
+    crew = log_in("crew")
+    move_clock(10h)
+
+    var paths = List<Text>()
+    for Attempt { wait, patched, post } in attempts {
+      move_clock(3m * wait)
+      hold = if post.hold < 3 { none } else { some((post.hold - 3) * 15) }
+      (from, until) = (post.from * 10, post.from * 10 + 5 + post.length * 15)
+      earlier = if patched is some(n) { paths.get(n % 3) } else { none }
+      path = earlier else "/stations/{stations[2 - post.station % 3]}/outages"
+      body = if earlier is none {
+        post_body("", from, until, hold, post.pump_rate / 5 * 150)
+      } else if hold is none and post.length < 5 {
+        copy no_hold
+      } else {
+        new_times(hold, if post.length < 5 { none } else { until })
+      }
+
+      (shown, before) = (all_shown(planner), stations.map(id => spilled_at(crew, id)))
+      trial = crew.post("{path}/trial", body)
+      expect all_shown(planner) == shown
+
+      real = if earlier is none { crew.post(path, body) } else { crew.patch(path, body) }
+      if real.status() >= 400 {
+        expect trial.status() == real.status() and trial.body == real.body
+        continue
+      }
+
+      paths.push_unique("/outages/{real.text_at("outage.id")}")
+      for field in ["forecast", "notified"] { expect trial.json_at(field) == real.json_at(field) }
+      totals = List.filled_by(3, n => (stations[n], before[n], spilled_at(crew, stations[n])))
+      expect spills(trial) == totals.filter(it => it.1 + it.2 > 0)
+    }
+  })
+}
+
+test "trials that race with a post see all of it or none, and leave no trace" with scenarios {
+  with_server(() => {
+    pair = Pair([])
+    held = post_body("tried", 0, 45, hold: 0)
+    simulate(only: [], () => {
+      (trials, _) = tasks.all(
+        () => tasks.map_index(2, _ => pair.works.post(new_trial, held)),
+        () => make_post(pair.works, post_body("made", 0, 45)),
+      )
+      for trial in trials {
+        expect spills(trial).is_empty() or spills(trial) == [("works", 1500, 0)]
+      }
+    })
+
+    expect revision(pair.mill) == 2 and pair.periods("mill", "holds") == ["30..45"]
+    expect pair.mill.get("/outages").int_at("outages.size") == 1
+  })
+}
+
 test "later changes don't cut an all-clear short" with scenarios {
   with_server(() => {
     planner = plan_town()
@@ -816,6 +970,7 @@ test "what happened over a week ago can't be changed" with scenarios {
     move_clock(day * 8)
     expect end_at(mill, short, "2027-03-09T00:00:00Z").text_at("error") == "settled"
     expect end_at(mill, long, at("11:00")).text_at("error") == "settled"
+    expect hold_of(mill.patch("/outages/{short}", no_hold)) == "409 settled"
     expect mill.delete("/outages/{long}").text_at("error") == "settled"
     expect end_at(mill, long, "2027-03-09T00:00:00Z").status() == 200
   })
@@ -836,6 +991,7 @@ test "a station may have 200 posts, which leaves room for the others'" with scen
     refused = post_outage(mill, "mill", at("19:00"), at("22:00"))
     expect refused.status() == 409 and refused.text_at("error") == "too_many_posts"
     expect refused.text_at("message") == "mill has reached its limit of 200 open posts"
+    expect mill.post("/stations/mill/outages/trial", post_body("", 0, 5)).body == refused.body
     expect planner.get("/inbox").body == inbox
       and mill.get("/outages").int_at("outages.size") == 200
     _ = stop(works, "19:00", "21:00")
@@ -899,6 +1055,10 @@ fn set_up_crew(name: Str) -> Customer {
 
   post = post_outage(crew, "works", at("10:00"), at("12:00")).text_at("outage.id")
   expect end_at(crew, post, at("12:30")).status() == 200
+  times = new_times(hold: -500, end: -380)
+  expect crew.post("/outages/{post}/trial", times).status() == 200
+  expect crew.patch("/outages/{post}", times).status() == 200
+  expect crew.post(new_trial, post_body("held", 0, 45, hold: 0)).status() == 200
   expect acknowledge(crew, "hill", revision(crew)).status() == 200
   expect crew.get("/stations/mill/forecast").status() == 200
 

@@ -24,6 +24,8 @@ pub fn add_routes(edit router: http.Router<Text>) {
     group.write("POST /stations/:id/outages", create)
     group.write("PATCH /outages/:id", reschedule)
     group.write("DELETE /outages/:id", withdraw)
+    group.read("POST /stations/:id/outages/trial", try_creating)
+    group.read("POST /outages/:id/trial", try_rescheduling)
   })
 }
 
@@ -62,14 +64,23 @@ fn create(caller: SignedIn<Text>, request: Request, id: StationId, new: NewPost)
     caller,
     caller.id,
     :posted(post_id),
-    (state, member_id, now) => {
-      operator = access.operator_of(state, member_id, id)
-      outage = new_outage(state, id, new, now)
-      check_room(state, id, now)
-      state.posts.insert(post_id, Post { outage, note: new.note, posted_by: operator.name })
-    },
+    (state, member_id, now) => add_post(edit state, member_id, post_id, id, new, now),
     (state, notified, now) => http.json_of(201, posted_json(state, post_id, notified, now)),
   )
+}
+
+fn add_post(
+  edit state: State,
+  member_id: Str,
+  id: Str,
+  station: StationId,
+  new: NewPost,
+  now: Minute,
+) {
+  operator = access.operator_of(state, member_id, station)
+  outage = new_outage(state, station, new, now)
+  check_room(state, station, now)
+  state.posts.insert(id, Post { outage, note: new.note, posted_by: operator.name })
 }
 
 fn check_room(state: State, station: StationId, now: Minute) {
@@ -101,13 +112,64 @@ fn reschedule(caller: SignedIn<Text>, request: Request, id: Str, new: NewTimes) 
     caller,
     caller.id,
     :rescheduled(id),
-    (state, member_id, now) => {
-      var post = own_post(state, member_id, id)
-      post.outage = rescheduled(post.outage, new, now)
-      state.posts.put(id, post)
-    },
+    (state, member_id, now) => move_post(edit state, member_id, id, new, now),
     (state, notified, now) => http.json_of(200, posted_json(state, id, notified, now)),
   )
+}
+
+fn move_post(edit state: State, member_id: Str, id: Str, new: NewTimes, now: Minute) {
+  var post = own_post(state, member_id, id)
+  post.outage = rescheduled(post.outage, new, now)
+  state.posts.put(id, post)
+}
+
+// No saved post has this id, since theirs are UUIDs.
+const trial_id = "trial"
+
+fn try_creating(caller: SignedIn<Text>, request: Request, id: StationId, new: NewPost) -> Response {
+  outlooks.try_out(
+    request,
+    caller.id,
+    :posted(trial_id),
+    (state, member_id, now) => add_post(edit state, member_id, trial_id, id, new, now),
+    (before, after, notified, now) => trial_response(before, after, trial_id, notified, now),
+  )
+}
+
+fn try_rescheduling(caller: SignedIn<Text>, request: Request, id: Str, new: NewTimes) -> Response {
+  outlooks.try_out(
+    request,
+    caller.id,
+    :rescheduled(id),
+    (state, member_id, now) => move_post(edit state, member_id, id, new, now),
+    (before, after, notified, now) => trial_response(before, after, id, notified, now),
+  )
+}
+
+data SpillJson { station: StationId, liters_before: Int, liters_after: Int }
+
+data TrialJson is Json {
+  forecast: ForecastJson,
+  notified: List<StationId>,
+  spills: List<SpillJson>,
+}
+
+fn trial_response(
+  before: State,
+  after: State,
+  id: Str,
+  notified: List<StationId>,
+  now: Minute,
+) -> Response {
+  totals = after.stations.all().keys().map(station => SpillJson {
+    station,
+    liters_before: before.timeline(station).liters_spilled(now),
+    liters_after: after.timeline(station).liters_spilled(now),
+  })
+
+  real = posted_json(after, id, notified, now)
+  spills = totals.filter(it => it.liters_before > 0 or it.liters_after > 0)
+  http.json_of(200, TrialJson { forecast: real.forecast, notified: real.notified, spills })
 }
 
 // For an outage that never happens. The forecast forgets anything that it would have stored.

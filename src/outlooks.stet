@@ -10,7 +10,8 @@ import ./notices { Notice, Reason, Revision }
 import ./replay { Outcome, Replay, Window }
 import ./state { database, Outlook, State }
 
-// For the routes that call `publish`. They take turns, so only one at a time needs the memory.
+// For the routes that call `publish` or `try_out`. They take turns, so only one at a time needs the
+// memory.
 pub const slow = http.Options { cpu: 30s, time_limit: 60s, memory: 8 << 30 }
 
 // Makes an edit to the network or a post, and saves it along with the notices that follow from it.
@@ -28,18 +29,8 @@ pub fn publish(
   make_edit: pure fn(edit State, Str, Minute) fails error.Error,
   respond: pure fn(State, List<StationId>, Minute) -> Response fails error.Error,
 ) -> Response {
-  response = slots.run_when_free("forecast", () => 1, 30s, () => {
-    now = minutes.floor(Clock.now())
-    prepared: Replay? = database.read(request, state => {
-      var draft = copy state
-
-      // A refusal is left to the write, since a repeated request has to get its first response.
-      // allow(lost-edit): this is the rehearsal.
-      make_edit(edit draft, member_id, now) catch _ { return none }
-      some(prepare(state, draft, reason, now, Window {}))
-    })
-
-    rehearsed = request.compute(() => Frozen.of(prepared.map(it => it.run())))
+  in_turn(now => {
+    rehearsed = rehearse(request, member_id, reason, now, make_edit)
     database.write(request, author, (state, tx) => {
       make_edit(edit state, tx.user_id, now)
       outcome = rehearsed.value else fail busy()
@@ -49,8 +40,54 @@ pub fn publish(
       respond(state, notified, now)
     })
   })
+}
 
+// Does what `publish` does, but to a copy that's then dropped. `respond` is given the saved state,
+// and then that copy.
+pub fn try_out(
+  request: Request,
+  member_id: Str,
+  reason: Reason,
+  make_edit: pure fn(edit State, Str, Minute) fails error.Error,
+  respond: pure fn(State, State, List<StationId>, Minute) -> Response fails error.Error,
+) -> Response {
+  in_turn(now => {
+    rehearsed = rehearse(request, member_id, reason, now, make_edit)
+    database.read(request, state => {
+      var draft = copy state
+
+      // allow(lost-edit): a trial saves nothing.
+      make_edit(edit draft, member_id, now)
+      notified = apply(edit draft, rehearsed.value else fail busy())
+      respond(state, draft, notified, now)
+    })
+  })
+}
+
+// `act` is given the minute in which its turn came.
+fn in_turn(act: fn(Minute) -> Response fails error.Error) -> Response {
+  response = slots.run_when_free("forecast", () => 1, 30s, () => act(minutes.floor(Clock.now())))
   response else fail busy()
+}
+
+// Works out what an edit would do, or returns none if it's refused.
+fn rehearse(
+  request: Request,
+  member_id: Str,
+  reason: Reason,
+  now: Minute,
+  make_edit: pure fn(edit State, Str, Minute) fails error.Error,
+) -> Frozen<Outcome?> {
+  prepared: Replay? = database.read(request, state => {
+    var draft = copy state
+
+    // A refusal is left to the caller, since a repeated request has to get its first response.
+    // allow(lost-edit): this is the rehearsal.
+    make_edit(edit draft, member_id, now) catch _ { return none }
+    some(prepare(state, draft, reason, now, Window {}))
+  })
+
+  request.compute(() => Frozen.of(prepared.map(it => it.run())))
 }
 
 fn busy() -> error.Error { error.new(503, code: "busy") }

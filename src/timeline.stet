@@ -116,6 +116,11 @@ pub fn Timeline.overflows_at(self, minute: Minute) -> Bool {
   @overflows.any(spell => spell.from <= minute < spell.until)
 }
 
+// The total of the overflows that aren't over by `now`, counting all of one that's under way.
+pub fn Timeline.liters_spilled(self, now: Minute) -> Int {
+  unfinished(@overflows, now).sum(spell => spell.total)
+}
+
 // Whether a hold or a paced release shares a minute with `from..until`.
 pub fn Timeline.is_held_during(self, from: Minute, until: Minute) -> Bool {
   any_during(@holds, from, until) or any_during(@paced_releases, from, until)
