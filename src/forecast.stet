@@ -176,6 +176,14 @@ fn Run.set_conditions(
       }
   }
 
+  // No early hold starts or ends in that time. A basin keeps its room just if one is in force at
+  // its station, or the next basin keeps its own.
+  claim every (_, outage) in outages {
+    every minute in @minute..result { outage.holds_at(minute) == outage.holds_at(@minute) }
+  }
+
+  claim every at in 0..@basins.size { follows_holds(@basins, at, outages, @minute) }
+
   hour = minutes.hour_of_day(@minute)
   for at, node in network.nodes {
     @basins[at].inflow = node.station.inflow_in(hour)
@@ -184,7 +192,11 @@ fn Run.set_conditions(
   }
 
   var next_edge = until
-  for (at, outage) in outages {
+  for done, (at, outage) in outages {
+    invariant every n in 0..@basins.size {
+      @basins[n].keeps_room == has_hold(n, outages[..done], @minute)
+    }
+
     if @minute < outage.from {
       next_edge = min(next_edge, outage.from)
     } else if @minute < outage.until {
@@ -201,12 +213,26 @@ fn Run.set_conditions(
   }
 
   for at in reverse 0..@basins.size {
+    invariant every n in 0..at { @basins[n].keeps_room == has_hold(n, outages, @minute) }
+    invariant every n in at..@basins.size { follows_holds(@basins, n, outages, @minute) }
+
     next = @basins[at].downstream else continue
     if @basins[next].keeps_room { @basins[at].keeps_room = true }
   }
 
   @work += @basins.size + outages.size
   next_edge
+}
+
+spec fn has_hold(at: Int, outages: [(Int, Outage)], minute: Minute) -> Bool {
+  any (position, outage) in outages { position == at and outage.holds_at(minute) }
+}
+
+// This says nothing of a basin that's out of order, which `flow.step` refuses.
+spec fn follows_holds(basins: [Basin], at: Int, outages: [(Int, Outage)], minute: Minute) -> Bool {
+  is_own = has_hold(at, outages, minute)
+  next = basins[at].downstream else return basins[at].keeps_room == is_own
+  if at < next < basins.size { basins[at].keeps_room == (is_own or basins[next].keeps_room) }
 }
 
 // Every pump is faster than its busiest hour, so from here the flows are normal until an outage.
