@@ -13,7 +13,14 @@ pub const password = "a long password"
 data Login is Json { name: Text, password: Text }
 data Session is Json { token: Text }
 pub data Operator is Json { name: Text, password: Text, stations: List<Text> }
-pub data Post is Json { starts_at: Timestamp, ends_at: Timestamp, pump_liters_per_minute: Int }
+
+pub data Post is Json {
+  starts_at: Timestamp,
+  ends_at: Timestamp,
+  pump_liters_per_minute: Int,
+  hold_upstream_from: Timestamp? = none,
+}
+
 data NewEnd is Json { ends_at: Timestamp }
 data Seen is Json { revision: Int }
 pub data Posted is Json { outage: Saved }
@@ -73,7 +80,7 @@ pub fn record(planner: web.Client, stations: List<Station>) {
 
 // Records one chain, which ends at s0. Its basins take hours each to fill, so that a level moves in
 // every minute and the forecast can skip none. Returns the stations' ids.
-fn record_chain(planner: web.Client, size: Int) -> List<Text> {
+pub fn record_chain(planner: web.Client, size: Int) -> List<Text> {
   stations = List.filled_by(size, n => Station {
     id: "s{n}",
     capacity_liters: 40_000 * (size - n),
