@@ -214,6 +214,8 @@ fn Run.set_conditions(
 
   for at in reverse 0..@basins.size {
     invariant every n in 0..at { @basins[n].keeps_room == has_hold(n, outages, @minute) }
+
+    // A hold spreads upstream in one pass, since the basin that each one pumps to is already done.
     invariant every n in at..@basins.size { follows_holds(@basins, n, outages, @minute) }
 
     next = @basins[at].downstream else continue
