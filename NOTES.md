@@ -2,10 +2,7 @@
 
 ## Open questions about the spec
 
-- **Is a station held if an early hold only slows what passes through it?** It pumps all that it has
-  and stores nothing, so it isn't. Its notice shows a lull, and has no post in `held_for` for that.
-- **Should an early hold resume when a post that has ended is extended?** It's kept, so the forecast
-  takes the stations upstream to have held since the old end too, though nobody had told them to.
+None.
 
 ## Rules that must always hold
 
@@ -25,6 +22,9 @@
 9. With empty basins and no other post, a full stop that holds upstream from its start spills only what
    no way of holding could save.
 10. A trial changes nothing, and answers as the real request would in that minute.
+11. After a move, every forecast is as if the post had always had its new times.
+12. A hold always starts within its post.
+13. No `PATCH` adds a minute that's already over to a hold.
 
 ## Other rules
 
@@ -47,7 +47,12 @@ The network
 Posts
 - A post's rate has to be below the station's usual one. Where posts overlap, the lowest applies.
 - It starts now unless it says otherwise. Its start is rounded down to a minute, and its end up.
-- It may start up to 7 days ago, and end up to 60 days from now. Nothing older can be changed.
+- It may start up to 7 days ago, and end up to 60 days from now. Nothing older can be changed, so
+  moving a start that's over 7 days ago gets 409 `settled`.
+- A start in the minute that's shown counts as left out, so it's never refused. Any other is compared
+  with a new end before either is rounded, as for a new post.
+- A `PATCH`'s times are refused in this order: `too_long_ago`, `ends_too_soon`, `too_far_ahead`,
+  `settled`, `hold_begun`, `hold_too_late` and `hold_over`.
 - Withdrawing it forgets what it stored, even if it had begun. Moving its end doesn't.
 - At most 1,000 posts may be open or have ended in the last 7 days, and at most 200 of them at one
   station. Withdrawn ones don't count. The next gets 409 `too_many_posts`, which names the station if
@@ -64,11 +69,16 @@ Posts
 - A trial ignores an `Idempotency-Key`, so the real request can have the same one.
 
 Early holds
-- Any time in the minute that's shown keeps a hold. Null for a post that has none changes nothing.
+- A station that only passes on a reduced flow isn't held. Its notice shows a lull, and has no post in
+  `held_for` for that. The owner has settled this.
+- A hold doesn't resume, since assuming that upstream held in the gap can hide an overflow. The owner
+  has settled this too. A post that ends as the current minute begins leaves no gap, and can be extended.
+- Any time in the minute that's shown keeps a hold, unless a new start raises it. Null for a post that
+  has none changes nothing.
 - A `PATCH` with a new hold and a new end checks the one against the other. If it keeps or removes the
   hold, an end at or before the hold's start drops it, even once it has begun.
-- Moving a hold that has begun gets `hold_begun`, even if the new time is also too late.
-- A hold that was dropped doesn't come back when the end moves later again.
+- A hold hasn't begun until its first minute is over, so in that minute it still moves with the start.
+- A hold that was dropped doesn't come back when the start or the end moves back again.
 - `ends_at` can be left out of a `PATCH`, but can't be null.
 - A hold stays in force if a new network makes its post's rate no lower than the usual one.
 
@@ -83,9 +93,10 @@ Notices
 - If the trouble is called off, the notice stays, with `is_all_clear`, until it would have ended. New
   trouble then needs a new acknowledgment, and doesn't make the notice end any sooner.
 - An overflow is brought forward if it begins at a time when none was expected. That includes a first
-  overflow and a second one, and one that's caused by a withdrawal, a new end or a new network. So
+  overflow and a second one, and one that's caused by a withdrawal, new times or a new network. So
   is one that was thought to be over, and turns out to be still going on, and one that now joins the
   one before it. The warning then gives the start of the two together.
+- An overflow that's put off until it shares no minute with the old one counts as brought forward too.
 - An overflow that only gets longer keeps the acknowledgment, even if it grows from minutes to hours,
   unless it reaches the next one.
 - A new warning names the post that changed, unless it was withdrawn, and just enough others to cause
@@ -97,7 +108,7 @@ Notices
   Once they're named afresh, they only explain its start.
 - Warnings that an earlier version saved are corrected by the first change, and not at startup, so
   until then one can break rule 8. Recording the same network again is enough.
-- Moving a post's end or its hold to where it already is doesn't count as changing it.
+- Moving a post's start, end or hold to where it already is doesn't count as changing it.
 - A post that ended over 7 days ago isn't named, even if its backlog is still a cause, since only the
   levels are kept from then. A newer post then looks like the only cause. A warning that names such a
   post gets its causes afresh at the next change.
