@@ -71,6 +71,7 @@ pub fn History.take_step(edit self, step: Step) -> Reason? {
       (id, outage) = try @pick(which)
       until = @new_end(outage, length)
       if min(until, outage.until) <= earliest { return none }
+      if outage.hold_from is not none and outage.until < min(@now, until) { return none }
       hold_from = if (outage.hold_from else until) < until { outage.hold_from } else { none }
       @posts[id] = Post { outage: Outage { ..outage, until, hold_from }, note: "", posted_by: "" }
       :rescheduled(id)

@@ -875,6 +875,51 @@ test "a trial has the real request's callers and refusals" with scenarios {
   })
 }
 
+// Returns a PATCH's refusal, which its trial has to get too.
+fn refusal_of(client: TestClient, path: Str, body: Str) -> Text {
+  (trial, real) = (client.post("{path}/trial", body), client.patch(path, body))
+  expect trial.status() == real.status() and trial.body == real.body
+  "{real.status()} {real.text_at("error")}"
+}
+
+test "a hold that's over doesn't resume, so the work needs a new post" with scenarios {
+  with_server(() => {
+    (works, now) = (Pair([]).works, -600)
+    held = make_post(works, post_body("held", now, now + 1, hold: now))
+    unheld = make_post(works, post_body("unheld", now, now + 1))
+    move_clock(3m)
+
+    later = new_times(end: now + each(2, 30))
+    expect refusal_of(works, held, later) == "409 hold_over"
+    expect works.patch(held, later).text_at("message").contains("make a new post from the old end")
+    expect works.patch(unheld, later).status() == 200
+
+    again = post_body("again", now + 1, now + 30, hold: now + 1)
+    expect hold_of(works.post("/stations/works/outages", again)) == "{now + 3}"
+
+    // Other refusals come first.
+    expect refusal_of(works, held, new_times(hold: now + 5, end: now + 30)) == "409 hold_begun"
+    expect refusal_of(works, held, new_times(end: 100_000)) == "400 too_far_ahead"
+    move_clock(day * 8)
+    expect refusal_of(works, held, later) == "409 settled"
+  })
+}
+
+test "a held post is extended while that leaves no gap, and can be shortened later" with scenarios {
+  with_server(() => {
+    (works, now) = (Pair([]).works, -600)
+    path = make_post(works, post_body("w", now, now + 1, hold: now))
+    move_clock(1m)
+    expect hold_of(works.patch(path, new_times(end: now + 2))) == "{now}"
+
+    move_clock(2m)
+    expect refusal_of(works, path, new_times(end: now + 3)) == "409 hold_over"
+    for end in [now + 2, now + 1] {
+      expect hold_of(works.patch(path, new_times(end: end))) == "{now}"
+    }
+  })
+}
+
 // A new post, or a PATCH of an earlier one, after a wait.
 data Attempt { wait: Few, patched: Few?, post: OutageSketch }
 

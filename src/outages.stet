@@ -237,7 +237,17 @@ fn rescheduled(outage: Outage, new: NewTimes, now: Minute) -> Outage {
   if min(outage.until, until) <= replay.earliest(now) { fail settled() }
 
   asked = if new.hold_upstream_from is some(time) { minute_of(time) } else { outage.hold_from }
-  with_hold(Outage { ..outage, until }, asked, now)
+  moved = with_hold(Outage { ..outage, until }, asked, now)
+
+  // The forecast would assume that upstream held in the gap, which can hide an overflow.
+  if outage.hold_from is not none and outage.until < now and until > outage.until {
+    fail error.conflict(
+      "a hold that's over can't resume, so make a new post from the old end",
+      code: "hold_over",
+    )
+  }
+
+  moved
 }
 
 fn minute_of(time: Timestamp?) -> Minute? { time.map(it => minutes.floor(it.moment())) }
