@@ -66,6 +66,8 @@ pub fn Change.station(self) -> StationId? { (@was else @new)?.station }
 // Returns a minute before which the change makes no difference, or none if there's no post.
 pub fn Change.start(self) -> Minute? {
   (some(was), some(new)) = (@was, @new) else return (@was else @new)?.from
+  if was.from != new.from { return min(was.from, new.from) }
+
   end = min(was.until, new.until)
   if was.hold_from == new.hold_from { return end }
   min(end, min(was.hold_from else end, new.hold_from else end))

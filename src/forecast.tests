@@ -157,16 +157,18 @@ test "one more outage changes just the stations that have a different minute ahe
   expect changed == Set.of(ids.filter(id => one.since(id, now) != other.since(id, now)))
 }
 
-test "a new end or hold changes just the stations that have a different minute ahead" (
+test "a new start, end or hold changes just the stations that have a different minute ahead" (
   stations: [StationSketch; 5],
   sketches: List<OutageSketch>,
   last: OutageSketch,
+  from: Few?,
   length: Few?,
   hold: Few,
   now: u8,
 ) {
   (net, outages, was) = (network_of(stations), outages_of(sketches), outages_of([last])[0])
-  new = outages_of([OutageSketch { ..last, length: length else last.length, hold }])[0]
+  moved = OutageSketch { ..last, from: from else last.from, length: length else last.length, hold }
+  new = outages_of([moved])[0]
   ids = net.nodes.map(node => node.id)
   one = Diary { minute: 0 }.run(net, outages + [was], 400)
   other = Diary { minute: 0 }.run(net, outages + [new], 400)
@@ -176,4 +178,11 @@ test "a new end or hold changes just the stations that have a different minute a
     Snapshot { minute: 0 }.run(net, outages + [new], change.start() else panic("it has a post"))
   changed = fork.changed_by(change, net, outages, ids, now, 400)
   expect changed == Set.of(ids.filter(id => one.since(id, now) != other.since(id, now)))
+}
+
+test "a new start is a change, even if the basin is as full by the post's end" {
+  (was, new) = (stop("island", 100, 200), stop("island", each(90, 110), 200))
+  change = Change { was, new }
+  fork = Snapshot { minute: 0 }.run(town(), [new], change.start() else panic("it has a post"))
+  expect fork.changed_by(change, town(), [], ["island"], 0, 400).has("island")
 }

@@ -10,10 +10,12 @@ import ./samples { Few, OutageSketch, StationSketch, hold_within, network_of }
 import ./state { Post, State }
 import ./timeline { Spell, Timeline }
 
+// A step that has a length moves the post's end.
 pub type Step =
   | post(OutageSketch)
+  | move_start(post: Few, from: Few, length: Few?)
   | move_end(post: Few, length: Few)
-  | move_hold(post: Few, hold: Few, length: Few?)  // With a length, it moves the end too.
+  | move_hold(post: Few, hold: Few, length: Few?)
   | withdraw(post: Few)
   | replan(station: Few, sketch: StationSketch)
   | remove_or_restore_s0
@@ -60,16 +62,35 @@ pub fn History.take_step(edit self, step: Step) -> Reason? {
     :post(sketch) => {
       (id, station) = ("{@posts.size}", "s{4 - sketch.station % 5}")
       if station == "s0" and not @has_s0 { return none }
-      from = @now + [0, 1, -1, 2, 4, -3, 6, 9, -6, -9][sketch.from] * @tick
+      from = @new_start(sketch.from)
       until = min(from + (1 + sketch.length * sketch.length / 5) * @tick, @latest())
       hold_from = @new_hold(from, until, sketch.hold)
       outage = Outage { station, from, until, pump_rate: sketch.pump_rate, hold_from }
       @posts[id] = Post { outage, note: "", posted_by: "" }
       :posted(id)
     }
+    :move_start(which, start, length) => {
+      (id, outage) = try @pick(which)
+      from = @new_start(start)
+      until = length.map(it => @new_end(from, it)) else outage.until
+      if outage.from < earliest or until <= from { return none }
+
+      var moved = Outage { ..outage, from, until }
+      if outage.hold_from is some(hold) {
+        if hold >= @now {
+          shifted = max(from + hold - outage.from, @now)
+          moved.hold_from = if shifted < until { shifted } else { none }
+        } else if from > hold or outage.until < min(@now, until) {
+          return none
+        }
+      }
+
+      @posts[id] = Post { outage: moved, note: "", posted_by: "" }
+      :rescheduled(id)
+    }
     :move_end(which, length) => {
       (id, outage) = try @pick(which)
-      until = @new_end(outage, length)
+      until = @new_end(outage.from, length)
       if min(until, outage.until) <= earliest { return none }
       if outage.hold_from is not none and outage.until < min(@now, until) { return none }
       hold_from = if (outage.hold_from else until) < until { outage.hold_from } else { none }
@@ -78,7 +99,7 @@ pub fn History.take_step(edit self, step: Step) -> Reason? {
     }
     :move_hold(which, hold, length) => {
       (id, outage) = try @pick(which)
-      until = length.map(it => @new_end(outage, it)) else outage.until
+      until = length.map(it => @new_end(outage.from, it)) else outage.until
       if min(until, outage.until) <= earliest or (outage.hold_from else @now) < @now { return none }
       hold_from = @new_hold(outage.from, until, hold)
       @posts[id] = Post { outage: Outage { ..outage, until, hold_from }, note: "", posted_by: "" }
@@ -110,8 +131,12 @@ pub fn History.take_step(edit self, step: Step) -> Reason? {
 
 fn History.latest(self) -> Minute { @now + @window.ahead - @tick }
 
-fn History.new_end(self, outage: Outage, length: Few) -> Minute {
-  min(outage.from + 1 + length * 3 * @tick, @latest())
+fn History.new_start(self, choice: Few) -> Minute {
+  @now + [0, 1, -1, 2, 4, -3, 6, 9, -6, -9][choice] * @tick
+}
+
+fn History.new_end(self, from: Minute, length: Few) -> Minute {
+  min(from + 1 + length * 3 * @tick, @latest())
 }
 
 // Nobody can hold in the past.

@@ -87,7 +87,7 @@ test "a station that withdraws its own post is told of the neighbor's that it ha
   expect state.live_notice("hill", 0) is not none and state.timeline("hill").holds[0].from == 30
 }
 
-test "a station is told of new flows, even if its periods keep their lengths, peaks and totals" {
+fn with_long_lull() -> State {
   var state = planned(Network([
     ("big", Station { capacity: 90_000, pump_rate: 200, inflow: [100], pumps_to: "works" }),
     ("small", Station { capacity: 900, pump_rate: 20, inflow: [10], pumps_to: "works" }),
@@ -95,6 +95,11 @@ test "a station is told of new flows, even if its periods keep their lengths, pe
   ]))
   _ = post(edit state, "slow", Outage { ..stop("big", 0, 600), pump_rate: 50 }, 0)
   _ = post(edit state, "first", stop("small", 100, 110), 0)
+  state
+}
+
+test "a station is told of new flows, even if its periods keep their lengths, peaks and totals" {
+  var state = with_long_lull()
   shown = state.timeline("works")
 
   // Small catches up within the one long lull at works.
@@ -108,6 +113,20 @@ test "a station is told of new flows, even if its periods keep their lengths, pe
   expect post(edit state, "just in time", stop("small", 400, 410), 419) == ["works"]
   expect post(edit state, "too late", stop("small", 450, 460), 470).is_empty()
   expect state.timeline("works") == shown
+}
+
+test "a station is told of a new start that only shows in its flows" {
+  var state = with_long_lull()
+  _ = post(edit state, "moved", stop("small", 300, 310), 0)
+  shown = state.timeline("works")
+
+  for (from, until) in [(400, 410), (405, 410), (200, 205)] {
+    notified = change(edit state, :rescheduled("moved"), 0, it => {
+      expect it.posts.update("moved", row => { row.outage = stop("small", from, until) })
+    })
+
+    expect notified == ["works"] and state.timeline("works") == shown
+  }
 }
 
 test "a backlog that outlasts the forecast isn't news each time that the forecast reaches further" {
