@@ -99,13 +99,13 @@ fn check_room(state: State, station: StationId, now: Minute) {
 }
 
 // A field that's left out stays as it is, and a null removes the hold.
-data NewTimes { ends_at: Timestamp?, hold_upstream_from: Timestamp?? }
-  where ends_at is not none or hold_upstream_from is not none,
-    "must have ends_at or hold_upstream_from"
+data NewTimes { starts_at: Timestamp?, ends_at: Timestamp?, hold_upstream_from: Timestamp?? }
+  where starts_at is not none or ends_at is not none or hold_upstream_from is not none,
+    "must have starts_at, ends_at or hold_upstream_from"
 
 NewTimes is Json { null_is_none = false }
 
-// For work that finishes early or runs late, and to add, move or remove an early hold.
+// For work that starts or ends at another time, and to add, move or remove an early hold.
 fn reschedule(caller: SignedIn<Text>, request: Request, id: Str, new: NewTimes) -> Response {
   outlooks.publish(
     request,
@@ -214,12 +214,7 @@ fn posted_json(state: State, id: Str, notified: List<StationId>, now: Minute) ->
 // Part of a minute counts as all of it.
 fn new_outage(state: State, station: StationId, new: NewPost, now: Minute) -> Outage {
   start = (new.starts_at else minutes.timestamp(now)).moment()
-  from = minutes.floor(start)
-  error.check(
-    from >= replay.earliest(now),
-    "starts_at can't be more than {replay.days_back} days ago",
-    code: "too_long_ago",
-  )
+  from = checked_start(start, now)
   error.check(
     new.pump_liters_per_minute < error.found(state.stations.get(station)).pump_rate,
     "pump_liters_per_minute has to be less than the station's usual rate",
@@ -232,12 +227,21 @@ fn new_outage(state: State, station: StationId, new: NewPost, now: Minute) -> Ou
 }
 
 fn rescheduled(outage: Outage, new: NewTimes, now: Minute) -> Outage {
-  start = minutes.timestamp(outage.from).moment()
-  until = if new.ends_at is some(end) { checked_end(end, start, now) } else { outage.until }
-  if min(outage.until, until) <= replay.earliest(now) { fail settled() }
+  // Any time in the minute that's shown leaves the start as it is, however long ago that was.
+  (start, from) = if new.starts_at is some(time) and minute_of(time) != outage.from {
+    (time.moment(), checked_start(time.moment(), now))
+  } else {
+    (minutes.timestamp(outage.from).moment(), outage.from)
+  }
 
-  asked = if new.hold_upstream_from is some(time) { minute_of(time) } else { outage.hold_from }
-  moved = with_hold(Outage { ..outage, until }, asked, now)
+  until = if new.ends_at is some(end) { checked_end(end, start, now) } else { outage.until }
+  error.check(from < until, "starts_at has to be before the end", code: "ends_too_soon")
+  if min(outage.until, until) <= replay.earliest(now) { fail settled() }
+  if from != outage.from and outage.from < replay.earliest(now) { fail settled() }
+
+  started = with_start(outage, from, new.hold_upstream_from is not none, now)
+  asked = if new.hold_upstream_from is some(time) { minute_of(time) } else { started.hold_from }
+  moved = with_hold(Outage { ..started, until }, asked, now)
 
   // The forecast would assume that upstream held in the gap, which can hide an overflow.
   if outage.hold_from is not none and outage.until < now and until > outage.until {
@@ -252,7 +256,22 @@ fn rescheduled(outage: Outage, new: NewTimes, now: Minute) -> Outage {
 
 fn minute_of(time: Timestamp?) -> Minute? { time.map(it => minutes.floor(it.moment())) }
 
-// `outage` has its new end, and the hold that it had before.
+// This can leave the hold at or after the post's end, for `with_hold` to drop.
+fn with_start(outage: Outage, from: Minute, is_hold_sent: Bool, now: Minute) -> Outage {
+  hold = outage.hold_from else return Outage { ..outage, from }
+  if hold < now {
+    if from > hold {
+      fail error.conflict("the start can't move past a hold that has begun", code: "hold_begun")
+    }
+
+    return Outage { ..outage, from }
+  }
+
+  hold_from = if is_hold_sent { max(hold, from) } else { max(hold + from - outage.from, now) }
+  Outage { ..outage, from, hold_from }
+}
+
+// `outage` has its new start and end, and its hold is where `with_start` left it.
 fn with_hold(outage: Outage, asked: Minute?, now: Minute) -> Outage {
   claim if succeeds { result == Outage { ..outage, hold_from: result.hold_from } }
 
@@ -288,6 +307,16 @@ fn with_hold(outage: Outage, asked: Minute?, now: Minute) -> Outage {
     code: "hold_too_late",
   )
   Outage { ..outage, hold_from }
+}
+
+fn checked_start(start: Moment, now: Minute) -> Minute {
+  from = minutes.floor(start)
+  error.check(
+    from >= replay.earliest(now),
+    "starts_at can't be more than {replay.days_back} days ago",
+    code: "too_long_ago",
+  )
+  from
 }
 
 fn checked_end(ends_at: Timestamp, start: Moment, now: Minute) -> Minute {
