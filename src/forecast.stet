@@ -19,6 +19,12 @@ pub spec fn Outage.holds_at(self, minute: Minute) -> Bool {
   @hold_from is some(start) and max(@from, start) <= minute < @until
 }
 
+pub spec fn Outage.covers(self, minute: Minute) -> Bool { @from <= minute < @until }
+
+pub spec fn Outage.covers_its_hold(self) -> Bool {
+  if @hold_from is some(start) { @covers(start) }
+}
+
 // A station's basin at some minute, and what has happened there so far.
 pub data Progress { stored: Size = 0, timeline: Timeline = Timeline {} }
 
@@ -65,6 +71,14 @@ pub fn Change.station(self) -> StationId? { (@was else @new)?.station }
 
 // Returns a minute before which the change makes no difference, or none if there's no post.
 pub fn Change.start(self) -> Minute? {
+  claim if @was is some(was) and @new is some(new) {
+    result is some(start) and every minute: Minute {
+      if minute < start {
+        was.covers(minute) == new.covers(minute) and was.holds_at(minute) == new.holds_at(minute)
+      }
+    }
+  }
+
   (some(was), some(new)) = (@was, @new) else return (@was else @new)?.from
   if was.from != new.from { return min(was.from, new.from) }
 

@@ -213,6 +213,8 @@ fn posted_json(state: State, id: Str, notified: List<StationId>, now: Minute) ->
 
 // Part of a minute counts as all of it.
 fn new_outage(state: State, station: StationId, new: NewPost, now: Minute) -> Outage {
+  claim if succeeds { result.covers_its_hold() }
+
   start = (new.starts_at else minutes.timestamp(now)).moment()
   from = checked_start(start, now)
   error.check(
@@ -227,6 +229,40 @@ fn new_outage(state: State, station: StationId, new: NewPost, now: Minute) -> Ou
 }
 
 fn rescheduled(outage: Outage, new: NewTimes, now: Minute) -> Outage {
+  claim if succeeds {
+    result.station == outage.station and result.pump_rate == outage.pump_rate
+  }
+
+  claim if succeeds and new.starts_at is none { result.from == outage.from }
+  claim if succeeds and new.ends_at is none { result.until == outage.until }
+  claim if succeeds and outage.covers_its_hold() { result.covers_its_hold() }
+
+  // The harm: a minute that's over is never added to a hold, and leaves one only if it's cut off
+  // the post's end.
+  claim if succeeds and outage.covers_its_hold() {
+    every minute: Minute {
+      if minute < now {
+        result.holds_at(minute) == (outage.holds_at(minute) and minute < result.until)
+      }
+    }
+  }
+
+  // What's settled isn't run again, so a change there would never reach the forecast.
+  claim if succeeds {
+    every minute: Minute {
+      if minute < replay.earliest(now) { result.covers(minute) == outage.covers(minute) }
+    }
+  }
+
+  // A hold that hasn't begun, and is left out, moves with the start.
+  claim if succeeds
+      and new.hold_upstream_from is none
+      and outage.hold_from is some(hold)
+      and hold >= now {
+    shifted = max(result.from + (hold - outage.from), now)
+    result.hold_from == if shifted < result.until { some(shifted) } else { none }
+  }
+
   // Any time in the minute that's shown leaves the start as it is, however long ago that was.
   (start, from) = if new.starts_at is some(time) and minute_of(time) != outage.from {
     (time.moment(), checked_start(time.moment(), now))
