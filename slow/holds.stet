@@ -6,7 +6,7 @@ import exec
 import json { Json }
 import time { Timestamp }
 import web
-import /test/run { Operator, Post, Posted, Station, day, password, station_count }
+import /test/run { NewStart, Operator, Post, Posted, Station, day, password, station_count }
 
 data NewHold is Json { hold_upstream_from: Timestamp }
 data Inbox is Json { notices: List<Notice> }
@@ -31,7 +31,7 @@ fn try_and_make(operator: web.Client, method: Str, path: Url, trial: Url, body: 
   made.root().decode<Posted>().outage.id
 }
 
-// Holds everyone for s0 for 59 days, and then moves that hold. Returns the post's id.
+// Holds everyone for s0 for 59 days, and then moves the hold and the start. Returns the post's id.
 fn hold_everyone(operator: web.Client, rate: Int) -> Text {
   id = try_and_make(
     operator,
@@ -41,7 +41,9 @@ fn hold_everyone(operator: web.Client, rate: Int) -> Text {
     held_post(10m, day * 59, rate),
   )
   later = json.encode(NewHold { hold_upstream_from: Timestamp.of(Clock.now() + 20m) })
-  try_and_make(operator, "PATCH", "/outages/{id}", "/outages/{id}/trial", later)
+  _ = try_and_make(operator, "PATCH", "/outages/{id}", "/outages/{id}/trial", later)
+  backdated = json.encode(NewStart { starts_at: Timestamp.of(Clock.now() - day * 6) })
+  try_and_make(operator, "PATCH", "/outages/{id}", "/outages/{id}/trial", backdated)
 }
 
 fn main() {

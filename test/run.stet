@@ -21,6 +21,7 @@ pub data Post is Json {
   hold_upstream_from: Timestamp? = none,
 }
 
+pub data NewStart is Json { starts_at: Timestamp }
 data NewEnd is Json { ends_at: Timestamp }
 data Seen is Json { revision: Int }
 pub data Posted is Json { outage: Saved }
@@ -130,6 +131,8 @@ fn crowd_the_forecasts(planner: web.Client, operator: web.Client) {
   id = operator.post_json<Posted>("/stations/s0/outages", json.encode(slow)).outage.id
   sooner = json.encode(NewEnd { ends_at: Timestamp.of(now + day * 58) })
   _ = operator.request("/outages/{id}", web.Request { method: "PATCH", body: :json(sooner) })
+  backdated = json.encode(NewStart { starts_at: Timestamp.of(now - day * 6) })
+  _ = operator.request("/outages/{id}", web.Request { method: "PATCH", body: :json(backdated) })
   record(planner, stations)
 
   notice = operator.get_json<Inbox>("/inbox").notices[0]
