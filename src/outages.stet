@@ -98,7 +98,7 @@ fn check_room(state: State, station: StationId, now: Minute) {
   }
 }
 
-// A field that's left out stays as it is, and a null removes the hold.
+// A field that's left out stays as it is, but a hold may move with the start. Null removes a hold.
 data NewTimes { starts_at: Timestamp?, ends_at: Timestamp?, hold_upstream_from: Timestamp?? }
   where starts_at is not none or ends_at is not none or hold_upstream_from is not none,
     "must have starts_at, ends_at or hold_upstream_from"
