@@ -64,3 +64,47 @@ In a scratch copy I made three slips, and the claims of the functions that I cha
 threw away every notice that a change doesn't revise, one ignored a new start, and one dropped every new
 hold. README.md now says that those jobs are only tested. It also gives the exception to rule 5 for a
 station's own post, and no longer reads as if room upstream could store a station's own sewers in rule 9.
+
+## 2027-01-08, a second review, at 33b4717
+
+**I found no bug.** I looked where the review above didn't, and didn't try its 14 gaps again.
+
+### What I tried
+
+- **Time passing.** 240 random histories through the routes on a simulated clock, against a separate
+  minute-by-minute model. They had about 3,800 changes to posts, 2,200 waits and 320 crashes. Many waits
+  ended within a minute of a post's start, end or hold, or of 7 days after it. Inflows changed by the hour,
+  and stations were rerouted, removed and added again. The forecasts, refusals, notices, acknowledgments,
+  warnings and `held_for` all agreed, and the causes that I checked (each notice's first three warnings)
+  did cause their overflows. The model's step follows the code's, so it's no check on how room is shared.
+- **Upgrades.** 109 runs on data that 1c72308 or 1ce1b6d had saved. No post, notice or acknowledgment was
+  lost. 1ce1b6d refuses to start on data that has a hold, and leaves it whole.
+- **A busy server,** with 200 stations and a 91 MB inbox: callers who hang up and retry, 16 such inboxes at
+  once, readers who stall, a stop or a kill during a post, and an operator who's removed or loses the
+  station while their posts wait. Each accepted post was saved once, and none of that operator's was.
+- **Size.** Reading and acknowledging a 16 MB forecast took under 0.1 seconds. Over 40 more posts on the
+  busy server, its data peaked at 1.4 GB, and a restart then took 7 seconds. With `STET_MEMORY` at 512M it
+  still took posts. At 256M, a second post got 500 and wasn't saved.
+- Misspelled and repeated fields, one key from two callers, and a key on a login, a new password, a new
+  operator and a withdrawal.
+
+### For the owner to decide
+
+I saw each of these. They go on from the list above, and use README.md's network.
+
+15. **A late post assumes that upstream has been holding, which can hide an overflow.** In minutes from now,
+    post -70 to 5 at works, with rate 100. The forecast has mill holding since -25, and no overflow. But
+    mill has only just been told. If it kept pumping, works has spilled 5,000 liters, and is still
+    spilling. The ticket gives this harm as the reason that an early hold doesn't resume.
+16. **A station can be `notified` though it has no operator.** Take mill from its only operator, and post a
+    two-hour stop at works. The reply lists mill, and only a planner's inbox has the notice. Renaming a
+    station does this too, and renaming it back doesn't give it back to its operators.
+17. **A hold seems to end in an hour that has no inflow.** Give mill an inflow of 200 for one hour, and 0 for
+    the rest. Stop works for that hour and the next. mill's `holds` has 30 to 60, though it's full and
+    mustn't pump until 120. The rest is only in `paced_releases`, at 0 liters a minute.
+18. **A planner can't be removed.** Starting with another `PLANNER_NAME` adds a second one. The first isn't
+    listed, deleting them gets 404, and their token still works. That matters when a planner leaves.
+19. **An acknowledgment outlasts its operator.** Acknowledge for mill, and remove that operator. The notice
+    stays `acknowledged`, though nobody who's left has read it.
+20. **The first change after an upgrade from 1c72308 can send a needless notice.** In 3 of 84 runs, recording
+    the same network opened or revised one. In the two that I looked at, a `storing` period had split in two.
