@@ -1182,6 +1182,54 @@ test "trials that race with a post see all of it or none, and leave no trace" wi
   })
 }
 
+// A reply's entries, each as "station from liters".
+fn assumed_holds(reply: Reply) -> List<Text> {
+  json.parse(reply.json_at("assumed_holds")).root().items().map(it => {
+    "{it.at("station").text()} {minute_of(it.at("from"))} {it.at("liters").int()}"
+  })
+}
+
+const new_post = "/stations/works/outages"
+
+test "a late post says what it assumes that upstream has held" with scenarios {
+  with_server(() => {
+    pair = Pair([])
+    (works, body) = (pair.works, post_body("w", -70, 5, rate: 100))
+    move_clock(10h)
+    expect assumed_holds(works.post(new_trial, body)) == ["mill -25 5000"]
+
+    posted = works.post(new_post, body)
+    expect assumed_holds(posted) == ["mill -25 5000"] and pair.is_dry()
+
+    path = "/outages/{posted.text_at("outage.id")}"
+    expect assumed_holds(works.patch(path, new_times(end: 10))).is_empty()
+    expect assumed_holds(works.delete(path)).is_empty()
+  })
+}
+
+test "a start that moves back can assume a hold" with scenarios {
+  with_server(() => {
+    works = Pair([]).works
+    move_clock(10h)
+    posted = works.post(new_post, post_body("w", -20, 25))
+    expect assumed_holds(posted).is_empty()
+
+    path = "/outages/{posted.text_at("outage.id")}"
+    expect assumed_holds(works.post("{path}/trial", new_times(from: -40))) == ["mill -10 2000"]
+    expect assumed_holds(works.patch(path, new_times(from: -40))) == ["mill -10 2000"]
+  })
+}
+
+test "a second late post assumes only what it adds to a hold" with scenarios {
+  with_server(() => {
+    works = Pair([]).works
+    move_clock(10h)
+    expect assumed_holds(works.post(new_post, post_body("slow", -100, 5, rate: 200)))
+      == ["mill -10 1000"]
+    expect assumed_holds(works.post(new_post, post_body("stop", -5, 5))) == ["mill -5 500"]
+  })
+}
+
 test "later changes don't cut an all-clear short" with scenarios {
   with_server(() => {
     planner = plan_town()
