@@ -8,6 +8,9 @@ import server/request_search
 import server/scenarios {
   Reply, TestClient, anonymous, as_user, day, kill, move_clock, power_loss, start,
 }
+import ./forecast { Outage }
+import ./minutes { Minute }
+import ./plain { Diary }
 import ./samples { Few, OutageSketch }
 
 fn with_server(scenario: fn()) {
@@ -1227,6 +1230,69 @@ test "a second late post assumes only what it adds to a hold" with scenarios {
     expect assumed_holds(works.post(new_post, post_body("slow", -100, 5, rate: 200)))
       == ["mill -10 1000"]
     expect assumed_holds(works.post(new_post, post_body("stop", -5, 5))) == ["mill -5 500"]
+  })
+}
+
+// A request about a post in the town, whose times are from 19:00 to 23:00.
+type Errand = post(OutageSketch) | patch(post: Few, times: OutageSketch) | withdraw(post: Few)
+
+// Returns the reply to its trial, if it has one, and then its own. `crew` operates `stations`.
+fn Errand.send(self, crew: TestClient, stations: [Text]) -> List<Reply> {
+  own = json.parse(crew.get("/outages").body)
+    .at("outages")
+    .items()
+    .filter(it => stations.has(it.at("station").text()))
+    .map(it => "/outages/{it.at("id").text()}")
+  match self {
+    :post(it) => {
+      path = "/stations/{stations[it.station % stations.size]}/outages"
+      body =
+        post_body("", it.from * 10, it.from * 10 + 15 + it.length * 15, rate: it.pump_rate * 20)
+      [crew.post("{path}/trial", body), crew.post(path, body)]
+    }
+    :patch(_, _) | :withdraw(_) if own.is_empty() => []
+    :patch(n, it) => {
+      body = new_times(from: it.from * 10, end: it.from * 10 + 15 + it.length * 15)
+      [crew.post("{own[n % own.size]}/trial", body), crew.patch(own[n % own.size], body)]
+    }
+    :withdraw(n) => [crew.delete(own[n % own.size])]
+  }
+}
+
+fn minute_at(field: json.Node) -> Minute {
+  minutes.floor(time.parse(field.text()) else panic("it isn't a time"))
+}
+
+// Runs the town plainly, up to `now`, under the posts that are listed.
+fn town_diary(client: TestClient, now: Minute) -> Diary {
+  listed = json.parse(client.get("/outages").body).at("outages").items().map(it => Outage {
+    station: it.at("station").text(),
+    from: minute_at(it.at("starts_at")),
+    until: minute_at(it.at("ends_at")),
+    pump_rate: it.at("pump_liters_per_minute").int(),
+  })
+
+  Diary { minute: 0 }.run(samples.town(), listed, now)
+}
+
+test "any reply gives all that its change assumes was held" (errands: [Errand; 8], late: Few)
+    with scenarios {
+  with_server(() => {
+    stations: List<Text> = ["works", "mill", "hill"]
+    expect add_operator(plan_town(), "crew", stations).status() == 201
+    crew = log_in("crew")
+    (zero, past) = (minutes.floor(evening(0)), 70 + late * 20)
+    move_clock(10h + 1m * past)
+
+    for errand in errands {
+      earlier = town_diary(crew, zero + past)
+      replies = errand.send(crew, stations)
+      assumed = town_diary(crew, zero + past).assumed_holds(earlier, zero + past)
+      for reply in replies {
+        expect assumed_holds(reply)
+          == assumed.map(((station, from, liters)) => "{station} {from - zero} {liters}")
+      }
+    }
   })
 }
 

@@ -25,6 +25,20 @@ pub fn Diary.since(self, station: StationId, now: Minute) -> List<(Minute, Flow)
     .map(it => (it.minute, it.flow))
 }
 
+// By id, each station that's held to less before `now` than it pumped in `earlier`, with the first
+// such minute and the liters in all of them.
+pub fn Diary.assumed_holds(self, earlier: Diary, now: Minute) -> List<(StationId, Minute, Int)> {
+  @readings.keys().sorted().filter_map(station => {
+    pumped = Map.of(earlier.at(station), it => (it.minute, it.flow.pumped))
+    cuts = @at(station)
+      .filter(it => it.minute < now and it.flow.is_held)
+      .map(it => (it.minute, (pumped.get(it.minute) else it.usual.pumped) - it.flow.pumped))
+      .filter(((_, liters)) => liters > 0)
+    (from, _) = try cuts.first()
+    some((station, from, cuts.sum(((_, liters)) => liters)))
+  })
+}
+
 pub fn Diary.run(self, net: Network, outages: [Outage], until: Minute) -> Diary {
   empty = List<Size>.filled(net.nodes.size, 0)
   usual_hours = List.filled_by(24, hour => step(net, [], hour * 60, empty))
