@@ -25,6 +25,7 @@ None.
 11. After a move, every forecast is as if the post had always had its new times.
 12. A hold always starts within its post.
 13. No `PATCH` adds a minute that's already over to a hold.
+14. If my post counts on a neighbor having already held more than was forecast, the reply says so.
 
 ## Other rules
 
@@ -57,6 +58,8 @@ Posts
 - At most 1,000 posts may be open or have ended in the last 7 days, and at most 200 of them at one
   station. Withdrawn ones don't count. The next gets 409 `too_many_posts`, which names the station if
   it's at its own limit. A station that already has more can still move or withdraw them.
+- `assumed_holds` can list the post's own station. Minutes in which a station now pumps more aren't
+  taken off its `liters`.
 - A note has at most 1,000 bytes.
 - A hold of a liter a minute is shown. Where stations share a pump that only just falls behind,
   rounding can turn one long hold into hundreds of short holds and paced releases.

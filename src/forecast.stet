@@ -88,7 +88,7 @@ pub fn Change.start(self) -> Minute? {
 }
 
 // Returns those of `suspects` whose flows the change alters in some minute of `from..until`, given
-// the other outages. It runs both ways side by side, for as long as they may differ.
+// the other outages.
 pub fn Snapshot.changed_by(
   self,
   change: Change,
@@ -98,33 +98,80 @@ pub fn Snapshot.changed_by(
   from: Minute,
   until: Minute,
 ) -> Set<StationId> {
-  versions = [change.was, change.new].filter_map(it => it)
-  longer = versions.max_by(it => it.until) else return Set()
+  // An outage can't reach a station whose sewage leaves by another outlet.
+  outlet = network.outlet(change.station() else return Set())
+  watched =
+    suspects.filter(id => network.outlet(id) == outlet).filter_map(id => network.position(id))
+
+  var same = copy watched
+  @run_both_ways(change, network, others, until, (_, end, before, after) => {
+    if end > from { same.retain(at => before[at] == after[at]) }
+    not same.is_empty()
+  })
+
+  Set.of(watched.filter(at => not same.has(at)).map(at => network.nodes[at].id))
+}
+
+// A change counts on the station having been held to `liters` less than was forecast, in minutes
+// that are already over. `from` is the first of those.
+pub data AssumedHold { station: StationId, from: Minute, liters: Int }
+
+// Returns them by id, given the other outages.
+pub fn Snapshot.holds_assumed_by(
+  self,
+  change: Change,
+  network: Network,
+  others: [Outage],
+  now: Minute,
+) -> List<AssumedHold> {
+  var found = Map<Int, AssumedHold>()
+  @run_both_ways(change, network, others, now, (from, until, before, after) => {
+    for at, node in network.nodes {
+      if after[at].is_held and after[at].pumped < before[at].pumped {
+        edit hold =
+          found.get_or_insert_by(at, () => AssumedHold { station: node.id, from, liters: 0 })
+        hold.liters += (before[at].pumped - after[at].pumped) * (until - from)
+      }
+    }
+
+    true
+  })
+
+  found.values().sorted_by(hold => hold.station[..])
+}
+
+// Runs without and with the change side by side, up to `until`, for as long as they may differ.
+// `compare` is given the start and end of each run of like minutes, and such a minute's flows
+// before and after the change. It returns whether to go on.
+fn Snapshot.run_both_ways(
+  self,
+  change: Change,
+  network: Network,
+  others: [Outage],
+  until: Minute,
+  compare: fn(Minute, Minute, [Flow], [Flow]) -> Bool,
+) {
+  if @minute >= until { return }
+  change_ends = [change.was, change.new].filter_map(it => it?.until).max() else return
   var before = place(network, others), after = place(network, others)
   if change.was is some(outage) { before += place(network, [outage]) }
   if change.new is some(outage) { after += place(network, [outage]) }
 
-  // An outage can't reach a station whose sewage leaves by another outlet.
-  outlet = network.outlet(longer.station)
-  watched =
-    suspects.filter(id => network.outlet(id) == outlet).filter_map(id => network.position(id))
-
-  var same = copy watched, one = Run.new(network, self), other = Run.new(network, self)
-  while one.minute < until and not same.is_empty() {
+  var one = Run.new(network, self), other = Run.new(network, self)
+  while one.minute < until {
     next_edge =
       min(one.set_conditions(network, before, until), other.set_conditions(network, after, until))
-    if one.minute >= longer.until and one.basins == other.basins { break }
+    if one.minute >= change_ends and one.basins == other.basins { return }
 
     if one.is_at_rest(network) and other.is_at_rest(network) {
       one.minute = next_edge
     } else {
-      one.step_beside(edit other, min(next_edge, minutes.next_hour(one.minute)), from, edit same)
+      end = min(next_edge, minutes.next_hour(one.minute))
+      if not one.step_beside(edit other, end, compare) { return }
     }
 
     other.minute = one.minute
   }
-
-  Set.of(watched.filter(at => not same.has(at)).map(at => network.nodes[at].id))
 }
 
 // Pairs each outage with its station's position.
@@ -281,17 +328,25 @@ fn Run.step_until(edit self, network: Network, until: Minute) {
   }
 }
 
-// Steps two runs without recording them, and removes from `same` each position whose flows differ
-// at `from` or later. The conditions have to hold until `until`.
-fn Run.step_beside(edit self, edit other: Run, until: Minute, from: Minute, edit same: List<Int>) {
+// Steps two runs without recording them, and returns false as soon as `compare` does. The
+// conditions have to hold until `until`.
+fn Run.step_beside(
+  edit self,
+  edit other: Run,
+  until: Minute,
+  compare: fn(Minute, Minute, [Flow], [Flow]) -> Bool,
+) -> Bool {
   while @minute < until {
     (flows, other_flows) = (flow.step(@basins), flow.step(other.basins))
-    @minute = if @is_steady(flows) and other.is_steady(other_flows) { until } else { @minute + 1 }
-    if @minute > from { same.retain(at => flows[at] == other_flows[at]) }
+    end = if @is_steady(flows) and other.is_steady(other_flows) { until } else { @minute + 1 }
+    if not compare(@minute, end, flows, other_flows) { return false }
 
+    @minute = end
     for at in 0..flows.size {
       @basins[at].stored = flows[at].stored
       other.basins[at].stored = other_flows[at].stored
     }
   }
+
+  true
 }

@@ -1,6 +1,6 @@
 // What has been posted and planned, and what each station should have been told about it. The
 // forecasts come from `plain`, which starts afresh from the last new network and settles nothing.
-import ./forecast { Outage }
+import ./forecast { AssumedHold, Outage }
 import ./minutes { Minute }
 import ./network { Network, StationId }
 import ./notices { Reason, Warning }
@@ -175,6 +175,12 @@ pub fn History.expect_inboxes(self, state: State) {
   }
 
   expect state.notices.all().keys().all(station => state.stations.has(station))
+}
+
+// Rule 14, for the change to a post that led from `earlier` to this.
+pub fn History.expect_assumed(self, earlier: History, found: [AssumedHold]) {
+  expect found.map(it => (it.station, it.from, it.liters))
+    == @diary.assumed_holds(earlier.run(@now), @now)
 }
 
 // Rules 4, 5 and 8, for the change that led from `earlier` and `saved` to this and `state`.

@@ -1159,7 +1159,10 @@ test "any trial changes nothing, and answers as the real request then does" (att
       }
 
       paths.push_unique("/outages/{real.text_at("outage.id")}")
-      for field in ["forecast", "notified"] { expect trial.json_at(field) == real.json_at(field) }
+      for field in ["forecast", "notified", "assumed_holds"] {
+        expect trial.json_at(field) == real.json_at(field)
+      }
+
       totals = List.filled_by(3, n => (stations[n], before[n], spilled_at(crew, stations[n])))
       expect spills(trial) == totals.filter(it => it.1 + it.2 > 0)
     }

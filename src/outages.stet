@@ -9,7 +9,7 @@ import ./access
 import ./forecast { Outage }
 import ./minutes { Minute }
 import ./network { Rate, StationId }
-import ./outlooks
+import ./outlooks { Impact }
 import ./replay
 import ./state { database, Note, Post, State }
 import ./views { ForecastJson, PostJson }
@@ -54,8 +54,15 @@ data NewPost is Json {
   note: Note = "",
 }
 
+data AssumedHoldJson { station: StationId, from: Timestamp, liters: Int }
+
 // `forecast` is for the station that has the outage.
-data PostedJson is Json { outage: PostJson, forecast: ForecastJson, notified: List<StationId> }
+data PostedJson is Json {
+  outage: PostJson,
+  forecast: ForecastJson,
+  notified: List<StationId>,
+  assumed_holds: List<AssumedHoldJson>,
+}
 
 fn create(caller: SignedIn<Text>, request: Request, id: StationId, new: NewPost) -> Response {
   post_id = "{uuid.v4(Random.bytes(16))}"
@@ -65,7 +72,7 @@ fn create(caller: SignedIn<Text>, request: Request, id: StationId, new: NewPost)
     caller.id,
     :posted(post_id),
     (state, member_id, now) => add_post(edit state, member_id, post_id, id, new, now),
-    (state, notified, now) => http.json_of(201, posted_json(state, post_id, notified, now)),
+    (state, impact, now) => http.json_of(201, posted_json(state, post_id, impact, now)),
   )
 }
 
@@ -113,7 +120,7 @@ fn reschedule(caller: SignedIn<Text>, request: Request, id: Str, new: NewTimes) 
     caller.id,
     :rescheduled(id),
     (state, member_id, now) => move_post(edit state, member_id, id, new, now),
-    (state, notified, now) => http.json_of(200, posted_json(state, id, notified, now)),
+    (state, impact, now) => http.json_of(200, posted_json(state, id, impact, now)),
   )
 }
 
@@ -132,7 +139,7 @@ fn try_creating(caller: SignedIn<Text>, request: Request, id: StationId, new: Ne
     caller.id,
     :posted(trial_id),
     (state, member_id, now) => add_post(edit state, member_id, trial_id, id, new, now),
-    (before, after, notified, now) => trial_response(before, after, trial_id, notified, now),
+    (before, after, impact, now) => trial_response(before, after, trial_id, impact, now),
   )
 }
 
@@ -142,7 +149,7 @@ fn try_rescheduling(caller: SignedIn<Text>, request: Request, id: Str, new: NewT
     caller.id,
     :rescheduled(id),
     (state, member_id, now) => move_post(edit state, member_id, id, new, now),
-    (before, after, notified, now) => trial_response(before, after, id, notified, now),
+    (before, after, impact, now) => trial_response(before, after, id, impact, now),
   )
 }
 
@@ -151,25 +158,20 @@ data SpillJson { station: StationId, liters_before: Int, liters_after: Int }
 data TrialJson is Json {
   forecast: ForecastJson,
   notified: List<StationId>,
+  assumed_holds: List<AssumedHoldJson>,
   spills: List<SpillJson>,
 }
 
-fn trial_response(
-  before: State,
-  after: State,
-  id: Str,
-  notified: List<StationId>,
-  now: Minute,
-) -> Response {
+fn trial_response(before: State, after: State, id: Str, impact: Impact, now: Minute) -> Response {
   totals = after.stations.all().keys().map(station => SpillJson {
     station,
     liters_before: before.timeline(station).liters_spilled(now),
     liters_after: after.timeline(station).liters_spilled(now),
   })
 
-  real = posted_json(after, id, notified, now)
+  PostedJson { outage: _, forecast, notified, assumed_holds } = posted_json(after, id, impact, now)
   spills = totals.filter(it => it.liters_before > 0 or it.liters_after > 0)
-  http.json_of(200, TrialJson { forecast: real.forecast, notified: real.notified, spills })
+  http.json_of(200, TrialJson { forecast, notified, assumed_holds, spills })
 }
 
 // For an outage that never happens. The forecast forgets anything that it would have stored.
@@ -184,7 +186,7 @@ fn withdraw(caller: SignedIn<Text>, request: Request, id: Str) -> Response {
       if post.outage.from < replay.earliest(now) { fail settled() }
       state.posts.put(id, Post { ..post, is_withdrawn: true })
     },
-    (state, notified, now) => http.json_of(200, posted_json(state, id, notified, now)),
+    (state, impact, now) => http.json_of(200, posted_json(state, id, impact, now)),
   )
 }
 
@@ -202,12 +204,17 @@ fn settled() -> error.Error {
   error.conflict("what happened over {replay.days_back} days ago can't be changed", code: "settled")
 }
 
-fn posted_json(state: State, id: Str, notified: List<StationId>, now: Minute) -> PostedJson {
+fn posted_json(state: State, id: Str, impact: Impact, now: Minute) -> PostedJson {
   post = state.posts.get(id) else panic("the post has just been saved")
   PostedJson {
     outage: views.post_json(id, post),
     forecast: views.forecast_json(state.timeline(post.outage.station), now),
-    notified,
+    notified: impact.notified,
+    assumed_holds: impact.assumed_holds.map(hold => AssumedHoldJson {
+      station: hold.station,
+      from: minutes.timestamp(hold.from),
+      liters: hold.liters,
+    }),
   }
 }
 

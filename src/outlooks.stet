@@ -3,7 +3,7 @@ import error
 import server/http { Request, Response }
 import server/saved_state { Author }
 import server/slots
-import ./forecast { Change, Outage, Progress, Snapshot }
+import ./forecast { AssumedHold, Change, Outage, Progress, Snapshot }
 import ./minutes { Minute }
 import ./network { Network, StationId }
 import ./notices { Notice, Reason, Revision }
@@ -14,9 +14,11 @@ import ./state { database, Outlook, State }
 // memory.
 pub const slow = http.Options { cpu: 30s, time_limit: 60s, memory: 8 << 30 }
 
+// What a change asks of the stations. Those `notified` got a notice, or had theirs revised.
+pub data Impact { notified: List<StationId>, assumed_holds: List<AssumedHold> }
+
 // Makes an edit to the network or a post, and saves it along with the notices that follow from it.
-// `make_edit` is given the caller's id and the time. `respond` is given the stations that got a
-// notice, or had theirs revised.
+// `make_edit` is given the caller's id and the time.
 //
 // A large forecast takes longer than a change to the store may. So the edit is made twice: on a
 // copy, from which the forecast is worked out, and then for real. These calls take turns, so that
@@ -27,7 +29,7 @@ pub fn publish(
   member_id: Str,
   reason: Reason,
   make_edit: pure fn(edit State, Str, Minute) fails error.Error,
-  respond: pure fn(State, List<StationId>, Minute) -> Response fails error.Error,
+  respond: pure fn(State, Impact, Minute) -> Response fails error.Error,
 ) -> Response {
   in_turn(now => {
     rehearsed = rehearse(request, member_id, reason, now, make_edit)
@@ -37,7 +39,7 @@ pub fn publish(
       if outcome.revision.number != state.last_revision + 1 { fail busy() }
 
       notified = apply(edit state, outcome)
-      respond(state, notified, now)
+      respond(state, Impact { notified, assumed_holds: outcome.assumed_holds }, now)
     })
   })
 }
@@ -49,7 +51,7 @@ pub fn try_out(
   member_id: Str,
   reason: Reason,
   make_edit: pure fn(edit State, Str, Minute) fails error.Error,
-  respond: pure fn(State, State, List<StationId>, Minute) -> Response fails error.Error,
+  respond: pure fn(State, State, Impact, Minute) -> Response fails error.Error,
 ) -> Response {
   in_turn(now => {
     rehearsed = rehearse(request, member_id, reason, now, make_edit)
@@ -58,8 +60,9 @@ pub fn try_out(
 
       // allow(lost-edit): a trial saves nothing.
       make_edit(edit draft, member_id, now)
-      notified = apply(edit draft, rehearsed.value else fail busy())
-      respond(state, draft, notified, now)
+      outcome = rehearsed.value else fail busy()
+      notified = apply(edit draft, outcome)
+      respond(state, draft, Impact { notified, assumed_holds: outcome.assumed_holds }, now)
     })
   })
 }

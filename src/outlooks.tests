@@ -243,8 +243,10 @@ fn follow(start: History, steps: [Step]) {
     (earlier, saved) = (copy history, copy state)
     if history.take_step(step) is some(reason) {
       history.write_to(edit state)
-      notified = apply(edit state, prepare(saved, state, reason, history.now, history.window).run())
+      outcome = prepare(saved, state, reason, history.now, history.window).run()
+      notified = apply(edit state, outcome)
       history.expect_change(earlier, reason, saved, state, notified)
+      if reason is not :network_changed { history.expect_assumed(earlier, outcome.assumed_holds) }
     }
 
     history.expect_inboxes(state)

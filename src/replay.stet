@@ -1,7 +1,7 @@
 // The slow part of a change: what it does to each station's forecast, and why. It works on plain
 // values, so that it can run on a helper thread.
 import ./causes { Limits, Search }
-import ./forecast { Change, Outage, Snapshot }
+import ./forecast { AssumedHold, Change, Outage, Snapshot }
 import ./minutes { Minute }
 import ./network { Network, StationId }
 import ./notices { Revision, Shift, Warning }
@@ -46,7 +46,12 @@ pub data Replay {
 }
 
 // `settled` is where the next replay starts.
-pub data Outcome { revision: Revision, settled: Snapshot, shifts: Map<StationId, Shift> }
+pub data Outcome {
+  revision: Revision,
+  settled: Snapshot,
+  shifts: Map<StationId, Shift>,
+  assumed_holds: List<AssumedHold>,
+}
 
 fn Replay.now(self) -> Minute { @revision.at }
 
@@ -74,7 +79,13 @@ pub fn Replay.run(self) -> Outcome {
   }
 
   @explain(edit shifts, settled)
-  Outcome { revision: @revision, settled, shifts }
+  assumed_holds = fork.holds_assumed_by(@change, @network, @other_outages(), @now())
+  Outcome { revision: @revision, settled, shifts, assumed_holds }
+}
+
+// Those of the posts that the change isn't about.
+fn Replay.other_outages(self) -> List<Outage> {
+  @posts.filter(((id, _)) => @revision.reason.post_id() != id).map(post => post.1)
 }
 
 // What a warning needs of the search, most urgent first.
@@ -144,8 +155,7 @@ fn Replay.hidden_changes(
   until: Minute,
 ) -> Set<StationId> {
   suspects = alike.filter(id => not @told(id).is_normal())
-  others = @posts.filter(((id, _)) => @revision.reason.post_id() != id).map(post => post.1)
-  fork.changed_by(@change, @network, others, suspects, @now(), until)
+  fork.changed_by(@change, @network, @other_outages(), suspects, @now(), until)
 }
 
 // Whether the station would have the same forecast without its neighbors' posts.
