@@ -1299,6 +1299,24 @@ test "any reply gives all that its change assumes was held" (errands: [Errand; 8
   })
 }
 
+test "a hold goes on through an hour that has no inflow" with scenarios {
+  with_server(() => {
+    pair = Pair([])
+    inflow = json.encode(List.filled_by(24, hour => if hour == 9 { 200 } else { 0 }))
+    expect pair.planner.put("/network", pair_network(6000).replace("[200]", inflow)).status() == 200
+
+    // Tomorrow's 09:00 is minute 840.
+    path = make_post(pair.works, post_body("stop", 840, 960))
+    expect pair.periods("mill", "holds") == ["870..960"]
+    expect pair.periods("mill", "paced_releases").is_empty()
+
+    _ = move_post(pair.works, path, new_times(end: 900))
+    _ = make_post(pair.works, post_body("slow", 900, 960, rate: 150))
+    expect pair.periods("mill", "holds") == ["870..900"]
+    expect pair.periods("mill", "paced_releases", rates) == ["900..960 50 50"]
+  })
+}
+
 test "later changes don't cut an all-clear short" with scenarios {
   with_server(() => {
     planner = plan_town()
