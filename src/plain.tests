@@ -104,7 +104,10 @@ pub fn is_upstream(net: Network, station: StationId, of: StationId) -> Bool {
   next == of or is_upstream(net, next, of)
 }
 
-pub fn Reading.is_hold(self) -> Bool { @flow.is_held and @flow.pumped < @usual.pumped }
+pub fn Reading.is_hold(self) -> Bool {
+  @flow.is_held and (@flow.pumped < @usual.pumped or @flow.pumped == 0)
+}
+
 pub fn Reading.is_surge(self) -> Bool { @flow.received > @usual.received }
 pub fn Reading.is_overflow(self) -> Bool { @flow.overflowed > 0 }
 

@@ -28,6 +28,10 @@ pub fn Timeline.record(
   flow: Flow,
   normal: Int,
 ) {
+  // The harm: a station that may pump nothing is told to hold, and never that it's released.
+  claim if flow.is_held and flow.pumped == 0 { @holds.last()?.until == until }
+  claim if flow.pumped == 0 { @paced_releases == old @paced_releases }
+
   if flow.is_held and flow.pumped < normal { extend(edit @holds, from, until, flow.pumped) }
   if flow.is_held and flow.pumped >= normal {
     extend(edit @paced_releases, from, until, flow.pumped)

@@ -50,6 +50,7 @@ test "what an operator is shown is what a plain minute-by-minute run finds" (
     for now in [0, Int(later)] {
       shown = forecast_json(found.timeline(node.id), now)
       expect_periods(shown, plain.periods(readings, now))
+      expect shown.paced_releases.all(it => it.min_liters_per_minute > 0)
       expect shown.hold_at == next_start(readings, now, it => it.is_hold()).map(timestamp)
       expect shown.surge_at == next_start(readings, now, it => it.is_surge()).map(timestamp)
       expect shown.overflow_at == next_start(readings, now, it => it.is_overflow()).map(timestamp)
