@@ -63,6 +63,10 @@ Posts
 - A note has at most 1,000 bytes.
 - A hold of a liter a minute is shown. Where stations share a pump that only just falls behind,
   rounding can turn one long hold into hundreds of short holds and paced releases.
+- A station that has nothing to pump isn't held, even if the next basin is full.
+- A forecast that an earlier version saved can have a paced release of 0 liters. The first change
+  corrects it, and may revise its notice once for that. If such a hold or release had begun over 7 days
+  before, it can be shown as starting later than it did.
 - A `storing` period ends when the basin is empty, even if the next one begins in that same instant.
 - A forecast stops 67 days ahead. A basin that's still draining then is shown as ending there. Each
   later change makes it reach further, which extends a notice without revising it, unless that brings

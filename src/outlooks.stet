@@ -127,7 +127,13 @@ fn last_settled(state: State, now: Minute, window: Window) -> Snapshot {
   // The clock was far ahead, and has been put right. What was settled then hasn't happened yet.
   if state.settled_until > now { return Snapshot { minute: now - window.back } }
 
-  stations = Map.of(state.outlooks.all().to_list(), ((id, outlook)) => (id, outlook.settled))
+  stations = Map.of(state.outlooks.all().to_list(), ((id, outlook)) => {
+    (
+      id,
+      Progress { ..outlook.settled, timeline: outlook.settled.timeline.without_empty_releases() },
+    )
+  })
+
   Snapshot { minute: state.settled_until, stations }
 }
 

@@ -5,6 +5,7 @@ import ./network { Station }
 import ./plain { Diary }
 import ./samples { Few, OutageSketch, StationSketch, network_of, outages_of, stop, town }
 import ./state { Post }
+import ./timeline { Spell, Timeline }
 import ./flow
 
 const day = minutes.per_day
@@ -158,6 +159,31 @@ test "any change corrects a warning that an earlier version left as it was writt
   warnings = state.notices.get("mill")?.warnings else []
   expect warnings.map(it => it.overflow) == state.timeline("mill").overflows
   expect warnings[0].causes.post_ids == [left]
+}
+
+test "any change corrects a release of nothing that an earlier version settled, and says so once" {
+  // Hill is full within hours. From then on it may pump nothing, or else just its inflow.
+  rate = each(0, 200)
+  var state = planned(town())
+  _ = post(edit state, "first", stop("mill", 0, 120), 0)
+  _ = post(edit state, "long", Outage { ..stop("mill", 120, 20 * day), pump_rate: rate }, 0)
+  _ = refresh(edit state, 8 * day)
+
+  stale = Spell { from: 600, until: day, least: 0, most: rate / 2, total: rate }
+  expect state.outlooks.update("hill", row => {
+    row.settled.timeline = Timeline { ..row.settled.timeline, holds: [], paced_releases: [stale] }
+    row.timeline = Timeline {
+      ..row.timeline,
+      holds: [],
+      paced_releases: [Spell { ..stale, until: 20 * day }],
+    }
+  })
+
+  expect refresh(edit state, 8 * day) == ["hill"]
+  expect refresh(edit state, 8 * day).is_empty()
+  Timeline { holds, paced_releases, .. } = state.timeline("hill")
+  expect paced_releases.all(it => it.least > 0)
+  if rate == 0 { expect holds[0].from == 600 } else { expect paced_releases[0].from == day }
 }
 
 test "with no time to check them, causes stay unless their part of the network is new" {

@@ -9,7 +9,7 @@ pub fn Spell.overlaps(self, other: Spell) -> Bool { @from < other.until and othe
 
 // Each list is in order of time.
 pub data Timeline {
-  holds: List<Spell> = [],           // The next basin limits it to less than usual.
+  holds: List<Spell> = [],           // The next basin limits it to nothing, or less than usual.
   paced_releases: List<Spell> = [],  // It pumps at least as usual, but the next basin limits it.
   storing: List<Spell> = [],         // Its basin isn't empty. The amount is what's stored.
   full: List<Spell> = [],
@@ -32,8 +32,9 @@ pub fn Timeline.record(
   claim if flow.is_held and flow.pumped == 0 { @holds.last()?.until == until }
   claim if flow.pumped == 0 { @paced_releases == old @paced_releases }
 
-  if flow.is_held and flow.pumped < normal { extend(edit @holds, from, until, flow.pumped) }
-  if flow.is_held and flow.pumped >= normal {
+  if flow.is_held and (flow.pumped == 0 or flow.pumped < normal) {
+    extend(edit @holds, from, until, flow.pumped)
+  } else if flow.is_held {
     extend(edit @paced_releases, from, until, flow.pumped)
   }
 
@@ -73,6 +74,17 @@ fn extend(edit spells: List<Spell>, from: Minute, until: Minute, amount: Int) {
   last.least = min(last.least, amount)
   last.most = max(last.most, amount)
   last.total += amount * (until - from)
+}
+
+// Earlier versions settled some minutes of pumping nothing as paced releases, and those can't be
+// run again. This is for what's kept of them, which is one hold or release at most. A release that
+// has both kinds of minute can't be split, so it's dropped.
+pub fn Timeline.without_empty_releases(self) -> Timeline {
+  Timeline {
+    ..self,
+    holds: @holds + @paced_releases.filter(spell => spell.most == 0),
+    paced_releases: @paced_releases.filter(spell => spell.least > 0),
+  }
 }
 
 // Returns the spells that aren't over by `now`.
