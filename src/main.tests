@@ -1317,6 +1317,22 @@ test "a hold goes on through an hour that has no inflow" with scenarios {
   })
 }
 
+test "a reply says when a station that's notified has no operator" with scenarios {
+  with_server(() => {
+    planner = log_in("pat")
+    expect planner.put("/network", pair_network(6000)).status() == 200
+    (works, body) = (operator(planner, "works"), post_body("w", 0, 120))
+    (trial, posted) = (works.post(new_trial, body), works.post(new_post, body))
+    for reply in [trial, posted] {
+      expect reply.json_at("notified") == `["mill"]` and reply.json_at("no_operator") == `["mill"]`
+    }
+
+    expect inbox_size(operator(planner, "mill")) == 1
+    moved = works.patch("/outages/{posted.text_at("outage.id")}", new_times(end: 130))
+    expect moved.json_at("notified") == `["mill"]` and moved.json_at("no_operator") == "[]"
+  })
+}
+
 test "later changes don't cut an all-clear short" with scenarios {
   with_server(() => {
     planner = plan_town()
