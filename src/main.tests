@@ -1333,6 +1333,52 @@ test "a reply says when a station that's notified has no operator" with scenario
   })
 }
 
+fn stations_at(reply: Reply, field: Str) -> List<Text> {
+  json.decode<List<Text>>(reply.json_at(field))
+}
+
+// Before each errand, the planner gives one of two neighbors these stations, or else removes them.
+data Staffing { is_first: Bool, has_stations: [Bool; 3]? }
+
+test "any station that's notified is in an operator's inbox, or else the reply says so" (
+  rounds: [(Staffing, Errand); 6],
+  home: Few,
+) with scenarios {
+  with_server(() => {
+    planner = plan_town()
+    stations: List<Text> = ["works", "mill", "hill"]
+    crew = operator(planner, stations[home % 3])
+    var neighbors = ["ann", "bo"].map(name => {
+      (add_operator(planner, name, stations).text_at("id"), log_in(name))
+    })
+
+    for (staffing, errand) in rounds {
+      which = if staffing.is_first { 0 } else { 1 }
+      if neighbors.get(which) is some((id, _)) {
+        if staffing.has_stations is some(has) {
+          given = [0, 1, 2].filter(n => has[n]).map(n => stations[n])
+          body = json.object().put("stations", given).finish()
+          expect planner.put("/operators/{id}/stations", body).status() == 200
+        } else {
+          expect planner.delete("/operators/{id}").status() == 204
+          _ = neighbors.remove(which)
+        }
+      }
+
+      replies = errand.send(crew, [crew.name])
+      told = (neighbors.map(it => it.1) + [crew]).flat_map(reader => {
+        inbox = json.parse(reader.get("/inbox").body)
+        inbox.at("notices").items().map(it => copy it.at("station").text())
+      })
+
+      for reply in replies {
+        expect stations_at(reply, "no_operator")
+          == stations_at(reply, "notified").filter(it => not told.has(it)).sorted()
+      }
+    }
+  })
+}
+
 test "later changes don't cut an all-clear short" with scenarios {
   with_server(() => {
     planner = plan_town()
