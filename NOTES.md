@@ -26,6 +26,7 @@ None.
 12. A hold always starts within its post.
 13. No `PATCH` adds a minute that's already over to a hold.
 14. If my post counts on a neighbor having already held more than was forecast, the reply says so.
+15. If my post notifies a station that has no operator, the reply says so.
 
 ## Other rules
 

@@ -1159,7 +1159,7 @@ test "any trial changes nothing, and answers as the real request then does" (att
       }
 
       paths.push_unique("/outages/{real.text_at("outage.id")}")
-      for field in ["forecast", "notified", "assumed_holds"] {
+      for field in ["forecast", "notified", "no_operator", "assumed_holds"] {
         expect trial.json_at(field) == real.json_at(field)
       }
 

@@ -61,6 +61,7 @@ data PostedJson is Json {
   outage: PostJson,
   forecast: ForecastJson,
   notified: List<StationId>,
+  no_operator: List<StationId>,
   assumed_holds: List<AssumedHoldJson>,
 }
 
@@ -158,6 +159,7 @@ data SpillJson { station: StationId, liters_before: Int, liters_after: Int }
 data TrialJson is Json {
   forecast: ForecastJson,
   notified: List<StationId>,
+  no_operator: List<StationId>,
   assumed_holds: List<AssumedHoldJson>,
   spills: List<SpillJson>,
 }
@@ -169,9 +171,10 @@ fn trial_response(before: State, after: State, id: Str, impact: Impact, now: Min
     liters_after: after.timeline(station).liters_spilled(now),
   })
 
-  PostedJson { outage: _, forecast, notified, assumed_holds } = posted_json(after, id, impact, now)
+  PostedJson { outage: _, forecast, notified, no_operator, assumed_holds } =
+    posted_json(after, id, impact, now)
   spills = totals.filter(it => it.liters_before > 0 or it.liters_after > 0)
-  http.json_of(200, TrialJson { forecast, notified, assumed_holds, spills })
+  http.json_of(200, TrialJson { forecast, notified, no_operator, assumed_holds, spills })
 }
 
 // For an outage that never happens. The forecast forgets anything that it would have stored.
@@ -210,6 +213,7 @@ fn posted_json(state: State, id: Str, impact: Impact, now: Minute) -> PostedJson
     outage: views.post_json(id, post),
     forecast: views.forecast_json(state.timeline(post.outage.station), now),
     notified: impact.notified,
+    no_operator: state.without_operator(impact.notified),
     assumed_holds: impact.assumed_holds.map(hold => AssumedHoldJson {
       station: hold.station,
       from: minutes.timestamp(hold.from),

@@ -45,6 +45,11 @@ pub fn State.is_operator(self, member_id: Str, station: StationId) -> Bool {
   @operators.get(member_id) is some(operator) and operator.stations.has(station)
 }
 
+pub fn State.without_operator(self, stations: [StationId]) -> List<StationId> {
+  staffed = Set.of(@operators.all().values().flat_map(operator => operator.stations))
+  stations.filter(station => not staffed.has(station))
+}
+
 // Leaves out those that were withdrawn.
 pub fn State.posts_ending_after(self, minute: Minute) -> List<(Text, Post)> {
   @posts.all_by(it => it.until).after(minute).to_list()
