@@ -18,10 +18,11 @@ fn with_server(scenario: fn()) {
   scenarios.run(main, settings: settings, scenario)
 }
 
-fn log_in(name: Str) -> TestClient {
-  as_user(name)
-    .with_login(anonymous().post("/login", "name={name}&password={name}+password", :form))
+fn try_logging_in(name: Str) -> Reply {
+  anonymous().post("/login", "name={name}&password={name}+password", :form)
 }
+
+fn log_in(name: Str) -> TestClient { as_user(name).with_login(try_logging_in(name)) }
 
 // Hill pumps to mill, and mill to works. Island is by itself.
 const town = """
@@ -120,6 +121,32 @@ test "an operator replaces the password that the planner chose" with scenarios {
     expect as_user("mill").with_login(changed).get("/network").status() == 200
     expect mill.get("/network").status() == 401
     expect anonymous().post("/login", `{"name":"mill","password":"mill password"}`).status() == 401
+  })
+}
+
+fn restart_with(name: Str) {
+  start(["PLANNER_NAME={name}", "PLANNER_PASSWORD={name} password"])
+}
+
+test "a start that adds a planner removes the one before, and no other start does" with scenarios {
+  with_server(() => {
+    pat = plan_town()
+    expect add_operator(pat, "ann", ["mill"]).status() == 201
+    ann = log_in("ann")
+    for name in ["pat", "", "ann"] {
+      restart_with(name)
+      expect [pat, ann].map(it => it.put("/network", town).status()) == [200, 403]
+    }
+
+    restart_with("pam")
+    for _ in 0..2 {
+      expect pat.get("/network").status() == 401 and try_logging_in("pat").status() == 401
+      expect log_in("pam").put("/network", town).status() == 200
+      expect ann.get("/network").status() == 200
+
+      // A name is only used once.
+      restart_with("pat")
+    }
   })
 }
 
