@@ -150,6 +150,88 @@ test "a start that adds a planner removes the one before, and no other start doe
   })
 }
 
+fn can_plan(name: Str) -> Bool {
+  login = try_logging_in(name)
+  login.status() != 401 and as_user(name).with_login(login).get("/operators").status() == 200
+}
+
+data Restart { name: Few, has_short_password: Bool }
+
+test "after any starts there's just one planner, the last that was added" (restarts: [Restart; 5])
+    with scenarios {
+  with_server(() => {
+    var planners: List<TestClient> = [plan_town()]
+    works = operator(planners[0], "works")
+    _ = stop(works, "10:00", "12:00")
+    kept =
+      ["/network", "/operators", "/outages", "/inbox"].map(it => (it, planners[0].get(it).body))
+
+    for restart in restarts {
+      name = ["pam", "pip", "pat", "works", ""][restart.name % 5]
+      if restart.has_short_password {
+        start(["PLANNER_NAME={name}", "PLANNER_PASSWORD=short"])
+      } else {
+        restart_with(name)
+        if name != "" and name != "works" and planners.all(it => it.name != name) {
+          planners.push(log_in(name))
+        }
+      }
+
+      for replaced in planners[..planners.size - 1] {
+        expect replaced.get("/network").status() == 401
+        expect replaced.put("/network", town).status() == 401
+      }
+
+      for (path, body) in kept { expect planners[planners.size - 1].get(path).body == body }
+      expect works.get("/operators").status() == 403
+    }
+
+    last = planners[planners.size - 1]
+    expect last.delete("/operators/{try_logging_in(last.name).text_at("id")}").status() == 404
+    for name in ["pam", "pip", "pat", "works"] { expect can_plan(name) == (name == last.name) }
+  })
+}
+
+test "whatever fails while a planner is replaced, there's still just one" with scenarios {
+  with_server(() => {
+    pat = plan_town()
+    simulate(() => {
+      restart_with("pam")
+      restart_with("")
+    })
+
+    expect can_plan("pat") != can_plan("pam")
+    restart_with("pam")
+    power_loss()
+    restart_with("")
+    expect can_plan("pam") and pat.get("/network").status() == 401
+  })
+}
+
+// Adds a planner as earlier versions did, which removed nobody.
+fn add_earlier_planner() {
+  with saved_state.Store = database.open() {
+    members.add_admin_from_env("EARLIER_NAME", "EARLIER_PASSWORD", database, planner_role)
+  }
+}
+
+fn main_after_earlier_version() -> u8 {
+  add_earlier_planner() catch _ { panic("the earlier version didn't start") }
+  main()
+}
+
+test "an earlier version's planners all stay until a new one is added" with scenarios {
+  first = ["PLANNER_NAME=pat", "PLANNER_PASSWORD=pat password"]
+  scenarios.run(main_after_earlier_version, settings: first, () => {
+    start(["EARLIER_NAME=pip", "EARLIER_PASSWORD=pip password"])
+    restart_with("pip")
+    expect can_plan("pat") and can_plan("pip")
+
+    restart_with("pam")
+    expect ["pat", "pip", "pam"].map(name => can_plan(name)) == [false, false, true]
+  })
+}
+
 // A time on the day that the server starts.
 fn at(clock: Str) -> Text { "2027-03-01T{clock}:00Z" }
 
