@@ -27,6 +27,7 @@ None.
 13. No `PATCH` adds a minute that's already over to a hold.
 14. If my post counts on a neighbor having already held more than was forecast, the reply says so.
 15. If my post notifies a station that has no operator, the reply says so.
+16. A planner who has been replaced can do nothing, and a replacement never leaves the service without one.
 
 ## Other rules
 
@@ -125,3 +126,4 @@ Notices
 People
 - Nobody signs up. The planner chooses an operator's first password, so the operator should change it.
 - A planner doesn't post or acknowledge. Everyone who's signed in can read all posts and forecasts.
+- No route can remove a planner. If an earlier version added several, they all stay until a new one is added.

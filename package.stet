@@ -8,3 +8,5 @@ limits src/main.stet
   may edit ($DATA or data) including $MORE_DATA
   // So that the proofs of `State.rules` cover every change.
   nobody may use saved_state.Tx.skip_proof
+  // It takes this to remove another planner, which no route may do.
+  only src/main may use members.allowed_by_app

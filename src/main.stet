@@ -42,6 +42,24 @@ fn error_response(request: http.Request, failure: error.Error) -> http.Response 
   http.json(failure.status, body.finish())
 }
 
+// Adds the planner that the environment names, unless that name is taken or was used before. The
+// same change removes all earlier planners, so a crash can't leave the service with none.
+fn appoint_planner() {
+  members.add_admin_from_env_with(
+    "PLANNER_NAME",
+    "PLANNER_PASSWORD",
+    database,
+    planner_role,
+    (draft, new) => {
+      for member in draft.tx.members.list().items {
+        if member.role >= planner_role and member.id != new.id {
+          members.remove_account(edit draft.tx, member.id, members.allowed_by_app(), database)
+        }
+      }
+    },
+  )
+}
+
 fn main() {
   system.private_file_modes()  // so that this machine's other users can't read what it saves
   host = settings.host("HOST") else "127.0.0.1"
@@ -54,7 +72,7 @@ fn main() {
   // Check the settings first, since opening the data may upgrade it, and that can't be undone.
   http_config.validate(host)
   with saved_state.Store = database.open(store_options), slots.Slots = slots.SlotTable.new() {
-    members.add_admin_from_env("PLANNER_NAME", "PLANNER_PASSWORD", database, planner_role)
+    appoint_planner()
     cores.each(config.core_count(port), _ => {
       http.serve(
         host,
