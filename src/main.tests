@@ -1488,6 +1488,34 @@ test "any station that's notified is in an operator's inbox, or else the reply s
   })
 }
 
+test "a new network that leaves a forecast reading the same leaves its notice acknowledged"
+    with scenarios {
+  with_server(() => {
+    pair = Pair([])
+    _ = make_post(pair.works, post_body("w", 0, 45))
+    pair.acknowledge()
+    seen = revision(pair.mill)
+
+    expect pair.planner.put("/network", pair_network(6000).replace("400", "401")).status() == 200
+    expect pair.periods("mill", "holds") == ["30..45"]
+    expect pair.periods("mill", "storing") == ["30..60"]
+    expect revision(pair.mill) == seen and status(pair.mill) == "acknowledged"
+  })
+}
+
+test "a stop in the past that a neighbor's forecast doesn't show notifies nobody" with scenarios {
+  with_server(() => {
+    pair = Pair([])
+    move_clock(10h)
+    _ = make_post(pair.works, post_body("slow", -100, 100, rate: 250))
+
+    posted = pair.mill.post("/stations/mill/outages", post_body("stop", -60, -55))
+    expect posted.json_at("notified") == "[]"
+    moved = pair.mill.patch("/outages/{posted.text_at("outage.id")}", new_times(from: -58))
+    expect moved.json_at("notified") == "[]" and inbox_size(pair.works) == 0
+  })
+}
+
 test "later changes don't cut an all-clear short" with scenarios {
   with_server(() => {
     planner = plan_town()
