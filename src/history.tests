@@ -9,6 +9,7 @@ import ./replay { Window }
 import ./samples { Few, OutageSketch, StationSketch, hold_within, network_of }
 import ./state { Post, State }
 import ./timeline { Spell, Timeline }
+import ./views { forecast_json }
 
 // A step that has a length moves the post's end.
 pub type Step =
@@ -201,13 +202,20 @@ pub fn History.expect_change(
     (told, ahead) = (plain.periods(earlier.diary.at(id), @now), plain.periods(@diary.at(id), @now))
     (had, has) = (saved.live_notice(id, @now), state.notices.get(id))
     is_open = had is not none and not told.is_normal()
+    was_shown = forecast_json(told, @now)
+    has_new_flows = unchanged.since(id, @now) != @diary.since(id, @now)
 
     // Trouble that was only ever beyond the horizon needs no all-clear.
     is_news = if poster is none {
-      told != plain.periods(@diary.at(id).filter(it => it.minute < earlier.diary.minute), @now)
+      as_far = plain.periods(@diary.at(id).filter(it => it.minute < earlier.diary.minute), @now)
+      was_shown != forecast_json(as_far, @now)
     } else {
-      unchanged.since(id, @now) != @diary.since(id, @now)
-        and not (told.is_normal() and ahead.is_normal())
+      has_new_flows and not (told.is_normal() and ahead.is_normal())
+    }
+
+    // Nobody is asked to read a notice that has nothing new in it.
+    if was_shown == forecast_json(ahead, @now) and (poster is none or not has_new_flows) {
+      expect not notified.has(id)
     }
 
     if is_news and not notified.has(id) {

@@ -6,6 +6,7 @@ import ./plain { Diary }
 import ./samples { Few, OutageSketch, StationSketch, network_of, outages_of, stop, town }
 import ./state { Post }
 import ./timeline { Spell, Timeline }
+import ./views { forecast_json }
 import ./flow
 
 const day = minutes.per_day
@@ -222,13 +223,13 @@ test "after any posts, each inbox agrees with a forecast made from scratch" (
         (told.timeline(station).ahead_of(now), truth.timeline(station).ahead_of(now))
       alone = from_scratch(net, outages[..count].filter(outage => outage.station == station))
       expect state.timeline(station) == after
-      if before == after
+      if forecast_json(before, now) == forecast_json(after, now)
           and flows_ahead(net, outages[..count - 1], station, now)
             == flows_ahead(net, outages[..count], station, now) {
         expect not notified.has(station)
+      } else if station != outages[count - 1].station {
+        expect notified.has(station)
       }
-
-      if before != after and station != outages[count - 1].station { expect notified.has(station) }
 
       var notice = state.live_notice(station, now) else {
         expect after.is_normal() or after == alone.timeline(station).ahead_of(now)
@@ -303,6 +304,23 @@ test "the same holds as days pass, with the real week and horizon" (
 ) {
   set_time_limit(120s)
   follow(History(stations, Window {}, tick: 13 * 60 + 7), [Step.post(first)] + steps)
+}
+
+test "the same holds for small changes within a long outage, which often don't show" (
+  stations: [StationSketch; 5],
+  long: OutageSketch,
+  short: [OutageSketch; 3],
+  pumps: [Few; 2],
+) {
+  // The long one began nine ticks ago and is still going on. The others ended five or two ago.
+  first = Step.post(OutageSketch { ..long, from: 9, length: 9 })
+  past = short.map(it => Step.post(OutageSketch { ..it, from: [8, 5][it.from % 2], length: 0 }))
+  replans = pumps.map(at => {
+    station = stations[4 - at % 5]
+    Step.replan(at, StationSketch { ..station, spare: (station.spare + 1) % 10 })
+  })
+
+  follow(History(stations, Window { back: 120, ahead: 260 }, tick: 13), [first] + past + replans)
 }
 
 // Makes most of the posts cause overflows, so that there are many warnings.
