@@ -12,7 +12,7 @@ None.
 3. Nobody is sent sewage that they have no room for. If I'm held in a minute that leaves room in the
    next basin, an early hold is in force downstream, and I don't overflow in that minute.
 4. If a neighbor's post changes my flows I'm told. If my flows don't change, I get no new notice, and
-   my acknowledgment stands.
+   my acknowledgment stands. So too if my forecast reads the same, and my flows from now on are the same.
 5. If a post brings my overflow forward, my acknowledgment is cleared. Each of my overflows that's
    brought forward has its own warning, with the posts that combine to cause it. README.md says when
    a search that's cut short can leave some out.

@@ -36,8 +36,8 @@ pub type Shift {
   pub readonly after: Timeline,
   pub readonly warnings: List<Warning>,
   is_sooner: Bool,                      // It brings an overflow forward.
-  pub has_hidden_change: Bool = false,  // Its flows differ in a way that the timelines don't show.
-  // `after` just adds more of the same to where `before` stopped.
+  pub has_hidden_change: Bool = false,  // Its flows differ in a way that its forecast doesn't show.
+  // `after` reads as `before` does, and at most adds more of the same to where that stopped.
   pub only_reaches_further: Bool = false,
   // This station made the change, and only its own posts affect it.
   pub is_own_doing: Bool = false,

@@ -65,7 +65,8 @@ pub fn Replay.run(self) -> Outcome {
   as_far = fork.run(@network, outages, old_horizon)
   end = as_far.run(@network, outages, @horizon(settled))
 
-  alike = as_far.stations.keys().filter(id => as_far.timeline(id).ahead_of(@now()) == @told(id))
+  alike =
+    as_far.stations.keys().filter(id => as_far.timeline(id).ahead_of(@now()).reads_as(@told(id)))
   hidden = @hidden_changes(fork, alike, end.minute)
 
   var shifts = Map<StationId, Shift>()
@@ -146,8 +147,8 @@ fn Replay.told(self, station: StationId) -> Timeline {
   (@before.get(station) else Timeline {}).ahead_of(@now())
 }
 
-// Of the stations whose timelines are `alike`, returns those whose flows the post changes all the
-// same. That happens when liters move from one minute to another within a period.
+// Of the stations whose forecasts read `alike`, returns those whose flows the post changes all the
+// same. That happens within a period, which doesn't show the liters in each of its minutes.
 fn Replay.hidden_changes(
   self,
   fork: Snapshot,

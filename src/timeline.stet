@@ -114,6 +114,28 @@ pub fn Timeline.minutes_to_fill(self) -> Int? {
 
 pub fn Timeline.is_normal(self) -> Bool { self == Timeline {} }
 
+// Whether a forecast lists the same periods for both. It shows only some of each spell's amounts.
+pub fn Timeline.reads_as(self, other: Timeline) -> Bool {
+  Timeline { holds, paced_releases, storing, full, overflows, surges, lulls } = self
+  same_periods(holds, other.holds, same_rates)
+    and same_periods(paced_releases, other.paced_releases, same_rates)
+    and same_periods(storing, other.storing, (a, b) => a.most == b.most)
+    and same_periods(full, other.full, (_, _) => true)
+    and same_periods(overflows, other.overflows, (a, b) => a.total == b.total)
+    and same_periods(surges, other.surges, same_rates)
+    and same_periods(lulls, other.lulls, same_rates)
+}
+
+fn same_periods(ours: [Spell], theirs: [Spell], same_amounts: fn(Spell, Spell) -> Bool) -> Bool {
+  ours.size == theirs.size and every at in 0..ours.size {
+    ours[at].from == theirs[at].from
+      and ours[at].until == theirs[at].until
+      and same_amounts(ours[at], theirs[at])
+  }
+}
+
+fn same_rates(a: Spell, b: Spell) -> Bool { a.least == b.least and a.most == b.most }
+
 fn Timeline.kinds(self) -> [List<Spell>; 7] {
   Timeline { holds, paced_releases, storing, full, overflows, surges, lulls } = self
   [holds, paced_releases, storing, full, overflows, surges, lulls]
