@@ -72,3 +72,30 @@ test "storage lasts from when the basin was last empty, even for an instant" {
   shown = forecast_json(day.timeline("island"), 0)
   expect shown.full_at == timestamp(100) and shown.storage_lasts_minutes == 50
 }
+
+const usual_spell = Spell { from: 10, until: 20, least: 1, most: 5, total: 30 }
+
+// Has one period of each kind, but for `spells` in place of one of them.
+fn timeline_with(kind: Int, spells: List<Spell>) -> Timeline {
+  var lists = List<List<Spell>>.filled(7, [usual_spell])
+  lists[kind] = spells
+  [holds, paced_releases, storing, full, overflows, surges, lulls] = lists else panic("there are 7")
+  Timeline { holds, paced_releases, storing, full, overflows, surges, lulls }
+}
+
+// Notices go by `reads_as`, so a slip there would either hide news or make some up.
+test "two timelines read the same just if an operator is shown the same" {
+  spells = each<List<Spell>>(
+    [usual_spell],
+    [usual_spell, Spell { ..usual_spell, from: 30, until: 40 }],
+    [Spell { ..usual_spell, from: 11 }],
+    [Spell { ..usual_spell, until: 21 }],
+    [Spell { ..usual_spell, least: 2 }],
+    [Spell { ..usual_spell, most: 6 }],
+    [Spell { ..usual_spell, total: 31 }],
+  )
+
+  (one, other) = (timeline_with(0, [usual_spell]), timeline_with(each(0..7), spells))
+  is_same = forecast_json(one, 0) == forecast_json(other, 0)
+  expect one.reads_as(other) == is_same and other.reads_as(one) == is_same
+}
