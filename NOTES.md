@@ -2,7 +2,9 @@
 
 ## Open questions about the spec
 
-None.
+- Should replacing a planner do anything about the passwords that they chose for operators? Rule 16 covers
+  the planner's own account. Operators have to stay, so someone who remembers a first password that was
+  never changed can still sign in as that operator. README.md says to have those changed.
 
 ## Rules that must always hold
 
@@ -65,7 +67,7 @@ Posts
 - A note has at most 1,000 bytes.
 - A hold of a liter a minute is shown. Where stations share a pump that only just falls behind,
   rounding can turn one long hold into hundreds of short holds and paced releases.
-- A station that has nothing to pump isn't held, even if the next basin is full.
+- A station that has nothing to pump isn't shown a hold, even if the next basin is full.
 - A forecast that an earlier version saved can have a paced release of 0 liters. The first change
   corrects it, and may revise its notice once for that. If such a hold or release had begun over 7 days
   before, it can be shown as starting later than it did.
@@ -98,7 +100,8 @@ Notices
   A new network revises it only if the listed periods change, whatever it does to the flows.
 - A station's own post opens no notice for it, unless a neighbor's post also shapes its forecast. That
   holds even if it will overflow, so only the operator who posts is sent that forecast. The post does
-  revise a notice that's in its inbox, even an all-clear.
+  revise a notice that's in its inbox, even an all-clear. A neighbor's post shapes a forecast even if it
+  only alters an amount that isn't listed, such as the total liters of a surge.
 - If the trouble is called off, the notice stays, with `is_all_clear`, until it would have ended. New
   trouble then needs a new acknowledgment, and doesn't make the notice end any sooner.
 - An overflow is brought forward if it begins at a time when none was expected. That includes a first

@@ -90,7 +90,8 @@ station's own post, and no longer reads as if room upstream could store a statio
 
 ### For the owner to decide
 
-I saw each of these. They go on from the list above, and use README.md's network.
+I saw each of these. They go on from the list above, and use README.md's network. 15 to 18 have since been
+dealt with, as README.md describes.
 
 15. **A late post assumes that upstream has been holding, which can hide an overflow.** In minutes from now,
     post -70 to 5 at works, with rate 100. The forecast has mill holding since -25, and no overflow. But

@@ -128,10 +128,8 @@ fn last_settled(state: State, now: Minute, window: Window) -> Snapshot {
   if state.settled_until > now { return Snapshot { minute: now - window.back } }
 
   stations = Map.of(state.outlooks.all().to_list(), ((id, outlook)) => {
-    (
-      id,
-      Progress { ..outlook.settled, timeline: outlook.settled.timeline.without_empty_releases() },
-    )
+    Progress { stored, timeline } = outlook.settled
+    (id, Progress { stored, timeline: timeline.without_empty_releases() })
   })
 
   Snapshot { minute: state.settled_until, stations }
