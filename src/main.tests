@@ -6,7 +6,7 @@ import time
 import server/access_test { Customer }
 import server/request_search
 import server/scenarios {
-  Reply, TestClient, anonymous, as_user, day, kill, move_clock, power_loss, start,
+  Reply, TestClient, anonymous, as_user, becomes_true, day, kill, move_clock, power_loss, start,
 }
 import ./forecast { Outage }
 import ./minutes { Minute }
@@ -192,19 +192,36 @@ test "after any starts there's just one planner, the last that was added" (resta
   })
 }
 
+// The second start adds nobody, so it can't mend what the first left.
+fn try_replacing_pat() {
+  restart_with("pam")
+  restart_with("")
+}
+
+fn expect_one_planner(pat: TestClient) {
+  // A store that started on a full disk takes some seconds to find that it can save a login.
+  expect becomes_true(1m, () => ["pat", "pam"].all(name => try_logging_in(name).status() != 507))
+  expect can_plan("pat") != can_plan("pam")
+
+  restart_with("pam")
+  power_loss()
+  restart_with("")
+  expect can_plan("pam") and pat.get("/network").status() == 401
+}
+
 test "whatever fails while a planner is replaced, there's still just one" with scenarios {
   with_server(() => {
     pat = plan_town()
-    simulate(() => {
-      restart_with("pam")
-      restart_with("")
-    })
+    simulate(try_replacing_pat)
+    expect_one_planner(pat)
+  })
+}
 
-    expect can_plan("pat") != can_plan("pam")
-    restart_with("pam")
-    power_loss()
-    restart_with("")
-    expect can_plan("pam") and pat.get("/network").status() == 401
+test "the same holds after a crash on a full disk" with scenarios {
+  with_server(() => {
+    pat = plan_town()
+    simulate(replay: "disk_full(write, 1), crash(Disk.open, 2)", try_replacing_pat)
+    expect_one_planner(pat)
   })
 }
 
