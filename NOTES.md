@@ -1,11 +1,5 @@
 # Notes
 
-## Open questions about the spec
-
-- Should replacing a planner do anything about the passwords that they chose for operators? Rule 16 covers
-  the planner's own account. Operators have to stay, so someone who remembers a first password that was
-  never changed can still sign in as that operator. README.md says to have those changed.
-
 ## Rules that must always hold
 
 1. No liter appears or vanishes. In every step, the whole liters that enter a station equal those
@@ -76,14 +70,15 @@ Posts
   later change makes it reach further, which extends a notice without revising it, unless that brings
   the station's first period of some kind into view, such as its first hold. If no change comes in
   time, the notice runs out, and the next change opens a new one, even if it's a post elsewhere.
-- Posts, trials and changes to the network take turns. One that has waited 30 seconds gets 503.
+- Posts, trials and changes to the network take turns, so many trials can delay a real post. A request
+  that has waited 30 seconds gets 503.
 - A trial ignores an `Idempotency-Key`, so the real request can have the same one.
 
 Early holds
 - A station that only passes on a reduced flow isn't held. Its notice shows a lull, and has no post in
-  `held_for` for that. The owner has settled this.
-- A hold doesn't resume, since assuming that upstream held in the gap can hide an overflow. The owner
-  has settled this too. A post that ends as the current minute begins leaves no gap, and can be extended.
+  `held_for` for that.
+- A hold doesn't resume, since assuming that upstream held in the gap can hide an overflow. A post that
+  ends as the current minute begins leaves no gap, and can be extended.
 - Any time in the minute that's shown keeps a hold, unless a new start raises it. Null for a post that
   has none changes nothing.
 - A `PATCH` with a new hold and a new end checks the one against the other. If it keeps or removes the
@@ -124,7 +119,8 @@ Notices
 - A post that ended over 7 days ago isn't named, even if its backlog is still a cause, since only the
   levels are kept from then. A newer post then looks like the only cause. A warning that names such a
   post gets its causes afresh at the next change.
-- Any one of a station's operators acknowledges for all of them.
+- Any one of a station's operators acknowledges for all of them, and the first to acknowledge a revision
+  stays on record. An acknowledgment outlasts its operator, even if nobody who's left has read the notice.
 
 People
 - Nobody signs up. The planner chooses an operator's first password, so the operator should change it.
