@@ -12,116 +12,8 @@ import ./forecast { Outage }
 import ./minutes { Minute }
 import ./plain { Diary }
 import ./samples { Few, OutageSketch }
-
-fn with_server(scenario: fn()) {
-  settings = ["PLANNER_NAME=pat", "PLANNER_PASSWORD=pat password"]
-  scenarios.run(main, settings: settings, scenario)
-}
-
-fn try_logging_in(name: Str) -> Reply {
-  anonymous().post("/login", "name={name}&password={name}+password", :form)
-}
-
-fn log_in(name: Str) -> TestClient { as_user(name).with_login(try_logging_in(name)) }
-
-// Hill pumps to mill, and mill to works. Island is by itself.
-const town = """
-  \{"stations": [
-    \{"id": "hill", "capacity_liters": 3000, "pump_liters_per_minute": 200,
-      "inflow_liters_per_minute": [100], "pumps_to": "mill"},
-    \{"id": "mill", "capacity_liters": 6000, "pump_liters_per_minute": 400,
-      "inflow_liters_per_minute": [100], "pumps_to": "works"},
-    \{"id": "works", "capacity_liters": 9000, "pump_liters_per_minute": 600,
-      "inflow_liters_per_minute": [100]},
-    \{"id": "island", "capacity_liters": 500, "pump_liters_per_minute": 50,
-      "inflow_liters_per_minute": [10]}
-  ]}
-  """
-
-test "a planner records the network, and it survives a crash" with scenarios {
-  with_server(() => {
-    planner = log_in("pat")
-    expect anonymous().put("/network", town).status() == 401
-    expect planner.put("/network", town).status() == 200
-
-    kill()
-    start([])
-    saved = planner.get("/network")
-    expect saved.int_at("stations.size") == 4
-    expect saved.text_at("stations.0.pumps_to") == "mill"
-    expect saved.int_at("stations.0.capacity_liters") == 3000
-  })
-}
-
-test "a network that can't work is refused" with scenarios {
-  with_server(() => {
-    planner = log_in("pat")
-    slow = planner.put("/network", town.replace("400", "200"))
-    expect slow.status() == 400 and slow.text_at("error") == "pump_too_slow"
-    expect slow.text_at("message").starts_with("stations[1]")
-
-    for (good, bad) in [("[10]", "[]"), ("[10]", "[-1]"), ("500", "0"), ("island", "a/b")] {
-      expect planner.put("/network", town.replace(good, bad)).status() == 400
-    }
-
-    expect planner.get("/network").int_at("stations.size") == 0
-  })
-}
-
-fn plan_town() -> TestClient {
-  planner = log_in("pat")
-  expect planner.put("/network", town).status() == 200
-  planner
-}
-
-fn add_operator(planner: TestClient, name: Str, stations: List<Text>) -> Reply {
-  body =
-    json.object().put("name", name).put("password", "{name} password").put("stations", stations)
-  planner.post("/operators", body.finish())
-}
-
-// Returns an operator who has the same name as their station.
-fn operator(planner: TestClient, station: Str) -> TestClient {
-  expect add_operator(planner, station, [station]).status() == 201
-  log_in(station)
-}
-
-test "a planner adds, assigns and removes operators" with scenarios {
-  with_server(() => {
-    planner = plan_town()
-    expect add_operator(planner, "ann", ["nowhere"]).text_at("error") == "unknown_station"
-    id = add_operator(planner, "ann", ["mill"]).text_at("id")
-    expect add_operator(planner, "ann", ["hill"]).status() == 409
-
-    ann = log_in("ann")
-    expect ann.get("/network").status() == 200
-    expect ann.put("/network", town).status() == 403
-    expect add_operator(ann, "bo", ["mill"]).status() == 403
-
-    both = `{"stations":["mill","island","mill"]}`
-    expect ann.put("/operators/{id}/stations", both).status() == 403
-    expect planner.put("/operators/{id}/stations", both).json_at("stations") == `["island","mill"]`
-
-    expect planner.put("/network", town.replace("island", "reef")).status() == 200
-    expect planner.get("/operators").json_at("operators.0.stations") == `["mill"]`
-
-    expect planner.delete("/operators/{id}").status() == 204
-    expect planner.delete("/operators/{id}").status() == 404
-    expect ann.get("/network").status() == 401
-  })
-}
-
-test "an operator replaces the password that the planner chose" with scenarios {
-  with_server(() => {
-    mill = operator(plan_town(), "mill")
-    expect mill.put("/password", `{"old_password":"a guess","new_password":"only I know"}`).status()
-      == 403
-
-    changed = mill.put("/password", `{"old_password":"mill password","new_password":"only I know"}`)
-    expect as_user("mill").with_login(changed).get("/network").status() == 200
-    expect mill.get("/network").status() == 401
-    expect anonymous().post("/login", `{"name":"mill","password":"mill password"}`).status() == 401
-  })
+import ./scenes/setup {
+  Pair, add_operator, log_in, mill_and_works, operator, plan, town, try_logging_in, with_server,
 }
 
 fn restart_with(name: Str) {
@@ -130,7 +22,7 @@ fn restart_with(name: Str) {
 
 test "a start that adds a planner removes the one before, and no other start does" with scenarios {
   with_server(() => {
-    pat = plan_town()
+    pat = plan(town)
     expect add_operator(pat, "ann", ["mill"]).status() == 201
     ann = log_in("ann")
     for name in ["pat", "", "ann"] {
@@ -160,7 +52,7 @@ data Restart { name: Few, has_short_password: Bool }
 test "after any starts there's just one planner, the last that was added" (restarts: [Restart; 5])
     with scenarios {
   with_server(() => {
-    var planners: List<TestClient> = [plan_town()]
+    var planners: List<TestClient> = [plan(town)]
     works = operator(planners[0], "works")
     _ = stop(works, "10:00", "12:00")
     kept =
@@ -211,7 +103,7 @@ fn expect_one_planner(pat: TestClient) {
 
 test "whatever fails while a planner is replaced, there's still just one" with scenarios {
   with_server(() => {
-    pat = plan_town()
+    pat = plan(town)
     simulate(try_replacing_pat)
     expect_one_planner(pat)
   })
@@ -219,7 +111,7 @@ test "whatever fails while a planner is replaced, there's still just one" with s
 
 test "the same holds after a crash on a full disk" with scenarios {
   with_server(() => {
-    pat = plan_town()
+    pat = plan(town)
     simulate(replay: "disk_full(write, 1), crash(Disk.open, 2)", try_replacing_pat)
     expect_one_planner(pat)
   })
@@ -267,7 +159,7 @@ fn stop(client: TestClient, from: Str, until: Str) -> Reply {
 
 test "a post gives each station its own forecast, which counts down" with scenarios {
   with_server(() => {
-    works = operator(plan_town(), "works")
+    works = operator(plan(town), "works")
     expect stop(works, "10:00", "12:00").text_at("forecast.full_at") == at("10:30")
     expect works.get("/outages").text_at("outages.0.posted_by") == "works"
 
@@ -287,7 +179,7 @@ test "a post gives each station its own forecast, which counts down" with scenar
 test "a post is for the caller's own station, at a reduced rate and a time in range"
     with scenarios {
   with_server(() => {
-    planner = plan_town()
+    planner = plan(town)
     mill = operator(planner, "mill")
     expect post_outage(mill, "hill", at("10:00"), at("11:00")).status() == 403
     expect post_outage(planner, "mill", at("10:00"), at("11:00")).status() == 403
@@ -314,7 +206,7 @@ test "a post is for the caller's own station, at a reduced rate and a time in ra
 
 test "a new network changes the forecasts, and keeps a station that has an outage" with scenarios {
   with_server(() => {
-    planner = plan_town()
+    planner = plan(town)
     _ = stop(operator(planner, "island"), "10:00", "12:00")
     expect planner.put("/network", town.replace("island", "reef")).text_at("error") == "has_outages"
     expect planner.put("/network", town.replace("500", "600")).status() == 200
@@ -330,7 +222,7 @@ fn inbox_size(client: TestClient) -> Int { client.get("/inbox").int_at("notices.
 
 test "a post notifies the other stations that it affects, and no others" with scenarios {
   with_server(() => {
-    planner = plan_town()
+    planner = plan(town)
     (hill, mill) = (operator(planner, "hill"), operator(planner, "mill"))
     (works, island) = (operator(planner, "works"), operator(planner, "island"))
 
@@ -357,7 +249,7 @@ test "a post notifies the other stations that it affects, and no others" with sc
 
 test "the stations downstream are told when the surge arrives" with scenarios {
   with_server(() => {
-    planner = plan_town()
+    planner = plan(town)
     works = operator(planner, "works")
     expect stop(operator(planner, "hill"), "10:00", "10:20").json_at("notified")
       == `["mill","works"]`
@@ -372,7 +264,7 @@ test "the stations downstream are told when the surge arrives" with scenarios {
 test "a larger basin turns a notice into an all-clear, and a removed station has none"
     with scenarios {
   with_server(() => {
-    planner = plan_town()
+    planner = plan(town)
     mill = operator(planner, "mill")
     _ = stop(operator(planner, "works"), "10:00", "10:45")
 
@@ -399,7 +291,7 @@ fn acknowledge(client: TestClient, station: Str, seen: Int) -> Reply {
 
 test "an acknowledgment stands until the overflow is brought forward" with scenarios {
   with_server(() => {
-    planner = plan_town()
+    planner = plan(town)
     (hill, works) = (operator(planner, "hill"), operator(planner, "works"))
     expect acknowledge(hill, "hill", 1).status() == 404
 
@@ -425,7 +317,7 @@ test "an acknowledgment stands until the overflow is brought forward" with scena
 
 test "an acknowledgment that races with a post never covers the sooner overflow" with scenarios {
   with_server(() => {
-    planner = plan_town()
+    planner = plan(town)
     (hill, works) = (operator(planner, "hill"), operator(planner, "works"))
     _ = stop(works, "10:00", "12:00")
     seen = revision(hill)
@@ -440,7 +332,7 @@ test "an acknowledgment that races with a post never covers the sooner overflow"
 
 test "a station is told which posts combined to bring its overflow forward" with scenarios {
   with_server(() => {
-    planner = plan_town()
+    planner = plan(town)
     (hill, mill) = (operator(planner, "hill"), operator(planner, "mill"))
     _ = stop(operator(planner, "island"), "09:30", "12:00")
     first = stop(operator(planner, "works"), "10:00", "12:00").text_at("outage.id")
@@ -464,7 +356,7 @@ test "a station is told which posts combined to bring its overflow forward" with
 test "an overflow that's brought forward until it joins the one before is warned of"
     with scenarios {
   with_server(() => {
-    planner = plan_town()
+    planner = plan(town)
     (hill, works) = (operator(planner, "hill"), operator(planner, "works"))
     _ = stop(works, "10:00", "11:35")
     _ = stop(works, "11:35", "12:00")
@@ -488,7 +380,7 @@ test "an overflow that's brought forward until it joins the one before is warned
 
 test "a warning doesn't outlast its time, when two overflows are brought forward" with scenarios {
   with_server(() => {
-    planner = plan_town()
+    planner = plan(town)
     (hill, works) = (operator(planner, "hill"), operator(planner, "works"))
     _ = stop(works, "10:00", "12:00")
     _ = stop(works, "18:00", "20:00")
@@ -510,7 +402,7 @@ fn end_at(client: TestClient, id: Str, time: Str) -> Reply {
 test "an outage that ends early leaves its backlog, and one that runs late warns again"
     with scenarios {
   with_server(() => {
-    planner = plan_town()
+    planner = plan(town)
     (mill, works) = (operator(planner, "mill"), operator(planner, "works"))
     id = stop(works, "10:00", "12:00").text_at("outage.id")
     expect acknowledge(mill, "mill", revision(mill)).status() == 200
@@ -533,7 +425,7 @@ test "an outage that ends early leaves its backlog, and one that runs late warns
 
 test "a withdrawn post gives an all-clear, until its trouble would have ended" with scenarios {
   with_server(() => {
-    planner = plan_town()
+    planner = plan(town)
     (mill, works) = (operator(planner, "mill"), operator(planner, "works"))
     id = stop(works, "10:00", "10:45").text_at("outage.id")
     expect mill.delete("/outages/{id}").status() == 403
@@ -549,22 +441,9 @@ test "a withdrawn post gives an all-clear, until its trouble would have ended" w
   })
 }
 
-// README.md's network, where mill pumps to works. Times are in minutes from 19:00.
-data Pair { planner: TestClient, mill: TestClient, works: TestClient }
-
+// Times are in minutes from 19:00.
 fn evening(minute: Int) -> Moment {
   (time.parse(at("19:00")) else panic("it's a time")) + 1m * minute
-}
-
-fn pair_network(mill_capacity: Int) -> Text {
-  """
-    \{"stations": [
-      \{"id": "mill", "capacity_liters": {mill_capacity}, "pump_liters_per_minute": 400,
-        "inflow_liters_per_minute": [200], "pumps_to": "works"},
-      \{"id": "works", "capacity_liters": 9000, "pump_liters_per_minute": 600,
-        "inflow_liters_per_minute": [100]}
-    ]}
-    """
 }
 
 // Posts at works. Each has its name as its note.
@@ -577,10 +456,8 @@ table Job | from: Int | until: Int | rate: Int {
   h       | -120      | -100       | 0
 }
 
-fn Pair.new(jobs: List<Job>) -> Pair {
-  planner = log_in("pat")
-  expect planner.put("/network", pair_network(6000)).status() == 200
-  pair = Pair { mill: operator(planner, "mill"), works: operator(planner, "works"), planner }
+fn pair_with(jobs: List<Job>) -> Pair {
+  pair = Pair()
   for job in jobs { pair.post(job) }
 
   pair
@@ -606,7 +483,7 @@ fn Pair.move_end(self, job: Job, minute: Int) {
 }
 
 fn Pair.resize_mill(self, capacity: Int) {
-  expect @planner.put("/network", pair_network(capacity)).status() == 200
+  expect @planner.put("/network", mill_and_works.replace("6000", "{capacity}")).status() == 200
 }
 
 fn Pair.acknowledge(self) {
@@ -643,7 +520,7 @@ fn minute_of(field: json.Node) -> Text {
 
 test "a warning follows its overflow when one of its causes is withdrawn" with scenarios {
   with_server(() => {
-    pair = Pair([:a, :b])
+    pair = pair_with([:a, :b])
     pair.acknowledge()
     expect pair.warnings() == ["3: 40, 60, b a"]
 
@@ -655,7 +532,7 @@ test "a warning follows its overflow when one of its causes is withdrawn" with s
 
 test "a post whose end moves is named only while it's needed" with scenarios {
   with_server(() => {
-    pair = Pair([:a, :b])
+    pair = pair_with([:a, :b])
     pair.move_end(:b, -5)
     expect pair.warnings() == ["3: 50, 60, b a"]
     pair.move_end(:b, -19)
@@ -675,7 +552,7 @@ test "a post whose end moves is named only while it's needed" with scenarios {
 
 test "a warning is corrected where the flows are the same, with no new notice" with scenarios {
   with_server(() => {
-    pair = Pair([:a, :c])
+    pair = pair_with([:a, :c])
     pair.acknowledge()
     pair.move_end(:a, 120)  // This is where it ended already.
     expect pair.warnings() == ["2: 60, null, a"]
@@ -688,7 +565,7 @@ test "a warning is corrected where the flows are the same, with no new notice" w
 
 test "a warning follows its overflow through a new network" with scenarios {
   with_server(() => {
-    pair = Pair([:a, :b])
+    pair = pair_with([:a, :b])
     pair.resize_mill(8000)
     expect pair.warnings() == ["3: 50, 60, b a"]
   })
@@ -696,7 +573,7 @@ test "a warning follows its overflow through a new network" with scenarios {
 
 test "each overflow that a post brings forward has its own warning" with scenarios {
   with_server(() => {
-    pair = Pair([:h, :a, :d])
+    pair = pair_with([:h, :a, :d])
     pair.acknowledge()
     pair.post(:e)
     expect status(pair.mill) == "unacknowledged"
@@ -706,7 +583,7 @@ test "each overflow that a post brings forward has its own warning" with scenari
 
 test "each overflow that a new network brings forward has its own warning" with scenarios {
   with_server(() => {
-    pair = Pair([:a, :d])
+    pair = pair_with([:a, :d])
     pair.acknowledge()
     pair.resize_mill(4000)
     expect status(pair.mill) == "unacknowledged"
@@ -716,7 +593,7 @@ test "each overflow that a new network brings forward has its own warning" with 
 
 test "a warning leaves the inbox when its overflow leaves the forecast" with scenarios {
   with_server(() => {
-    pair = Pair([:a, :d])
+    pair = pair_with([:a, :d])
     move_clock(10h + 119m)
     expect pair.warnings() == ["3: 460, null, d", "2: 60, null, a"]
     move_clock(1m)
@@ -777,7 +654,7 @@ fn Pair.is_dry(self) -> Bool {
 
 test "an early hold uses the room upstream, and survives a crash" with scenarios {
   with_server(() => {
-    pair = Pair([])
+    pair = Pair()
     _ = make_post(pair.works, post_body("w", 0, 45, hold: 0))
     kill()
     start([])
@@ -795,7 +672,7 @@ test "an early hold uses the room upstream, and survives a crash" with scenarios
 
 test "a slow pump that holds early takes only what it can pump on" with scenarios {
   with_server(() => {
-    pair = Pair([])
+    pair = Pair()
     _ = make_post(pair.works, post_body("w", 0, 60, hold: 0, rate: 250))
     expect pair.periods("works", "storing").is_empty()
     expect pair.periods("mill", "holds", rates) == ["0..60 150 150"]
@@ -806,7 +683,7 @@ test "a slow pump that holds early takes only what it can pump on" with scenario
 test "a hold that makes a neighbor overflow is warned of, as one cause with its post"
     with scenarios {
   with_server(() => {
-    pair = Pair([])
+    pair = Pair()
     _ = make_post(pair.mill, post_body("m", 20, 45))
     path = make_post(pair.works, post_body("w", 0, 25, hold: 15))
     expect pair.is_dry()
@@ -825,7 +702,7 @@ test "a hold that makes a neighbor overflow is warned of, as one cause with its 
 
 test "a hold that adds nothing is named until its post ends, and revises nothing" with scenarios {
   with_server(() => {
-    pair = Pair([])
+    pair = Pair()
     _ = make_post(pair.works, post_body("first", 0, 45, hold: 0))
     expect acknowledge(pair.mill, "mill", 2).int_at("held_for.size") == 1
 
@@ -848,7 +725,7 @@ test "a hold that adds nothing is named until its post ends, and revises nothing
 
 test "a hold is rounded down, and has to start within its post" with scenarios {
   with_server(() => {
-    works = Pair([]).works
+    works = Pair().works
     for (body, shown) in [
       (post_body("w", 0, 45), "null"),
       (post_body("w", 0, 45, hold: 7).replace(json.quote("{evening(7)}"), "null"), "null"),
@@ -869,7 +746,7 @@ test "a hold is rounded down, and has to start within its post" with scenarios {
 
 test "a hold is added, kept, moved and dropped" with scenarios {
   with_server(() => {
-    works = Pair([]).works
+    works = Pair().works
     path = make_post(works, post_body("w", 0, 45))
     for body in [`{}`, `{"ends_at":null}`, `{"ends_at":null,"hold_upstream_from":null}`] {
       expect works.patch(path, body).status() == 400
@@ -893,7 +770,7 @@ test "a hold is added, kept, moved and dropped" with scenarios {
 
 test "a hold can't start in the past, or change once its first minute is over" with scenarios {
   with_server(() => {
-    (works, now) = (Pair([]).works, -600)
+    (works, now) = (Pair().works, -600)
     path = make_post(works, post_body("w", now - 10, now + 60, hold: now - 10))
     expect works.get("/outages").text_at("outages.0.hold_upstream_from") == at("09:00")
     expect hold_of(works.patch(path, no_hold)) == "null"
@@ -938,7 +815,7 @@ fn all_shown(planner: TestClient) -> List<Text> {
 
 test "a trial shows what a hold would save, and changes nothing" with scenarios {
   with_server(() => {
-    pair = Pair([])
+    pair = Pair()
     path = make_post(pair.works, post_body("w", 0, 45))
     expect pair.periods("works", "overflows", ["liters"]) == ["30..45 1500"]
     expect held_for(pair.mill).is_empty()
@@ -961,13 +838,12 @@ test "a trial shows what a hold would save, and changes nothing" with scenarios 
 test "a new post is tried with and without a hold, which reaches every station upstream"
     with scenarios {
   with_server(() => {
-    pair = Pair([])
+    pair = Pair()
     with_hill = """
       [\{"id": "hill", "capacity_liters": 3000, "pump_liters_per_minute": 150,
         "inflow_liters_per_minute": [50], "pumps_to": "mill"},
       """
-    expect pair.planner.put("/network", pair_network(6000).replace("[\n", with_hill)).status()
-      == 200
+    expect pair.planner.put("/network", mill_and_works.replace("[\n", with_hill)).status() == 200
     hill = operator(pair.planner, "hill")
 
     expect spills(pair.works.post(new_trial, post_body("w", 0, 50)))
@@ -984,7 +860,7 @@ test "a new post is tried with and without a hold, which reaches every station u
 
 test "a trial has the real request's callers and refusals" with scenarios {
   with_server(() => {
-    pair = Pair([])
+    pair = Pair()
     (works, body) = (pair.works, post_body("w", 0, 45, hold: 0))
     path = make_post(works, body)
     for (trial, sent) in [("{new_trial}", body), ("{path}/trial", new_times(hold: 5))] {
@@ -1014,7 +890,7 @@ fn refusal_of(client: TestClient, path: Str, body: Str) -> Text {
 
 test "a hold that's over doesn't resume, so the work needs a new post" with scenarios {
   with_server(() => {
-    (works, now) = (Pair([]).works, -600)
+    (works, now) = (Pair().works, -600)
     held = make_post(works, post_body("held", now, now + 1, hold: now))
     unheld = make_post(works, post_body("unheld", now, now + 1))
     move_clock(3m)
@@ -1037,7 +913,7 @@ test "a hold that's over doesn't resume, so the work needs a new post" with scen
 
 test "a held post is extended while that leaves no gap, and can be shortened later" with scenarios {
   with_server(() => {
-    (works, now) = (Pair([]).works, -600)
+    (works, now) = (Pair().works, -600)
     path = make_post(works, post_body("w", now, now + 1, hold: now))
     move_clock(1m)
     expect hold_of(works.patch(path, new_times(end: now + 2))) == "{now}"
@@ -1060,7 +936,7 @@ fn move_post(client: TestClient, path: Str, body: Str) -> Text {
 
 test "work that's put off keeps its post, and gives no all-clear in between" with scenarios {
   with_server(() => {
-    pair = Pair([])
+    pair = Pair()
     path = make_post(pair.works, post_body("w", 0, 45))
     pair.acknowledge()
     seen = revision(pair.mill)
@@ -1081,7 +957,7 @@ test "work that's put off keeps its post, and gives no all-clear in between" wit
 
 test "a start that moves alone keeps the end, and can be tried first" with scenarios {
   with_server(() => {
-    pair = Pair([])
+    pair = Pair()
     path = make_post(pair.works, post_body("w", 0, 45))
     for (from, left) in [(10, 500), (-10, 2500)] {
       trial = pair.works.post("{path}/trial", new_times(from: from))
@@ -1095,7 +971,7 @@ test "a start that moves alone keeps the end, and can be tried first" with scena
 
 test "a start that has passed is corrected" with scenarios {
   with_server(() => {
-    pair = Pair([])
+    pair = Pair()
     move_clock(10h)
     path = make_post(pair.works, post_body("w", -20, 25))
     expect pair.periods("works", "overflows", ["liters"]) == ["10..25 1500"]
@@ -1106,7 +982,7 @@ test "a start that has passed is corrected" with scenarios {
 
 test "a sooner start clears an acknowledgment, and a warning follows a later one" with scenarios {
   with_server(() => {
-    pair = Pair([:a])
+    pair = pair_with([:a])
     path = "/outages/{pair.id(:a)}"
     pair.acknowledge()
     _ = move_post(pair.works, path, new_times(from: 10))
@@ -1125,7 +1001,7 @@ test "a sooner start clears an acknowledgment, and a warning follows a later one
 
 test "a start is rounded down and checked as a new post's is" with scenarios {
   with_server(() => {
-    works = Pair([]).works
+    works = Pair().works
     path = make_post(works, post_body("w", 0, 45))
     for (body, code) in [
       (`{"starts_at":"2027-03-01T19:45:00Z"}`, "ends_too_soon"),
@@ -1150,7 +1026,7 @@ test "a start is rounded down and checked as a new post's is" with scenarios {
 
 test "a start that's over a week ago can be sent again, but not moved" with scenarios {
   with_server(() => {
-    works = Pair([]).works
+    works = Pair().works
     path = make_post(works, post_body("w", 0, 20_000, rate: 500))
     move_clock(10h + day * 7)
     expect move_post(works, path, new_times(from: 1)) == "1..20000 null"
@@ -1164,7 +1040,7 @@ test "a start that's over a week ago can be sent again, but not moved" with scen
 
 test "a hold that's left out moves with the start, but not into the past" with scenarios {
   with_server(() => {
-    pair = Pair([])
+    pair = Pair()
     works = pair.works
     path = make_post(works, post_body("w", 0, 45, hold: 20))
     expect move_post(works, path, new_times(from: 60, end: 105)) == "60..105 80"
@@ -1182,7 +1058,7 @@ test "a hold that's left out moves with the start, but not into the past" with s
 
 test "a hold that's sent with a start is checked against the new times" with scenarios {
   with_server(() => {
-    pair = Pair([])
+    pair = Pair()
     works = pair.works
     held = post_body("w", 0, 45, hold: 20)
     expect move_post(works, make_post(works, held), new_times(hold: 20, from: 30, end: 75))
@@ -1208,7 +1084,7 @@ test "a hold that's sent with a start is checked against the new times" with sce
 
 test "a hold that has begun stays, and the start can't move past it" with scenarios {
   with_server(() => {
-    works = Pair([]).works
+    works = Pair().works
     move_clock(10h)
     path = make_post(works, post_body("w", -10, 60, hold: 0))
     move_clock(2m)
@@ -1227,7 +1103,7 @@ test "a hold that has begun stays, and the start can't move past it" with scenar
 
 test "a new start that races with a new end never passes it" with scenarios {
   with_server(() => {
-    works = Pair([]).works
+    works = Pair().works
     path = make_post(works, post_body("w", 0, 45, hold: 5))
     bodies = [new_times(from: 30), new_times(end: 20)]
     statuses =
@@ -1252,7 +1128,7 @@ fn spilled_at(client: TestClient, station: Str) -> Int {
 test "any trial changes nothing, and answers as the real request then does" (attempts: [Attempt; 8])
     with scenarios {
   with_server(() => {
-    planner = plan_town()
+    planner = plan(town)
     stations: List<Text> = ["hill", "mill", "works"]
     expect add_operator(planner, "crew", stations).status() == 201
     crew = log_in("crew")
@@ -1297,7 +1173,7 @@ test "any trial changes nothing, and answers as the real request then does" (att
 
 test "trials that race with a post see all of it or none, and leave no trace" with scenarios {
   with_server(() => {
-    pair = Pair([])
+    pair = Pair()
     held = post_body("tried", 0, 45, hold: 0)
     simulate(only: [], () => {
       (trials, _) = tasks.all(
@@ -1325,7 +1201,7 @@ const new_post = "/stations/works/outages"
 
 test "a late post says what it assumes that upstream has held" with scenarios {
   with_server(() => {
-    pair = Pair([])
+    pair = Pair()
     (works, body) = (pair.works, post_body("w", -70, 5, rate: 100))
     move_clock(10h)
     expect assumed_holds(works.post(new_trial, body)) == ["mill -25 5000"]
@@ -1341,7 +1217,7 @@ test "a late post says what it assumes that upstream has held" with scenarios {
 
 test "a start that moves back can assume a hold" with scenarios {
   with_server(() => {
-    works = Pair([]).works
+    works = Pair().works
     move_clock(10h)
     posted = works.post(new_post, post_body("w", -20, 25))
     expect assumed_holds(posted).is_empty()
@@ -1354,7 +1230,7 @@ test "a start that moves back can assume a hold" with scenarios {
 
 test "a second late post assumes only what it adds to a hold" with scenarios {
   with_server(() => {
-    works = Pair([]).works
+    works = Pair().works
     move_clock(10h)
     expect assumed_holds(works.post(new_post, post_body("slow", -100, 5, rate: 200)))
       == ["mill -10 1000"]
@@ -1408,7 +1284,7 @@ test "any reply gives all that its change assumes was held" (errands: [Errand; 8
     with scenarios {
   with_server(() => {
     stations: List<Text> = ["works", "mill", "hill"]
-    expect add_operator(plan_town(), "crew", stations).status() == 201
+    expect add_operator(plan(town), "crew", stations).status() == 201
     crew = log_in("crew")
     (zero, past) = (minutes.floor(evening(0)), 70 + late * 20)
     move_clock(10h + 1m * past)
@@ -1427,9 +1303,9 @@ test "any reply gives all that its change assumes was held" (errands: [Errand; 8
 
 test "a hold goes on through an hour that has no inflow" with scenarios {
   with_server(() => {
-    pair = Pair([])
+    pair = Pair()
     inflow = json.encode(List.filled_by(24, hour => if hour == 9 { 200 } else { 0 }))
-    expect pair.planner.put("/network", pair_network(6000).replace("[200]", inflow)).status() == 200
+    expect pair.planner.put("/network", mill_and_works.replace("[200]", inflow)).status() == 200
 
     // Tomorrow's 09:00 is minute 840.
     path = make_post(pair.works, post_body("stop", 840, 960))
@@ -1446,7 +1322,7 @@ test "a hold goes on through an hour that has no inflow" with scenarios {
 test "a reply says when a station that's notified has no operator" with scenarios {
   with_server(() => {
     planner = log_in("pat")
-    expect planner.put("/network", pair_network(6000)).status() == 200
+    expect planner.put("/network", mill_and_works).status() == 200
     (works, body) = (operator(planner, "works"), post_body("w", 0, 120))
     (trial, posted) = (works.post(new_trial, body), works.post(new_post, body))
     for reply in [trial, posted] {
@@ -1471,7 +1347,7 @@ test "any station that's notified is in an operator's inbox, or else the reply s
   home: Few,
 ) with scenarios {
   with_server(() => {
-    planner = plan_town()
+    planner = plan(town)
     stations: List<Text> = ["works", "mill", "hill"]
     crew = operator(planner, stations[home % 3])
     var neighbors = ["ann", "bo"].map(name => {
@@ -1508,12 +1384,12 @@ test "any station that's notified is in an operator's inbox, or else the reply s
 test "a new network that leaves a forecast reading the same leaves its notice acknowledged"
     with scenarios {
   with_server(() => {
-    pair = Pair([])
+    pair = Pair()
     _ = make_post(pair.works, post_body("w", 0, 45))
     pair.acknowledge()
     seen = revision(pair.mill)
 
-    expect pair.planner.put("/network", pair_network(6000).replace("400", "401")).status() == 200
+    expect pair.planner.put("/network", mill_and_works.replace("400", "401")).status() == 200
     expect pair.periods("mill", "holds") == ["30..45"]
     expect pair.periods("mill", "storing") == ["30..60"]
     expect revision(pair.mill) == seen and status(pair.mill) == "acknowledged"
@@ -1522,7 +1398,7 @@ test "a new network that leaves a forecast reading the same leaves its notice ac
 
 test "a stop in the past that a neighbor's forecast doesn't show notifies nobody" with scenarios {
   with_server(() => {
-    pair = Pair([])
+    pair = Pair()
     move_clock(10h)
     _ = make_post(pair.works, post_body("slow", -100, 100, rate: 250))
 
@@ -1535,7 +1411,7 @@ test "a stop in the past that a neighbor's forecast doesn't show notifies nobody
 
 test "later changes don't cut an all-clear short" with scenarios {
   with_server(() => {
-    planner = plan_town()
+    planner = plan(town)
     (mill, works) = (operator(planner, "mill"), operator(planner, "works"))
     id = stop(works, "20:00", "20:45").text_at("outage.id")
     expect acknowledge(mill, "mill", revision(mill)).status() == 200
@@ -1552,7 +1428,7 @@ test "later changes don't cut an all-clear short" with scenarios {
 
 test "what happened over a week ago can't be changed" with scenarios {
   with_server(() => {
-    mill = operator(plan_town(), "mill")
+    mill = operator(plan(town), "mill")
     short = stop(mill, "10:00", "10:10").text_at("outage.id")
     long = post_outage(mill, "mill", at("10:00"), "2027-03-20T00:00:00Z", 300).text_at("outage.id")
 
@@ -1567,7 +1443,7 @@ test "what happened over a week ago can't be changed" with scenarios {
 
 test "a station may have 200 posts, which leaves room for the others'" with scenarios {
   with_server(() => {
-    planner = plan_town()
+    planner = plan(town)
     (mill, works) = (operator(planner, "mill"), operator(planner, "works"))
     first = stop(mill, "19:00", "19:05").text_at("outage.id")
     for _ in 1..199 { _ = stop(mill, "19:00", "19:05") }
@@ -1600,7 +1476,7 @@ test "a station may have 200 posts, which leaves room for the others'" with scen
 
 test "posts that arrive together are all counted" with scenarios {
   with_server(() => {
-    planner = plan_town()
+    planner = plan(town)
     (hill, works) = (operator(planner, "hill"), operator(planner, "works"))
 
     // Hill only overflows if works is stopped for all three periods.
@@ -1618,7 +1494,7 @@ test "posts that arrive together are all counted" with scenarios {
 test "whatever fails, a post is saved with its notices, and a retry doesn't save it twice"
     with scenarios {
   with_server(() => {
-    planner = plan_town()
+    planner = plan(town)
     works = operator(planner, "works").with_header("idempotency-key", "first")
     reply = simulate(() => post_outage(works, "works", at("10:00"), at("12:00")))
 
@@ -1636,7 +1512,7 @@ test "whatever fails, a post is saved with its notices, and a retry doesn't save
 // Everyone works for one utility, so a "customer" is a crew that runs the town's stations. It
 // sends one request that works to each route that the next two tests couldn't guess at.
 fn set_up_crew(name: Str) -> Customer {
-  planner = plan_town()
+  planner = plan(town)
   id = add_operator(planner, name, ["mill", "works"]).text_at("id")
   expect planner.put("/operators/{id}/stations", `{"stations":["hill","mill","works"]}`).status()
     == 200
