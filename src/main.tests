@@ -12,6 +12,8 @@ import ./forecast { Outage }
 import ./minutes { Minute }
 import ./plain { Diary }
 import ./samples { Few, OutageSketch }
+import ./scenes/reading { inbox_size }
+import ./scenes/requests { no_hold }
 import ./scenes/setup {
   Pair, add_operator, log_in, mill_and_works, operator, plan, town, try_logging_in, with_server,
 }
@@ -176,34 +178,6 @@ test "a post gives each station its own forecast, which counts down" with scenar
   })
 }
 
-test "a post is for the caller's own station, at a reduced rate and a time in range"
-    with scenarios {
-  with_server(() => {
-    planner = plan(town)
-    mill = operator(planner, "mill")
-    expect post_outage(mill, "hill", at("10:00"), at("11:00")).status() == 403
-    expect post_outage(planner, "mill", at("10:00"), at("11:00")).status() == 403
-    expect post_outage(mill, "nowhere", at("10:00"), at("11:00")).status() == 404
-    expect post_outage(mill, "mill", at("10:00"), at("11:00"), 400).text_at("error")
-      == "not_reduced"
-    for (from, until, code) in [
-      ("2027-03-01T10:00:30Z", "2027-03-01T10:00:30Z", "ends_too_soon"),
-      ("2027-02-22T08:59:00Z", "2027-03-01T10:00:00Z", "too_long_ago"),
-      ("0000-01-01T00:00:00Z", "2027-03-01T10:00:00Z", "too_long_ago"),
-      ("2027-03-01T10:00:00Z", "2027-04-30T09:01:00Z", "too_far_ahead"),
-      ("2027-03-01T10:00:00Z", "9999-12-31T23:59:59Z", "too_far_ahead"),
-    ] {
-      expect post_outage(mill, "mill", from, until).text_at("error") == code
-    }
-
-    expect mill.get("/outages").int_at("outages.size") == 0
-    from_now = `{"ends_at":"2027-03-01T11:10:01+01:00","pump_liters_per_minute":399}`
-    posted = mill.post("/stations/mill/outages", from_now)
-    expect posted.text_at("outage.starts_at") == at("09:00")
-    expect posted.text_at("outage.ends_at") == at("10:11")
-  })
-}
-
 test "a new network changes the forecasts, and keeps a station that has an outage" with scenarios {
   with_server(() => {
     planner = plan(town)
@@ -217,8 +191,6 @@ test "a new network changes the forecasts, and keeps a station that has an outag
     expect planner.get("/stations/island/forecast").status() == 404
   })
 }
-
-fn inbox_size(client: TestClient) -> Int { client.get("/inbox").int_at("notices.size") }
 
 test "a post notifies the other stations that it affects, and no others" with scenarios {
   with_server(() => {
@@ -619,8 +591,6 @@ fn make_post(client: TestClient, body: Str) -> Text {
   expect reply.status() == 201
   "/outages/{reply.text_at("outage.id")}"
 }
-
-const no_hold = `{"hold_upstream_from":null}`
 
 fn new_times(hold: Int? = none, from: Int? = none, end: Int? = none) -> Text {
   var body = json.object()
@@ -1423,89 +1393,6 @@ test "later changes don't cut an all-clear short" with scenarios {
     move_clock(10h)
     expect inbox_size(mill) == 1
     expect mill.get("/inbox").json_at("notices.0.is_all_clear") == "true"
-  })
-}
-
-test "what happened over a week ago can't be changed" with scenarios {
-  with_server(() => {
-    mill = operator(plan(town), "mill")
-    short = stop(mill, "10:00", "10:10").text_at("outage.id")
-    long = post_outage(mill, "mill", at("10:00"), "2027-03-20T00:00:00Z", 300).text_at("outage.id")
-
-    move_clock(day * 8)
-    expect end_at(mill, short, "2027-03-09T00:00:00Z").text_at("error") == "settled"
-    expect end_at(mill, long, at("11:00")).text_at("error") == "settled"
-    expect hold_of(mill.patch("/outages/{short}", no_hold)) == "409 settled"
-    expect mill.delete("/outages/{long}").text_at("error") == "settled"
-    expect end_at(mill, long, "2027-03-09T00:00:00Z").status() == 200
-  })
-}
-
-test "a station may have 200 posts, which leaves room for the others'" with scenarios {
-  with_server(() => {
-    planner = plan(town)
-    (mill, works) = (operator(planner, "mill"), operator(planner, "works"))
-    first = stop(mill, "19:00", "19:05").text_at("outage.id")
-    for _ in 1..199 { _ = stop(mill, "19:00", "19:05") }
-
-    // Three race for the last place.
-    raced = tasks.map_index(3, _ => post_outage(mill, "mill", at("19:00"), at("19:05")).status())
-    expect raced.sorted() == [201, 409, 409]
-
-    inbox = planner.get("/inbox").body
-    refused = post_outage(mill, "mill", at("19:00"), at("22:00"))
-    expect refused.status() == 409 and refused.text_at("error") == "too_many_posts"
-    expect refused.text_at("message") == "mill has reached its limit of 200 open posts"
-    expect mill.post("/stations/mill/outages/trial", post_body("", 0, 5)).body == refused.body
-    expect planner.get("/inbox").body == inbox
-      and mill.get("/outages").int_at("outages.size") == 200
-    _ = stop(works, "19:00", "21:00")
-
-    expect end_at(mill, first, at("19:10")).status() == 200
-    expect mill.delete("/outages/{first}").status() == 200
-    _ = stop(mill, "19:00", "19:05")
-
-    // A post counts for a week after it ends.
-    for (wait, answer) in [(day * 7, 409), (day, 201)] {
-      move_clock(wait)
-      expect post_outage(mill, "mill", "2027-03-10T00:00:00Z", "2027-03-10T00:05:00Z").status()
-        == answer
-    }
-  })
-}
-
-test "posts that arrive together are all counted" with scenarios {
-  with_server(() => {
-    planner = plan(town)
-    (hill, works) = (operator(planner, "hill"), operator(planner, "works"))
-
-    // Hill only overflows if works is stopped for all three periods.
-    times = ["10:00", "10:35", "11:10", "11:45"]
-    simulate(only: [], () => {
-      _ = tasks.map_index(3, n => stop(works, times[n], times[n + 1]))
-    })
-
-    inbox = hill.get("/inbox")
-    expect inbox.text_at("notices.0.forecast.overflow_at") == at("11:30")
-    expect inbox.int_at("notices.0.brought_forward.0.caused_by.size") == 3
-  })
-}
-
-test "whatever fails, a post is saved with its notices, and a retry doesn't save it twice"
-    with scenarios {
-  with_server(() => {
-    planner = plan(town)
-    works = operator(planner, "works").with_header("idempotency-key", "first")
-    reply = simulate(() => post_outage(works, "works", at("10:00"), at("12:00")))
-
-    saved = planner.get("/outages").int_at("outages.size")
-    if reply.end is :status(201) { expect saved == 1 }
-    expect inbox_size(planner) == 2 * saved
-
-    _ = stop(works, "10:00", "12:00")
-    power_loss()
-    start([])
-    expect planner.get("/outages").int_at("outages.size") == 1 and inbox_size(planner) == 2
   })
 }
 
