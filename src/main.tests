@@ -12,7 +12,7 @@ import ./forecast { Outage }
 import ./minutes { Minute }
 import ./plain { Diary }
 import ./samples { Few, OutageSketch }
-import ./scenes/reading { inbox_size }
+import ./scenes/reading { acknowledge, inbox_size, rates, revision, status }
 import ./scenes/requests { no_hold }
 import ./scenes/setup {
   Pair, add_operator, log_in, mill_and_works, operator, plan, town, try_logging_in, with_server,
@@ -159,108 +159,6 @@ fn stop(client: TestClient, from: Str, until: Str) -> Reply {
   reply
 }
 
-test "a post gives each station its own forecast, which counts down" with scenarios {
-  with_server(() => {
-    works = operator(plan(town), "works")
-    expect stop(works, "10:00", "12:00").text_at("forecast.full_at") == at("10:30")
-    expect works.get("/outages").text_at("outages.0.posted_by") == "works"
-
-    mill = works.get("/stations/mill/forecast")
-    expect mill.text_at("hold_at") == at("10:30") and mill.text_at("full_at") == at("11:00")
-    expect mill.int_at("storage_lasts_minutes") == 30 and mill.int_at("minutes_until_full") == 120
-    expect mill.int_at("overflows.0.liters") == 6000 and mill.text_at("surge_at") == at("12:00")
-
-    move_clock(90m)
-    expect works.get("/stations/mill/forecast").int_at("minutes_until_full") == 30
-    move_clock(day)
-    expect works.get("/stations/mill/forecast").json_at("full_at") == "null"
-    expect works.get("/stations/nowhere/forecast").status() == 404
-  })
-}
-
-test "a new network changes the forecasts, and keeps a station that has an outage" with scenarios {
-  with_server(() => {
-    planner = plan(town)
-    _ = stop(operator(planner, "island"), "10:00", "12:00")
-    expect planner.put("/network", town.replace("island", "reef")).text_at("error") == "has_outages"
-    expect planner.put("/network", town.replace("500", "600")).status() == 200
-    expect planner.get("/stations/island/forecast").text_at("full_at") == at("11:00")
-
-    move_clock(3h)
-    expect planner.put("/network", town.replace("island", "reef")).status() == 200
-    expect planner.get("/stations/island/forecast").status() == 404
-  })
-}
-
-test "a post notifies the other stations that it affects, and no others" with scenarios {
-  with_server(() => {
-    planner = plan(town)
-    (hill, mill) = (operator(planner, "hill"), operator(planner, "mill"))
-    (works, island) = (operator(planner, "works"), operator(planner, "island"))
-
-    // Works fills after half an hour, but mill can store the rest, so hill pumps as usual.
-    posted = stop(works, "10:00", "10:45")
-    expect posted.json_at("notified") == `["mill"]`
-    expect [hill, mill, works, island, planner].map(inbox_size) == [0, 1, 0, 0, 1]
-
-    inbox = mill.get("/inbox")
-    expect inbox.text_at("notices.0.outage_id") == posted.text_at("outage.id")
-    expect inbox.text_at("notices.0.forecast.holds.0.from") == at("10:30")
-    expect inbox.text_at("notices.0.forecast.holds.0.until") == at("10:45")
-    expect inbox.json_at("notices.0.forecast.full_at") == "null"
-
-    // Neither a post elsewhere nor the same network again is news to mill.
-    expect stop(island, "10:00", "12:00").json_at("notified") == "[]"
-    expect planner.put("/network", town).status() == 200
-    expect mill.get("/inbox").body == inbox.body
-
-    move_clock(3h)
-    expect inbox_size(mill) == 0
-  })
-}
-
-test "the stations downstream are told when the surge arrives" with scenarios {
-  with_server(() => {
-    planner = plan(town)
-    works = operator(planner, "works")
-    expect stop(operator(planner, "hill"), "10:00", "10:20").json_at("notified")
-      == `["mill","works"]`
-
-    inbox = works.get("/inbox")
-    expect inbox.text_at("notices.0.forecast.surge_at") == at("10:20")
-    expect inbox.int_at("notices.0.forecast.surges.0.max_liters_per_minute") == 300
-    expect inbox.json_at("notices.0.forecast.hold_at") == "null"
-  })
-}
-
-test "a larger basin turns a notice into an all-clear, and a removed station has none"
-    with scenarios {
-  with_server(() => {
-    planner = plan(town)
-    mill = operator(planner, "mill")
-    _ = stop(operator(planner, "works"), "10:00", "10:45")
-
-    roomy = town.replace("9000", "90000")
-    expect planner.put("/network", roomy).status() == 200
-    expect mill.get("/inbox").json_at("notices.0.is_all_clear") == "true"
-    expect mill.get("/inbox").text_at("notices.0.reason") == "network_changed"
-
-    expect planner.put("/network", roomy.replace("mill", "weir")).status() == 200
-    expect planner.put("/network", roomy).status() == 200
-
-    // The notice that's left is from when the basin at works grew.
-    expect inbox_size(planner) == 1
-      and planner.get("/inbox").text_at("notices.0.station") == "works"
-  })
-}
-
-fn revision(client: TestClient) -> Int { client.get("/inbox").int_at("notices.0.revision") }
-fn status(client: TestClient) -> Text { client.get("/inbox").text_at("notices.0.status") }
-
-fn acknowledge(client: TestClient, station: Str, seen: Int) -> Reply {
-  client.post("/stations/{station}/acknowledgment", json.object().put("revision", seen).finish())
-}
-
 test "an acknowledgment stands until the overflow is brought forward" with scenarios {
   with_server(() => {
     planner = plan(town)
@@ -369,48 +267,6 @@ test "a warning doesn't outlast its time, when two overflows are brought forward
 
 fn end_at(client: TestClient, id: Str, time: Str) -> Reply {
   client.patch("/outages/{id}", json.object().put("ends_at", time).finish())
-}
-
-test "an outage that ends early leaves its backlog, and one that runs late warns again"
-    with scenarios {
-  with_server(() => {
-    planner = plan(town)
-    (mill, works) = (operator(planner, "mill"), operator(planner, "works"))
-    id = stop(works, "10:00", "12:00").text_at("outage.id")
-    expect acknowledge(mill, "mill", revision(mill)).status() == 200
-    expect end_at(mill, id, at("10:45")).status() == 403
-    expect end_at(works, id, at("10:00")).text_at("error") == "ends_too_soon"
-
-    move_clock(105m)
-    expect end_at(works, id, at("10:45")).json_at("notified") == `["hill","mill"]`
-    inbox = mill.get("/inbox")
-    expect inbox.text_at("notices.0.reason") == "rescheduled"
-    expect inbox.text_at("notices.0.status") == "changed_since_acknowledged"
-    expect inbox.int_at("notices.0.forecast.storing.0.peak_liters") == 3000
-    expect inbox.int_at("notices.0.brought_forward.size") == 0
-
-    expect end_at(works, id, at("11:15")).status() == 200
-    expect status(mill) == "unacknowledged"
-    expect mill.get("/inbox").text_at("notices.0.brought_forward.0.caused_by.0") == id
-  })
-}
-
-test "a withdrawn post gives an all-clear, until its trouble would have ended" with scenarios {
-  with_server(() => {
-    planner = plan(town)
-    (mill, works) = (operator(planner, "mill"), operator(planner, "works"))
-    id = stop(works, "10:00", "10:45").text_at("outage.id")
-    expect mill.delete("/outages/{id}").status() == 403
-    expect works.delete("/outages/{id}").json_at("notified") == `["mill"]`
-    expect works.delete("/outages/{id}").text_at("error") == "withdrawn"
-    expect works.get("/outages").int_at("outages.size") == 0
-
-    inbox = mill.get("/inbox")
-    expect inbox.text_at("notices.0.reason") == "withdrawn"
-    expect inbox.json_at("notices.0.is_all_clear") == "true"
-    move_clock(3h)
-    expect inbox_size(mill) == 0
-  })
 }
 
 // Times are in minutes from 19:00.
@@ -615,8 +471,6 @@ fn Pair.periods(self, station: Str, list: Str, fields: [Str] = []) -> List<Text>
     "{minute_of(it.at("from"))}..{minute_of(it.at("until"))}{amounts}"
   })
 }
-
-const rates = ["min_liters_per_minute", "max_liters_per_minute"]
 
 fn Pair.is_dry(self) -> Bool {
   ["mill", "works"].all(it => @periods(it, "overflows").is_empty())
@@ -1271,24 +1125,6 @@ test "any reply gives all that its change assumes was held" (errands: [Errand; 8
   })
 }
 
-test "a hold goes on through an hour that has no inflow" with scenarios {
-  with_server(() => {
-    pair = Pair()
-    inflow = json.encode(List.filled_by(24, hour => if hour == 9 { 200 } else { 0 }))
-    expect pair.planner.put("/network", mill_and_works.replace("[200]", inflow)).status() == 200
-
-    // Tomorrow's 09:00 is minute 840.
-    path = make_post(pair.works, post_body("stop", 840, 960))
-    expect pair.periods("mill", "holds") == ["870..960"]
-    expect pair.periods("mill", "paced_releases").is_empty()
-
-    _ = move_post(pair.works, path, new_times(end: 900))
-    _ = make_post(pair.works, post_body("slow", 900, 960, rate: 150))
-    expect pair.periods("mill", "holds") == ["870..900"]
-    expect pair.periods("mill", "paced_releases", rates) == ["900..960 50 50"]
-  })
-}
-
 test "a reply says when a station that's notified has no operator" with scenarios {
   with_server(() => {
     planner = log_in("pat")
@@ -1363,36 +1199,6 @@ test "a new network that leaves a forecast reading the same leaves its notice ac
     expect pair.periods("mill", "holds") == ["30..45"]
     expect pair.periods("mill", "storing") == ["30..60"]
     expect revision(pair.mill) == seen and status(pair.mill) == "acknowledged"
-  })
-}
-
-test "a stop in the past that a neighbor's forecast doesn't show notifies nobody" with scenarios {
-  with_server(() => {
-    pair = Pair()
-    move_clock(10h)
-    _ = make_post(pair.works, post_body("slow", -100, 100, rate: 250))
-
-    posted = pair.mill.post("/stations/mill/outages", post_body("stop", -60, -55))
-    expect posted.json_at("notified") == "[]"
-    moved = pair.mill.patch("/outages/{posted.text_at("outage.id")}", new_times(from: -58))
-    expect moved.json_at("notified") == "[]" and inbox_size(pair.works) == 0
-  })
-}
-
-test "later changes don't cut an all-clear short" with scenarios {
-  with_server(() => {
-    planner = plan(town)
-    (mill, works) = (operator(planner, "mill"), operator(planner, "works"))
-    id = stop(works, "20:00", "20:45").text_at("outage.id")
-    expect acknowledge(mill, "mill", revision(mill)).status() == 200
-    expect works.delete("/outages/{id}").status() == 200
-
-    // Both of these are over by noon, and the evening's crew still has to hear that its hold is
-    // off.
-    _ = if each(true, false) { stop(mill, "10:00", "10:05") } else { stop(works, "10:00", "10:45") }
-    move_clock(10h)
-    expect inbox_size(mill) == 1
-    expect mill.get("/inbox").json_at("notices.0.is_all_clear") == "true"
   })
 }
 

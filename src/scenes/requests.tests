@@ -17,6 +17,16 @@ pub fn at(minute: Int, seconds: Int = 0) -> Text {
   "{Timestamp.of(minute_zero() + 1m * minute + 1s * seconds)}"
 }
 
+pub fn minute_of(field: json.Node) -> Int {
+  moment = time.parse(field.text()) else panic("it isn't a time")
+  (moment - minute_zero()).seconds() / 60
+}
+
+// The minute, or "null".
+pub fn shown_minute(field: json.Node) -> Text {
+  if field.opt_text() is none { "null" } else { "{minute_of(field)}" }
+}
+
 // The body of a new post, which is a full stop unless it has a rate.
 pub fn outage(from: Int, until: Int, rate: Int = 0, hold: Int? = none, note: Str? = none) -> Text {
   var body = json.object()
