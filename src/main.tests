@@ -12,7 +12,7 @@ import ./forecast { Outage }
 import ./minutes { Minute }
 import ./plain { Diary }
 import ./samples { Few, OutageSketch }
-import ./scenes/reading { acknowledge, inbox_size, rates, revision, status }
+import ./scenes/reading { acknowledge, held_for, inbox_size, revision, status }
 import ./scenes/requests { no_hold }
 import ./scenes/setup {
   Pair, add_operator, log_in, mill_and_works, operator, plan, town, try_logging_in, with_server,
@@ -159,112 +159,6 @@ fn stop(client: TestClient, from: Str, until: Str) -> Reply {
   reply
 }
 
-test "an acknowledgment stands until the overflow is brought forward" with scenarios {
-  with_server(() => {
-    planner = plan(town)
-    (hill, works) = (operator(planner, "hill"), operator(planner, "works"))
-    expect acknowledge(hill, "hill", 1).status() == 404
-
-    _ = stop(works, "10:00", "12:00")
-    seen = revision(hill)
-    expect status(hill) == "unacknowledged"
-    expect acknowledge(works, "hill", seen).status() == 403
-    expect acknowledge(hill, "hill", seen).text_at("acknowledgment.by") == "hill"
-    expect status(hill) == "acknowledged"
-
-    // The overflow lasts longer, but starts when it did.
-    _ = stop(works, "12:00", "12:30")
-    expect status(hill) == "changed_since_acknowledged"
-    expect acknowledge(hill, "hill", seen).text_at("error") == "outdated"
-    expect acknowledge(hill, "hill", revision(hill)).text_at("status") == "acknowledged"
-
-    _ = stop(works, "09:50", "10:00")
-    inbox = hill.get("/inbox")
-    expect inbox.text_at("notices.0.forecast.overflow_at") == at("11:20")
-    expect inbox.json_at("notices.0.acknowledgment") == "null" and status(hill) == "unacknowledged"
-  })
-}
-
-test "an acknowledgment that races with a post never covers the sooner overflow" with scenarios {
-  with_server(() => {
-    planner = plan(town)
-    (hill, works) = (operator(planner, "hill"), operator(planner, "works"))
-    _ = stop(works, "10:00", "12:00")
-    seen = revision(hill)
-
-    simulate(only: [], () => {
-      _ = tasks.all(() => acknowledge(hill, "hill", seen), () => stop(works, "09:50", "10:00"))
-    })
-
-    expect status(hill) == "unacknowledged"
-  })
-}
-
-test "a station is told which posts combined to bring its overflow forward" with scenarios {
-  with_server(() => {
-    planner = plan(town)
-    (hill, mill) = (operator(planner, "hill"), operator(planner, "mill"))
-    _ = stop(operator(planner, "island"), "09:30", "12:00")
-    first = stop(operator(planner, "works"), "10:00", "12:00").text_at("outage.id")
-    expect acknowledge(hill, "hill", revision(hill)).status() == 200
-
-    // By itself, this would only hold hill for ten minutes.
-    second = stop(mill, "10:05", "10:45").text_at("outage.id")
-    inbox = hill.get("/inbox")
-    expect inbox.text_at("notices.0.status") == "unacknowledged"
-    expect inbox.int_at("notices.0.brought_forward.size") == 1
-
-    warning = "notices.0.brought_forward.0"
-    expect inbox.text_at("{warning}.was") == at("11:30")
-    expect inbox.text_at("{warning}.overflow_at") == inbox.text_at("notices.0.forecast.overflow_at")
-    expect inbox.int_at("{warning}.caused_by.size") == 2
-    expect [0, 1].map(n => inbox.text_at("{warning}.caused_by.{n}")) == [first, second]
-    expect [0, 1].map(n => inbox.text_at("outages.{n}.station")) == ["mill", "works"]
-  })
-}
-
-test "an overflow that's brought forward until it joins the one before is warned of"
-    with scenarios {
-  with_server(() => {
-    planner = plan(town)
-    (hill, works) = (operator(planner, "hill"), operator(planner, "works"))
-    _ = stop(works, "10:00", "11:35")
-    _ = stop(works, "11:35", "12:00")
-    _ = stop(works, "18:00", "20:00")
-    told = acknowledge(hill, "hill", revision(hill))
-    expect told.text_at("forecast.overflows.0.until") == at("12:00")
-    expect told.text_at("forecast.overflows.1.from") == at("19:30")
-
-    _ = stop(works, "12:00", "18:00")
-    inbox = hill.get("/inbox")
-    expect inbox.text_at("notices.0.status") == "unacknowledged"
-    expect inbox.int_at("notices.0.brought_forward.size") == 1
-
-    // It takes all four posts to join them.
-    warning = "notices.0.brought_forward.0"
-    expect inbox.text_at("{warning}.overflow_at") == at("11:30")
-    expect inbox.text_at("{warning}.was") == at("19:30")
-    expect inbox.int_at("{warning}.caused_by.size") == 4
-  })
-}
-
-test "a warning doesn't outlast its time, when two overflows are brought forward" with scenarios {
-  with_server(() => {
-    planner = plan(town)
-    (hill, works) = (operator(planner, "hill"), operator(planner, "works"))
-    _ = stop(works, "10:00", "12:00")
-    _ = stop(works, "18:00", "20:00")
-    expect hill.get("/inbox").text_at("notices.0.brought_forward.0.overflow_at") == at("19:30")
-
-    expect planner.put("/network", town.replace("9000", "3000")).status() == 200
-    inbox = hill.get("/inbox")
-    expect inbox.text_at("notices.0.forecast.overflows.1.from") == at("19:10")
-    expect inbox.int_at("notices.0.brought_forward.size") == 2
-    expect inbox.text_at("notices.0.brought_forward.0.overflow_at") == at("11:10")
-    expect inbox.text_at("notices.0.brought_forward.1.overflow_at") == at("19:10")
-  })
-}
-
 fn end_at(client: TestClient, id: Str, time: Str) -> Reply {
   client.patch("/outages/{id}", json.object().put("ends_at", time).finish())
 }
@@ -304,16 +198,6 @@ fn Pair.id(self, job: Job) -> Text {
   panic("it hasn't been posted")
 }
 
-fn Pair.withdraw(self, job: Job) -> Reply { @works.delete("/outages/{@id(job)}") }
-
-fn Pair.move_end(self, job: Job, minute: Int) {
-  expect end_at(@works, @id(job), "{evening(minute)}").status() == 200
-}
-
-fn Pair.resize_mill(self, capacity: Int) {
-  expect @planner.put("/network", mill_and_works.replace("6000", "{capacity}")).status() == 200
-}
-
 fn Pair.acknowledge(self) {
   expect acknowledge(@mill, "mill", revision(@mill)).status() == 200
 }
@@ -328,11 +212,6 @@ fn Pair.warnings(self) -> List<Text> {
   })
 }
 
-fn held_for(client: TestClient) -> List<Text> {
-  inbox = json.parse(client.get("/inbox").body)
-  names_in(inbox, inbox.at("notices").item(0).at("held_for"))
-}
-
 // The inbox has to list each of these posts.
 fn names_in(inbox: json.Doc, ids: json.Node) -> List<Text> {
   var names = Map<Text, Text>()
@@ -344,89 +223,6 @@ fn names_in(inbox: json.Doc, ids: json.Node) -> List<Text> {
 fn minute_of(field: json.Node) -> Text {
   moment = time.parse(field.opt_text() else return "null") else panic("it isn't a time")
   "{(moment - evening(0)).seconds() / 60}"
-}
-
-test "a warning follows its overflow when one of its causes is withdrawn" with scenarios {
-  with_server(() => {
-    pair = pair_with([:a, :b])
-    pair.acknowledge()
-    expect pair.warnings() == ["3: 40, 60, b a"]
-
-    expect pair.withdraw(:b).status() == 200
-    expect pair.warnings() == ["3: 60, null, a"]
-    expect status(pair.mill) == "changed_since_acknowledged"
-  })
-}
-
-test "a post whose end moves is named only while it's needed" with scenarios {
-  with_server(() => {
-    pair = pair_with([:a, :b])
-    pair.move_end(:b, -5)
-    expect pair.warnings() == ["3: 50, 60, b a"]
-    pair.move_end(:b, -19)
-    expect pair.warnings() == ["3: 60, null, a"]
-
-    kill()
-    start([])
-    expect pair.warnings() == ["3: 60, null, a"]
-
-    // Either would do now, so the one that changed isn't needed.
-    pair.post(:c)
-    expect pair.warnings() == ["3: 60, null, a"]
-    pair.move_end(:a, 130)
-    expect pair.warnings() == ["3: 60, null, c"]
-  })
-}
-
-test "a warning is corrected where the flows are the same, with no new notice" with scenarios {
-  with_server(() => {
-    pair = pair_with([:a, :c])
-    pair.acknowledge()
-    pair.move_end(:a, 120)  // This is where it ended already.
-    expect pair.warnings() == ["2: 60, null, a"]
-
-    expect pair.withdraw(:a).json_at("notified") == "[]"
-    expect revision(pair.mill) == 2 and status(pair.mill) == "acknowledged"
-    expect pair.warnings() == ["2: 60, null, c"]
-  })
-}
-
-test "a warning follows its overflow through a new network" with scenarios {
-  with_server(() => {
-    pair = pair_with([:a, :b])
-    pair.resize_mill(8000)
-    expect pair.warnings() == ["3: 50, 60, b a"]
-  })
-}
-
-test "each overflow that a post brings forward has its own warning" with scenarios {
-  with_server(() => {
-    pair = pair_with([:h, :a, :d])
-    pair.acknowledge()
-    pair.post(:e)
-    expect status(pair.mill) == "unacknowledged"
-    expect pair.warnings() == ["5: 40, 60, h e a", "5: 400, 460, e a d"]
-  })
-}
-
-test "each overflow that a new network brings forward has its own warning" with scenarios {
-  with_server(() => {
-    pair = pair_with([:a, :d])
-    pair.acknowledge()
-    pair.resize_mill(4000)
-    expect status(pair.mill) == "unacknowledged"
-    expect pair.warnings() == ["4: 50, 60, a", "4: 450, 460, d"]
-  })
-}
-
-test "a warning leaves the inbox when its overflow leaves the forecast" with scenarios {
-  with_server(() => {
-    pair = pair_with([:a, :d])
-    move_clock(10h + 119m)
-    expect pair.warnings() == ["3: 460, null, d", "2: 60, null, a"]
-    move_clock(1m)
-    expect pair.warnings() == ["3: 460, null, d"]
-  })
 }
 
 // The body of a post, with its name as its note.
@@ -474,152 +270,6 @@ fn Pair.periods(self, station: Str, list: Str, fields: [Str] = []) -> List<Text>
 
 fn Pair.is_dry(self) -> Bool {
   ["mill", "works"].all(it => @periods(it, "overflows").is_empty())
-}
-
-test "an early hold uses the room upstream, and survives a crash" with scenarios {
-  with_server(() => {
-    pair = Pair()
-    _ = make_post(pair.works, post_body("w", 0, 45, hold: 0))
-    kill()
-    start([])
-
-    expect pair.mill.get("/outages").text_at("outages.0.hold_upstream_from") == at("19:00")
-    expect pair.is_dry() and held_for(pair.mill) == ["w"]
-    expect pair.periods("mill", "holds", rates) == ["0..30 0 0"]
-    expect pair.periods("mill", "full") == ["30..45"]
-    expect pair.periods("mill", "paced_releases", rates) == ["30..45 200 200"]
-    expect pair.mill.get("/inbox").int_at("notices.0.forecast.storage_lasts_minutes") == 30
-    expect pair.works.get("/stations/works/forecast").int_at("storing.0.peak_liters") == 7500
-    expect pair.periods("works", "surges") == ["45..75"]
-  })
-}
-
-test "a slow pump that holds early takes only what it can pump on" with scenarios {
-  with_server(() => {
-    pair = Pair()
-    _ = make_post(pair.works, post_body("w", 0, 60, hold: 0, rate: 250))
-    expect pair.periods("works", "storing").is_empty()
-    expect pair.periods("mill", "holds", rates) == ["0..60 150 150"]
-    expect pair.mill.get("/inbox").int_at("notices.0.forecast.storing.0.peak_liters") == 3000
-  })
-}
-
-test "a hold that makes a neighbor overflow is warned of, as one cause with its post"
-    with scenarios {
-  with_server(() => {
-    pair = Pair()
-    _ = make_post(pair.mill, post_body("m", 20, 45))
-    path = make_post(pair.works, post_body("w", 0, 25, hold: 15))
-    expect pair.is_dry()
-    pair.acknowledge()
-
-    expect hold_of(pair.works.patch(path, new_times(hold: 0))) == "0"
-    expect status(pair.mill) == "unacknowledged"
-    expect pair.mill.get("/inbox").text_at("notices.0.reason") == "rescheduled"
-    expect pair.periods("mill", "overflows", ["liters"]) == ["30..45 3000"]
-    expect pair.warnings() == ["4: 30, null, w m"]
-
-    expect hold_of(pair.works.patch(path, no_hold)) == "null"
-    expect pair.is_dry() and pair.warnings().is_empty() and held_for(pair.mill).is_empty()
-  })
-}
-
-test "a hold that adds nothing is named until its post ends, and revises nothing" with scenarios {
-  with_server(() => {
-    pair = Pair()
-    _ = make_post(pair.works, post_body("first", 0, 45, hold: 0))
-    expect acknowledge(pair.mill, "mill", 2).int_at("held_for.size") == 1
-
-    second = pair.works.post("/stations/works/outages", post_body("second", 10, 40, hold: 10))
-    expect second.json_at("notified") == "[]"
-    expect revision(pair.mill) == 2 and status(pair.mill) == "acknowledged"
-    expect held_for(pair.mill) == ["first", "second"]
-
-    move_clock(10h + 39m)
-    expect held_for(pair.mill) == ["first", "second"]
-    if each(true, false) {
-      move_clock(1m)
-    } else {
-      expect pair.works.delete("/outages/{second.text_at("outage.id")}").status() == 200
-    }
-
-    expect held_for(pair.mill) == ["first"] and status(pair.mill) == "acknowledged"
-  })
-}
-
-test "a hold is rounded down, and has to start within its post" with scenarios {
-  with_server(() => {
-    works = Pair().works
-    for (body, shown) in [
-      (post_body("w", 0, 45), "null"),
-      (post_body("w", 0, 45, hold: 7).replace(json.quote("{evening(7)}"), "null"), "null"),
-      (post_body("w", 0, 45, hold: -30), "0"),
-      (post_body("w", 0, 45, hold: 7).replace("{evening(7)}", "0000-01-01T00:00:00Z"), "0"),
-      (post_body("w", 0, 45, hold: 44).replace("19:44:00", "19:44:59"), "44"),
-      (post_body("w", 0, 45, hold: 45), "400 hold_too_late"),
-      (
-        post_body("w", 0, 45, hold: 7).replace("{evening(7)}", "9999-12-31T23:59:59Z"),
-        "400 hold_too_late",
-      ),
-      (post_body("just ended", -700, -600, hold: -700), "400 hold_too_late"),
-    ] {
-      expect hold_of(works.post("/stations/works/outages", body)) == shown
-    }
-  })
-}
-
-test "a hold is added, kept, moved and dropped" with scenarios {
-  with_server(() => {
-    works = Pair().works
-    path = make_post(works, post_body("w", 0, 45))
-    for body in [`{}`, `{"ends_at":null}`, `{"ends_at":null,"hold_upstream_from":null}`] {
-      expect works.patch(path, body).status() == 400
-    }
-
-    expect hold_of(works.patch(path, no_hold)) == "null"
-    for (body, shown) in [
-      (new_times(hold: 45), "400 hold_too_late"),
-      (new_times(hold: 45, end: 46), "45"),
-      (new_times(end: 60), "45"),
-      (new_times(hold: 40, end: 30), "400 hold_too_late"),
-      (new_times(hold: 20, end: 30), "20"),
-      (new_times(hold: 20, end: 20), "null"),
-      (new_times(end: 60), "null"),
-      (new_times(hold: -30), "0"),
-    ] {
-      expect hold_of(works.patch(path, body)) == shown
-    }
-  })
-}
-
-test "a hold can't start in the past, or change once its first minute is over" with scenarios {
-  with_server(() => {
-    (works, now) = (Pair().works, -600)
-    path = make_post(works, post_body("w", now - 10, now + 60, hold: now - 10))
-    expect works.get("/outages").text_at("outages.0.hold_upstream_from") == at("09:00")
-    expect hold_of(works.patch(path, no_hold)) == "null"
-    expect hold_of(works.patch(path, new_times(hold: now - 10))) == "{now}"
-
-    move_clock(each(1m, 2m))
-    expect hold_of(works.patch(path, no_hold)) == "409 hold_begun"
-    for minute in [now - 10, now + 5, now + 60] {
-      expect hold_of(works.patch(path, new_times(hold: minute))) == "409 hold_begun"
-    }
-
-    expect hold_of(works.patch(path, new_times(end: now + 70))) == "{now}"
-    expect hold_of(works.patch(path, new_times(hold: now, end: now + 1))) == "{now}"
-
-    // It still goes with its post, or with the part of its post that it's in.
-    match each(0..4) {
-      0 => expect works.delete(path).status() == 200
-      1 => expect hold_of(works.patch(path, new_times(end: now))) == "null"
-      2 => expect hold_of(works.patch(path, new_times(hold: now, end: now - 1))) == "null"
-      else => {
-        both = `{"ends_at":"2027-03-01T09:00:00Z","hold_upstream_from":null}`
-        expect hold_of(works.patch(path, both)) == "null"
-      }
-    }
-  })
 }
 
 const new_trial = "/stations/works/outages/trial"
@@ -710,44 +360,6 @@ fn refusal_of(client: TestClient, path: Str, body: Str) -> Text {
   (trial, real) = (client.post("{path}/trial", body), client.patch(path, body))
   expect trial.status() == real.status() and trial.body == real.body
   "{real.status()} {real.text_at("error")}"
-}
-
-test "a hold that's over doesn't resume, so the work needs a new post" with scenarios {
-  with_server(() => {
-    (works, now) = (Pair().works, -600)
-    held = make_post(works, post_body("held", now, now + 1, hold: now))
-    unheld = make_post(works, post_body("unheld", now, now + 1))
-    move_clock(3m)
-
-    later = new_times(end: now + each(2, 30))
-    expect refusal_of(works, held, later) == "409 hold_over"
-    expect works.patch(held, later).text_at("message").contains("make a new post from the old end")
-    expect works.patch(unheld, later).status() == 200
-
-    again = post_body("again", now + 1, now + 30, hold: now + 1)
-    expect hold_of(works.post("/stations/works/outages", again)) == "{now + 3}"
-
-    // Other refusals come first.
-    expect refusal_of(works, held, new_times(hold: now + 5, end: now + 30)) == "409 hold_begun"
-    expect refusal_of(works, held, new_times(end: 100_000)) == "400 too_far_ahead"
-    move_clock(day * 8)
-    expect refusal_of(works, held, later) == "409 settled"
-  })
-}
-
-test "a held post is extended while that leaves no gap, and can be shortened later" with scenarios {
-  with_server(() => {
-    (works, now) = (Pair().works, -600)
-    path = make_post(works, post_body("w", now, now + 1, hold: now))
-    move_clock(1m)
-    expect hold_of(works.patch(path, new_times(end: now + 2))) == "{now}"
-
-    move_clock(2m)
-    expect refusal_of(works, path, new_times(end: now + 3)) == "409 hold_over"
-    for end in [now + 2, now + 1] {
-      expect hold_of(works.patch(path, new_times(end: end))) == "{now}"
-    }
-  })
 }
 
 // Makes a PATCH, and returns the post's times as "from..until hold".
@@ -1184,21 +796,6 @@ test "any station that's notified is in an operator's inbox, or else the reply s
           == stations_at(reply, "notified").filter(it => not told.has(it)).sorted()
       }
     }
-  })
-}
-
-test "a new network that leaves a forecast reading the same leaves its notice acknowledged"
-    with scenarios {
-  with_server(() => {
-    pair = Pair()
-    _ = make_post(pair.works, post_body("w", 0, 45))
-    pair.acknowledge()
-    seen = revision(pair.mill)
-
-    expect pair.planner.put("/network", mill_and_works.replace("400", "401")).status() == 200
-    expect pair.periods("mill", "holds") == ["30..45"]
-    expect pair.periods("mill", "storing") == ["30..60"]
-    expect revision(pair.mill) == seen and status(pair.mill) == "acknowledged"
   })
 }
 

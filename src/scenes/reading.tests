@@ -31,3 +31,33 @@ pub fn periods(client: TestClient, station: Str, list: Str, fields: [Str] = []) 
 }
 
 pub const rates = ["min_liters_per_minute", "max_liters_per_minute"]
+
+// Each is as in "revision 3: at 640, was 660, by lead-in + repair", which names posts by their
+// notes.
+pub fn warnings(client: TestClient) -> List<Text> {
+  inbox = json.parse(client.get("/inbox").body)
+  inbox.at("notices").item(0).at("brought_forward").items().map(warning => {
+    (from, was) = (shown_minute(warning.at("overflow_at")), shown_minute(warning.at("was")))
+    causes = notes_of(inbox, warning.at("caused_by")).join(" + ")
+    "revision {warning.at("revision").int()}: at {from}, was {was}, by {causes}"
+  })
+}
+
+// The notes of the posts in `held_for`.
+pub fn held_for(client: TestClient) -> List<Text> {
+  inbox = json.parse(client.get("/inbox").body)
+  notes_of(inbox, inbox.at("notices").item(0).at("held_for"))
+}
+
+// The inbox has to list each of these posts.
+fn notes_of(inbox: json.Doc, ids: json.Node) -> List<Text> {
+  var notes = Map<Text, Text>()
+  for post in inbox.at("outages").items() { notes[post.at("id").text()] = post.at("note").text() }
+
+  ids.items().map(id => notes.get(id.text()) else panic("it isn't listed"))
+}
+
+// Whether neither mill nor works has an overflow ahead.
+pub fn is_dry(client: TestClient) -> Bool {
+  ["mill", "works"].all(station => periods(client, station, "overflows").is_empty())
+}

@@ -61,5 +61,21 @@ pub fn new_times(from: Int? = none, until: Int? = none, hold: Int? = none) -> Te
 
 pub const no_hold = `{"hold_upstream_from":null}`
 
+// Adds a null hold to the body of a post or a PATCH.
+pub fn with_no_hold(body: Str) -> Text { body.replace("}", `,"hold_upstream_from":null}`) }
+
 // As in "409 settled".
 pub fn refusal(reply: Reply) -> Text { "{reply.status()} {reply.text_at("error")}" }
+
+// Sends a PATCH that has to be refused, and its trial in just the same way. Returns the refusal.
+pub fn refused_patch(client: TestClient, path: Str, body: Str) -> Text {
+  (trial, real) = (client.post("{path}/trial", body), client.patch(path, body))
+  expect trial.status() == real.status() and trial.body == real.body
+  refusal(real)
+}
+
+// The minute of the early hold that a reply shows, or "null", or else its refusal.
+pub fn hold_of(reply: Reply) -> Text {
+  if reply.status() >= 400 { return refusal(reply) }
+  shown_minute(json.parse(reply.json_at("outage.hold_upstream_from")).root())
+}
