@@ -12,8 +12,8 @@ import ./forecast { Outage }
 import ./minutes { Minute }
 import ./plain { Diary }
 import ./samples { Few, OutageSketch }
-import ./scenes/reading { acknowledge, held_for, inbox_size, revision, status }
-import ./scenes/requests { no_hold }
+import ./scenes/reading { acknowledge, held_for, inbox_size, revision }
+import ./scenes/requests { no_hold, spills }
 import ./scenes/setup {
   Pair, add_operator, log_in, mill_and_works, operator, plan, town, try_logging_in, with_server,
 }
@@ -168,58 +168,6 @@ fn evening(minute: Int) -> Moment {
   (time.parse(at("19:00")) else panic("it's a time")) + 1m * minute
 }
 
-// Posts at works. Each has its name as its note.
-table Job | from: Int | until: Int | rate: Int {
-  a       | 0         | 120        | 0
-  b       | -20       | 0          | 0
-  c       | 0         | 120        | 0
-  d       | 400       | 520        | 0
-  e       | -100      | 400        | 300
-  h       | -120      | -100       | 0
-}
-
-fn pair_with(jobs: List<Job>) -> Pair {
-  pair = Pair()
-  for job in jobs { pair.post(job) }
-
-  pair
-}
-
-fn Pair.post(self, job: Job) {
-  _ = make_post(@works, post_body(job.name, job.from, job.until, rate: job.rate))
-}
-
-fn Pair.id(self, job: Job) -> Text {
-  listed = json.parse(@works.get("/outages").body)
-  for post in listed.at("outages").items() {
-    if post.at("note").text() == job.name { return post.at("id").text() }
-  }
-
-  panic("it hasn't been posted")
-}
-
-fn Pair.acknowledge(self) {
-  expect acknowledge(@mill, "mill", revision(@mill)).status() == 200
-}
-
-// Mill's entries, each as "revision: overflow_at, was, caused_by".
-fn Pair.warnings(self) -> List<Text> {
-  inbox = json.parse(@mill.get("/inbox").body)
-  inbox.at("notices").item(0).at("brought_forward").items().map(entry => {
-    number = entry.at("revision").int()
-    (from, was) = (minute_of(entry.at("overflow_at")), minute_of(entry.at("was")))
-    "{number}: {from}, {was}, {names_in(inbox, entry.at("caused_by")).join(" ")}"
-  })
-}
-
-// The inbox has to list each of these posts.
-fn names_in(inbox: json.Doc, ids: json.Node) -> List<Text> {
-  var names = Map<Text, Text>()
-  for post in inbox.at("outages").items() { names[post.at("id").text()] = post.at("note").text() }
-
-  ids.items().map(id => names.get(id.text()) else panic("it isn't listed"))
-}
-
 fn minute_of(field: json.Node) -> Text {
   moment = time.parse(field.opt_text() else return "null") else panic("it isn't a time")
   "{(moment - evening(0)).seconds() / 60}"
@@ -273,13 +221,6 @@ fn Pair.is_dry(self) -> Bool {
 }
 
 const new_trial = "/stations/works/outages/trial"
-
-fn spills(trial: Reply) -> List<(Text, Int, Int)> {
-  expect trial.status() == 200
-  json.parse(trial.body).at("spills").items().map(it => {
-    (copy it.at("station").text(), it.at("liters_before").int(), it.at("liters_after").int())
-  })
-}
 
 // All that a change to a post could alter.
 fn all_shown(planner: TestClient) -> List<Text> {
@@ -352,204 +293,6 @@ test "a trial has the real request's callers and refusals" with scenarios {
     expect hold_of(works.post("{path}/trial", no_hold)) == "409 hold_begun"
     expect works.delete(path).status() == 200
     expect hold_of(works.post("{path}/trial", no_hold)) == "409 withdrawn"
-  })
-}
-
-// Returns a PATCH's refusal, which its trial has to get too.
-fn refusal_of(client: TestClient, path: Str, body: Str) -> Text {
-  (trial, real) = (client.post("{path}/trial", body), client.patch(path, body))
-  expect trial.status() == real.status() and trial.body == real.body
-  "{real.status()} {real.text_at("error")}"
-}
-
-// Makes a PATCH, and returns the post's times as "from..until hold".
-fn move_post(client: TestClient, path: Str, body: Str) -> Text {
-  reply = client.patch(path, body)
-  expect reply.status() == 200
-  shown = json.parse(reply.json_at("outage"))
-  "{minute_of(shown.at("starts_at"))}..{minute_of(shown.at("ends_at"))} {hold_of(reply)}"
-}
-
-test "work that's put off keeps its post, and gives no all-clear in between" with scenarios {
-  with_server(() => {
-    pair = Pair()
-    path = make_post(pair.works, post_body("w", 0, 45))
-    pair.acknowledge()
-    seen = revision(pair.mill)
-
-    moved = pair.works.patch(path, new_times(from: 60, end: 105))
-    expect "/outages/{moved.text_at("outage.id")}" == path and moved.text_at("outage.note") == "w"
-    expect moved.json_at("notified") == `["mill"]`
-    kill()
-    start([])
-
-    expect pair.mill.get("/outages").json_at("outages") == "[{moved.json_at("outage")}]"
-    expect pair.periods("works", "overflows", ["liters"]) == ["90..105 1500"]
-    expect pair.periods("mill", "holds") == ["90..105"]
-    expect revision(pair.mill) == seen + 1 and status(pair.mill) == "changed_since_acknowledged"
-    expect pair.mill.get("/inbox").text_at("notices.0.reason") == "rescheduled"
-  })
-}
-
-test "a start that moves alone keeps the end, and can be tried first" with scenarios {
-  with_server(() => {
-    pair = Pair()
-    path = make_post(pair.works, post_body("w", 0, 45))
-    for (from, left) in [(10, 500), (-10, 2500)] {
-      trial = pair.works.post("{path}/trial", new_times(from: from))
-      expect spills(trial) == [("works", 1500, left)]
-    }
-
-    expect move_post(pair.works, path, new_times(from: 15)) == "15..45 null"
-    expect pair.is_dry() and pair.mill.get("/inbox").json_at("notices.0.is_all_clear") == "true"
-  })
-}
-
-test "a start that has passed is corrected" with scenarios {
-  with_server(() => {
-    pair = Pair()
-    move_clock(10h)
-    path = make_post(pair.works, post_body("w", -20, 25))
-    expect pair.periods("works", "overflows", ["liters"]) == ["10..25 1500"]
-    expect move_post(pair.works, path, new_times(from: -10)) == "-10..25 null"
-    expect pair.periods("works", "overflows", ["liters"]) == ["20..25 500"]
-  })
-}
-
-test "a sooner start clears an acknowledgment, and a warning follows a later one" with scenarios {
-  with_server(() => {
-    pair = pair_with([:a])
-    path = "/outages/{pair.id(:a)}"
-    pair.acknowledge()
-    _ = move_post(pair.works, path, new_times(from: 10))
-    expect status(pair.mill) == "changed_since_acknowledged"
-    expect pair.warnings() == ["2: 70, null, a"]
-
-    _ = move_post(pair.works, path, new_times(from: -10))
-    expect status(pair.mill) == "unacknowledged" and pair.warnings() == ["4: 50, 70, a"]
-
-    // Nobody has agreed to an overflow at quite another time, even if it's later.
-    pair.acknowledge()
-    _ = move_post(pair.works, path, new_times(from: 200, end: 320))
-    expect status(pair.mill) == "unacknowledged" and pair.warnings() == ["5: 260, null, a"]
-  })
-}
-
-test "a start is rounded down and checked as a new post's is" with scenarios {
-  with_server(() => {
-    works = Pair().works
-    path = make_post(works, post_body("w", 0, 45))
-    for (body, code) in [
-      (`{"starts_at":"2027-03-01T19:45:00Z"}`, "ends_too_soon"),
-      (`{"starts_at":"9999-12-31T23:59:59Z"}`, "ends_too_soon"),
-      (`{"starts_at":"2027-03-01T19:10:30Z","ends_at":"2027-03-01T19:10:30Z"}`, "ends_too_soon"),
-      (`{"starts_at":"2027-02-21T09:00:00Z"}`, "too_long_ago"),
-      (`{"starts_at":"2027-02-22T08:59:59Z"}`, "too_long_ago"),
-      (`{"starts_at":"0000-01-01T00:00:00Z"}`, "too_long_ago"),
-      (`{"starts_at":"2027-04-30T09:00:00Z","ends_at":"2027-04-30T09:01:00Z"}`, "too_far_ahead"),
-      (`{"starts_at":null}`, "bad_request"),
-      (`{"starts_at":null,"ends_at":"2027-03-01T20:00:00Z"}`, "bad_request"),
-    ] {
-      expect refusal_of(works, path, body) == "400 {code}"
-    }
-
-    same = works.patch(path, `{"starts_at":"2027-03-01T19:00:30Z"}`)
-    expect same.text_at("outage.starts_at") == at("19:00") and same.json_at("notified") == "[]"
-    expect move_post(works, path, `{"starts_at":"2027-03-01T19:44:59Z"}`) == "44..45 null"
-    expect works.patch(path, `{"starts_at":"2027-02-22T09:00:00Z"}`).status() == 200
-  })
-}
-
-test "a start that's over a week ago can be sent again, but not moved" with scenarios {
-  with_server(() => {
-    works = Pair().works
-    path = make_post(works, post_body("w", 0, 20_000, rate: 500))
-    move_clock(10h + day * 7)
-    expect move_post(works, path, new_times(from: 1)) == "1..20000 null"
-
-    move_clock(2m)
-    expect refusal_of(works, path, new_times(from: 2)) == "409 settled"
-    expect refusal_of(works, path, new_times(from: 0)) == "400 too_long_ago"
-    expect move_post(works, path, new_times(from: 1, end: 15_000)) == "1..15000 null"
-  })
-}
-
-test "a hold that's left out moves with the start, but not into the past" with scenarios {
-  with_server(() => {
-    pair = Pair()
-    works = pair.works
-    path = make_post(works, post_body("w", 0, 45, hold: 20))
-    expect move_post(works, path, new_times(from: 60, end: 105)) == "60..105 80"
-    expect pair.periods("mill", "holds") == ["80..105"] and pair.is_dry()
-    expect move_post(works, path, new_times(from: -60, end: -15)) == "-60..-15 -40"
-    expect move_post(works, path, new_times(from: -30)) == "-30..-15 null"
-
-    move_clock(10h)
-    expect move_post(works, path, new_times(hold: 20, from: 10, end: 60)) == "10..60 20"
-    expect move_post(works, path, new_times(from: -30)) == "-30..60 0"
-    expect move_post(works, path, new_times(from: 5)) == "5..60 35"
-    expect move_post(works, path, new_times(from: -60, end: 0)) == "-60..0 null"
-  })
-}
-
-test "a hold that's sent with a start is checked against the new times" with scenarios {
-  with_server(() => {
-    pair = Pair()
-    works = pair.works
-    held = post_body("w", 0, 45, hold: 20)
-    expect move_post(works, make_post(works, held), new_times(hold: 20, from: 30, end: 75))
-      == "30..75 30"
-    expect pair.periods("mill", "holds") == ["30..60"]
-    expect works.get("/stations/works/forecast").int_at("storing.0.peak_liters") == 7500
-
-    for (body, shown) in [
-      (new_times(hold: 20, from: 10), "10..45 20"),
-      (new_times(hold: 20, from: 40), "40..45 40"),
-      (new_times(hold: 20, from: -30, end: 15), "-30..15 null"),
-      (new_times(hold: -50, from: -30), "-30..45 -30"),
-      (new_times(hold: 70, from: 60, end: 105), "60..105 70"),
-      (copy `{"starts_at":"2027-03-01T19:10:00Z","hold_upstream_from":null}`, "10..45 null"),
-    ] {
-      expect move_post(works, make_post(works, held), body) == shown
-    }
-
-    expect refusal_of(works, make_post(works, held), new_times(hold: 50, from: 30))
-      == "400 hold_too_late"
-  })
-}
-
-test "a hold that has begun stays, and the start can't move past it" with scenarios {
-  with_server(() => {
-    works = Pair().works
-    move_clock(10h)
-    path = make_post(works, post_body("w", -10, 60, hold: 0))
-    move_clock(2m)
-    expect refusal_of(works, path, new_times(from: 1)) == "409 hold_begun"
-    expect refusal_of(works, path, new_times(hold: 0, from: 1)) == "409 hold_begun"
-    for from in [-5, 0, -20] {
-      expect move_post(works, path, new_times(from: from)) == "{from}..60 0"
-    }
-
-    move_clock(1h)
-    expect refusal_of(works, path, new_times(from: 70, end: 90)) == "409 hold_begun"
-    expect refusal_of(works, path, new_times(from: -5, end: 90)) == "409 hold_over"
-    expect move_post(works, path, new_times(from: -5)) == "-5..60 0"
-  })
-}
-
-test "a new start that races with a new end never passes it" with scenarios {
-  with_server(() => {
-    works = Pair().works
-    path = make_post(works, post_body("w", 0, 45, hold: 5))
-    bodies = [new_times(from: 30), new_times(end: 20)]
-    statuses =
-      simulate(only: [], () => tasks.map_index(2, n => works.patch(path, bodies[n]).status()))
-    expect statuses.sorted() == [200, 400]
-
-    saved = works.get("/outages")
-    won = if statuses[0] == 200 { ["19:30", "19:35", "19:45"] } else { ["19:00", "19:05", "19:20"] }
-    expect ["starts_at", "hold_upstream_from", "ends_at"].map(it => saved.text_at("outages.0.{it}"))
-      == won.map(it => at(it))
   })
 }
 

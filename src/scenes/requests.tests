@@ -79,3 +79,11 @@ pub fn hold_of(reply: Reply) -> Text {
   if reply.status() >= 400 { return refusal(reply) }
   shown_minute(json.parse(reply.json_at("outage.hold_upstream_from")).root())
 }
+
+// Each entry of a trial's `spills`, as its station and its liters before and after.
+pub fn spills(trial: Reply) -> List<(Text, Int, Int)> {
+  expect trial.status() == 200
+  json.parse(trial.body).at("spills").items().map(it => {
+    (copy it.at("station").text(), it.at("liters_before").int(), it.at("liters_after").int())
+  })
+}
