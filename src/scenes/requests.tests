@@ -10,7 +10,7 @@ import /src/minutes
 pub const week = 7 * minutes.per_day
 
 // A simulated clock always starts within this minute.
-pub fn minute_zero() -> Moment { time.parse("2027-03-01T09:00:00Z") else panic("it's a time") }
+fn minute_zero() -> Moment { time.parse("2027-03-01T09:00:00Z") else panic("it's a time") }
 
 // A time as the API writes it.
 pub fn at(minute: Int, seconds: Int = 0) -> Text {
