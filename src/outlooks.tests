@@ -297,7 +297,7 @@ test "through any changes and waits, each station is told what a plain run finds
   follow(start, first.map(it => Step.post(it)) + steps)
 }
 
-test "the same holds as days pass, with the real week and horizon" (
+test "over days, with the real week and horizon, each station is told what a plain run finds" (
   stations: [StationSketch; 5],
   first: OutageSketch,
   steps: [Step; 4],
@@ -306,13 +306,14 @@ test "the same holds as days pass, with the real week and horizon" (
   follow(History(stations, Window {}, tick: 13 * 60 + 7), [Step.post(first)] + steps)
 }
 
-test "the same holds for small changes within a long outage, which often don't show" (
+test "through small changes within a long outage, each station is told what a plain run finds" (
   stations: [StationSketch; 5],
   long: OutageSketch,
   short: [OutageSketch; 3],
   pumps: [Few; 2],
 ) {
-  // The long one began nine ticks ago and is still going on. The others ended five or two ago.
+  // Such changes often don't show in a forecast. The long outage began nine ticks ago and is still
+  // going on. The others ended five or two ago.
   first = Step.post(OutageSketch { ..long, from: 9, length: 9 })
   past = short.map(it => Step.post(OutageSketch { ..it, from: [8, 5][it.from % 2], length: 0 }))
   replans = pumps.map(at => {
@@ -332,7 +333,7 @@ fn wet_history(stations: [StationSketch; 5], first: [OutageSketch]) -> (History,
   (History(busy, Window { back: 120, ahead: 260 }, tick: 13), stops)
 }
 
-test "the same holds where most posts cause overflows, so that there are many warnings" (
+test "where most posts cause overflows, each station is told what a plain run finds" (
   stations: [StationSketch; 5],
   first: [OutageSketch; 5],
   steps: [Step; 10],

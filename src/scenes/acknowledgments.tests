@@ -3,7 +3,9 @@ import tasks
 import server/scenarios
 import ./reading { acknowledge, acknowledge_latest, periods, revision, status }
 import ./requests { at, outage, post, refusal }
-import ./setup { Pair, mill_and_works, operator, plan, record, town, with_server }
+import ./setup {
+  Pair, add_operator, hire, log_in, mill_and_works, operator, plan, record, town, with_server,
+}
 
 with scenarios
 
@@ -59,5 +61,25 @@ test "a new network that leaves a forecast reading the same leaves its notice ac
     expect periods(planner, "mill", "holds") == ["630..645"]
     expect periods(planner, "mill", "storing") == ["630..660"]
     expect revision(mill) == seen and status(mill) == "acknowledged"
+  })
+}
+
+test "the first to acknowledge stays on record, even once they're removed" {
+  with_server(() => {
+    planner = plan(mill_and_works)
+    ann = hire(planner, "ann", ["mill", "works"])
+    bo_id = add_operator(planner, "bo", ["mill"]).text_at("id")
+    bo = log_in("bo")
+    _ = post(ann, outage(600, 645), "works")
+
+    seen = revision(bo)
+    for client in [bo, ann] {
+      reply = acknowledge(client, "mill", seen)
+      expect reply.status() == 200 and reply.text_at("acknowledgment.by") == "bo"
+    }
+
+    expect planner.delete("/operators/{bo_id}").status() == 204
+    expect status(ann) == "acknowledged"
+    expect ann.get("/inbox").text_at("notices.0.acknowledgment.by") == "bo"
   })
 }

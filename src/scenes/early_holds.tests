@@ -7,7 +7,7 @@ import ./reading {
 import ./requests {
   at, hold_of, new_times, no_hold, outage, path_of, post, refused_patch, with_no_hold,
 }
-import ./setup { Pair, with_server }
+import ./setup { Pair, hire, mill_and_works, plan, record, with_server }
 
 with scenarios
 
@@ -78,6 +78,22 @@ test "a hold that adds nothing is named until its post ends, and revises nothing
     }
 
     expect held_for(mill) == ["first"] and status(mill) == "acknowledged"
+  })
+}
+
+test "a hold stays in force when a new network leaves its post no slower than usual" {
+  with_server(() => {
+    planner = plan(mill_and_works)
+    ann = hire(planner, "ann", ["mill", "works"])
+    _ = post(ann, outage(600, 620), "mill")
+    _ = post(ann, outage(600, 720, rate: 350, hold: 600), "works")
+    expect periods(ann, "mill", "paced_releases", rates) == ["620..699 250 250"]
+    expect periods(ann, "works", "storing").is_empty()
+
+    record(planner, mill_and_works.replace(`minute": 600`, `minute": 350`))
+    expect ann.get("/network").int_at("stations.1.pump_liters_per_minute") == 350
+    expect periods(ann, "mill", "paced_releases", rates) == ["620..699 250 250"]
+    expect periods(ann, "works", "storing").is_empty()
   })
 }
 

@@ -2,7 +2,7 @@
 import server/scenarios { anonymous, kill, move_clock, start }
 import ./reading { inbox_size, is_all_clear }
 import ./requests { at, outage, post, refusal }
-import ./setup { log_in, operator, plan, record, town, with_server }
+import ./setup { hire, log_in, mill_and_works, operator, plan, record, town, with_server }
 
 with scenarios
 
@@ -33,6 +33,24 @@ test "a network that can't work is refused" {
     }
 
     expect planner.get("/network").int_at("stations.size") == 0
+  })
+}
+
+test "a network with a repeated id, a link to nowhere or a loop is refused, and the old one stays" {
+  with_server(() => {
+    planner = plan(mill_and_works)
+    saved = planner.get("/network")
+    (mill, works) = (saved.json_at("stations.0"), saved.json_at("stations.1"))
+    works_to_mill = works.replace(`"id":"works"`, `"id":"works","pumps_to":"mill"`)
+    for (stations, code) in [
+      ("{mill},{mill},{works}", "duplicate_id"),
+      ("{mill}", "unknown_downstream"),
+      ("{mill},{works_to_mill}", "in_a_loop"),
+    ] {
+      expect refusal(planner.put("/network", "\{\"stations\":[{stations}]}")) == "400 {code}"
+    }
+
+    expect planner.get("/network").body == saved.body
   })
 }
 
@@ -67,5 +85,18 @@ test "a larger basin turns a notice into an all-clear, and a removed station has
     // The notice that's left is from when the basin at works grew.
     expect inbox_size(planner) == 1
     expect planner.get("/inbox").text_at("notices.0.station") == "works"
+  })
+}
+
+test "renaming a station takes it from its operators, even once it has its old name back" {
+  with_server(() => {
+    planner = plan(mill_and_works)
+    ann = hire(planner, "ann", ["mill", "works"])
+    record(planner, mill_and_works.replace("mill", "weir"))
+    record(planner, mill_and_works)
+
+    expect ann.post("/stations/mill/outages", outage(600, 645)).status() == 403
+    posted = post(ann, outage(600, 645), "works")
+    expect posted.json_at("notified") == `["mill"]` and posted.json_at("no_operator") == `["mill"]`
   })
 }

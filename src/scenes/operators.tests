@@ -1,6 +1,6 @@
 // Adding and removing operators, and their passwords and sessions.
 import server/scenarios { anonymous, as_user }
-import ./setup { add_operator, log_in, operator, plan, town, with_server }
+import ./setup { add_operator, hire, log_in, mill_and_works, operator, plan, town, with_server }
 
 with scenarios
 
@@ -39,5 +39,14 @@ test "an operator replaces the password that the planner chose" {
     expect as_user("mill").with_login(changed).get("/network").status() == 200
     expect mill.get("/network").status() == 401
     expect anonymous().post("/login", `{"name":"mill","password":"mill password"}`).status() == 401
+  })
+}
+
+test "logging out ends that session, and leaves the operator's other one" {
+  with_server(() => {
+    first = hire(plan(mill_and_works), "ann", ["mill", "works"])
+    second = log_in("ann")
+    expect first.post("/logout", "").status() == 204
+    expect [first, second].map(it => it.get("/inbox").status()) == [401, 200]
   })
 }

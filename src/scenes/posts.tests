@@ -3,9 +3,9 @@ import json
 import tasks
 import server/scenarios { day, move_clock, power_loss, start }
 import /src/minutes { per_day }
-import ./reading { inbox_size }
+import ./reading { inbox_size, periods, revision }
 import ./requests { at, new_times, no_hold, outage, path_of, post, refusal, week }
-import ./setup { operator, plan, town, with_server }
+import ./setup { hire, mill_and_works, operator, plan, town, with_server }
 
 with scenarios
 
@@ -35,6 +35,18 @@ test "a post is for the caller's own station, at a reduced rate and a time in ra
     posted = post(mill, `{"ends_at":"2027-03-01T11:10:01.000+01:00","pump_liters_per_minute":399}`)
     expect posted.text_at("outage.starts_at") == "2027-03-01T09:00:00Z"
     expect posted.text_at("outage.ends_at") == "2027-03-01T10:11:00Z"
+  })
+}
+
+test "a note has at most 1,000 bytes, however few characters that is" {
+  with_server(() => {
+    ann = hire(plan(mill_and_works), "ann", ["mill", "works"])
+    note = "é".repeat(500)
+    expect post(ann, outage(600, 645, note: note), "works").text_at("outage.note") == note
+    expect ann.post("/stations/works/outages", outage(600, 645, note: "{note}a")).status() == 400
+
+    listed = ann.get("/outages")
+    expect listed.int_at("outages.size") == 1 and listed.text_at("outages.0.note") == note
   })
 }
 
@@ -117,5 +129,21 @@ test "whatever fails, a post is saved with its notices, and a retry doesn't save
     power_loss()
     start([])
     expect planner.get("/outages").int_at("outages.size") == 1 and inbox_size(planner) == 2
+  })
+}
+
+test "a PATCH that's repeated with its key gets its first reply, and doesn't undo a later one" {
+  with_server(() => {
+    ann = hire(plan(mill_and_works), "ann", ["mill", "works"])
+    keyed = ann.with_header("idempotency-key", "first")
+    path = path_of(post(ann, outage(600, 645), "works"))
+    first = keyed.patch(path, new_times(until: 650))
+    expect first.status() == 200 and ann.patch(path, new_times(until: 655)).status() == 200
+    seen = revision(ann)
+
+    repeated = keyed.patch(path, new_times(until: 650))
+    expect repeated.status() == 200 and repeated.body == first.body
+    expect periods(ann, "mill", "holds") == ["630..655"]
+    expect ann.get("/inbox").text_at("notices.0.station") == "mill" and revision(ann) == seen
   })
 }

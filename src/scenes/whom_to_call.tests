@@ -77,6 +77,14 @@ test "a second late post assumes only what it adds to a hold" {
   })
 }
 
+test "a late post can assume that its own station has held" {
+  with_server(() => {
+    ann = hire(plan(mill_and_works), "ann", ["mill", "works"])
+    expect assumed_holds(post(ann, outage(-60, 30), "works")) == [("mill", -30, 6000)]
+    expect assumed_holds(post(ann, outage(-100, -70), "mill")) == [("mill", -42, 2400)]
+  })
+}
+
 test "any reply gives all that its change assumes was held" (errands: [Errand; 8], late: Few) {
   with_server(() => {
     stations: List<Text> = ["works", "mill", "hill"]
