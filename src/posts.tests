@@ -1,3 +1,5 @@
+import ./forecast { Outage }
+
 test "a station that was saved with over 200 posts gets no more, and they count toward the 1,000" {
   var state = State {}
   outage = Outage { station: "mill", from: 0, until: 5, pump_rate: 0 }
