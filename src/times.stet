@@ -23,9 +23,25 @@ pub data NewTimes { starts_at: Timestamp?, ends_at: Timestamp?, hold_upstream_fr
 
 pub NewTimes is Json { null_is_none = false }
 
+// What a PATCH says about the hold.
+type HoldRequest = left_out | removed | at(Minute)
+
+fn NewTimes.hold_request(self) -> HoldRequest {
+  match @hold_upstream_from {
+    none => :left_out
+    some(none) => :removed
+    some(some(time)) => :at(minute_of(time))
+  }
+}
+
 // Part of a minute counts as all of it.
 pub fn new_outage(station: StationId, usual_rate: Rate, new: NewPost, now: Minute) -> Outage {
   claim if succeeds { result.covers_its_hold() }
+
+  // A hold starts no sooner than the post or the time asked for, and has no minute that's over.
+  claim if succeeds and result.hold_from is some(hold) {
+    new.hold_upstream_from is some(time) and hold == max(minute_of(time), max(result.from, now))
+  }
 
   start = (new.starts_at else minutes.timestamp(now)).moment()
   from = checked_start(start, now)
@@ -36,8 +52,8 @@ pub fn new_outage(station: StationId, usual_rate: Rate, new: NewPost, now: Minut
   )
 
   until = checked_end(new.ends_at, start, now)
-  outage = Outage { station, from, until, pump_rate: new.pump_liters_per_minute }
-  with_hold(outage, minute_of(new.hold_upstream_from), now)
+  hold_from = new.hold_upstream_from.map(time => new_hold(minute_of(time), from, until, now))
+  Outage { station, from, until, pump_rate: new.pump_liters_per_minute, hold_from }
 }
 
 pub fn rescheduled(outage: Outage, new: NewTimes, now: Minute) -> Outage {
@@ -87,9 +103,7 @@ pub fn rescheduled(outage: Outage, new: NewTimes, now: Minute) -> Outage {
   if min(outage.until, until) <= replay.earliest(now) { fail settled() }
   if from != outage.from and outage.from < replay.earliest(now) { fail settled() }
 
-  started = with_start(outage, from, new.hold_upstream_from is not none, now)
-  asked = if new.hold_upstream_from is some(time) { minute_of(time) } else { started.hold_from }
-  moved = with_hold(Outage { ..started, until }, asked, now)
+  hold_from = patched_hold(outage, from, until, new.hold_request(), now)
 
   // The forecast would assume that upstream held in the gap, which can hide an overflow.
   if outage.hold_from is not none and outage.until < now and until > outage.until {
@@ -99,63 +113,85 @@ pub fn rescheduled(outage: Outage, new: NewTimes, now: Minute) -> Outage {
     )
   }
 
-  moved
+  Outage { ..outage, from, until, hold_from }
 }
 
-fn minute_of(time: Timestamp?) -> Minute? { time.map(it => minutes.floor(it.moment())) }
-
-// This can leave the hold at or after the post's end, for `with_hold` to drop.
-fn with_start(outage: Outage, from: Minute, is_hold_sent: Bool, now: Minute) -> Outage {
-  hold = outage.hold_from else return Outage { ..outage, from }
-  if hold < now {
-    if from > hold {
-      fail error.conflict("the start can't move past a hold that has begun", code: "hold_begun")
-    }
-
-    return Outage { ..outage, from }
-  }
-
-  hold_from = if is_hold_sent { max(hold, from) } else { max(hold + from - outage.from, now) }
-  Outage { ..outage, from, hold_from }
-}
-
-// `outage` has its new start and end, and its hold is where `with_start` left it.
-fn with_hold(outage: Outage, asked: Minute?, now: Minute) -> Outage {
-  claim if succeeds { result == Outage { ..outage, hold_from: result.hold_from } }
-
+// Returns when the hold starts, once a PATCH has moved the post to `from..until`.
+fn patched_hold(
+  was: Outage,
+  from: Minute,
+  until: Minute,
+  asked: HoldRequest,
+  now: Minute,
+) -> Minute? {
   // A hold starts before its post ends, and a new one no sooner than the post or the time asked
   // for.
-  claim if succeeds and result.hold_from is some(from) {
-    from < outage.until
-      and asked is some(wanted)
-      and (from == max(wanted, max(outage.from, now))
-        or (from == wanted and outage.hold_from == from))
+  claim if succeeds and result is some(start) {
+    start < until and match asked {
+      :left_out => was.hold_from is some(hold) and start == carried_along(hold, was.from, from, now)
+      :removed => false
+      :at(wanted) =>
+        start == max(wanted, max(from, now)) or (start == wanted and was.hold_from == start)
+    }
   }
 
   // The harm: it never alters whether a minute that's over was held.
   claim if succeeds {
-    every minute in outage.from..min(now, outage.until) {
-      result.holds_at(minute) == outage.holds_at(minute)
+    every minute in from..min(now, until) {
+      Outage { ..was, from, until, hold_from: result }.holds_at(minute)
+        == Outage { ..was, from, until }.holds_at(minute)
     }
   }
 
-  // An end at or before the hold's start drops the hold, even one that has begun.
-  kept = if outage.hold_from is some(from) and from < outage.until { from } else { none }
-  if asked == outage.hold_from or asked == kept { return Outage { ..outage, hold_from: kept } }
-
-  if outage.hold_from is some(from) and from < now {
-    fail error.conflict("a hold that has begun can't be moved or removed", code: "hold_begun")
+  hold = was.hold_from else {
+    return if asked is :at(wanted) { new_hold(wanted, from, until, now) } else { none }
   }
 
-  wanted = asked else return Outage { ..outage, hold_from: none }
-  hold_from = max(wanted, max(outage.from, now))
-  error.check(
-    hold_from < outage.until,
-    "the hold has to start before the post ends",
-    code: "hold_too_late",
-  )
-  Outage { ..outage, hold_from }
+  // An end at or before the hold's start drops it, even if it has begun or is sent again.
+  is_cut_off = until <= hold
+
+  if hold < now {
+    if from > hold {
+      fail hold_begun("the start can't move past a hold that has begun")
+    }
+
+    is_allowed = match asked {
+      :left_out => true
+      :removed => is_cut_off
+      :at(wanted) => wanted == hold
+    }
+
+    if not is_allowed {
+      fail hold_begun("a hold that has begun can't be moved or removed")
+    }
+
+    return if is_cut_off { none } else { hold }
+  }
+
+  match asked {
+    :left_out => {
+      moved = max(hold + from - was.from, now)
+      if moved < until { moved } else { none }
+    }
+    :removed => none
+    :at(wanted) if wanted == hold and is_cut_off => none
+    :at(wanted) => new_hold(wanted, from, until, now)
+  }
 }
+
+// Where a hold that's left out of a PATCH goes, when the start moves from `was` to `from`.
+spec fn carried_along(hold: Minute, was: Minute, from: Minute, now: Minute) -> Minute {
+  if hold < now { hold } else { max(from + (hold - was), now) }
+}
+
+// Returns when a hold that's asked for starts, in a post that covers `from..until`.
+fn new_hold(wanted: Minute, from: Minute, until: Minute, now: Minute) -> Minute {
+  start = max(wanted, max(from, now))
+  error.check(start < until, "the hold has to start before the post ends", code: "hold_too_late")
+  start
+}
+
+fn minute_of(time: Timestamp) -> Minute { minutes.floor(time.moment()) }
 
 fn checked_start(start: Moment, now: Minute) -> Minute {
   from = minutes.floor(start)
@@ -185,4 +221,8 @@ pub fn check_withdrawal(outage: Outage, now: Minute) {
 
 fn settled() -> error.Error {
   error.conflict("what happened over {replay.days_back} days ago can't be changed", code: "settled")
+}
+
+fn hold_begun(take message: error.Sentence) -> error.Error {
+  error.conflict(message, code: "hold_begun")
 }
