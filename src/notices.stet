@@ -2,6 +2,7 @@
 // most, which is revised as its forecast changes.
 import ./causes { Causes }
 import ./minutes { Minute }
+import ./news { Findings, Verdict }
 import ./timeline { Spell, Timeline }
 
 // Why the forecast was made again. A case holds a post's id.
@@ -35,14 +36,12 @@ pub type Shift {
   pub readonly before: Timeline,
   pub readonly after: Timeline,
   pub readonly warnings: List<Warning>,
-  is_sooner: Bool,                      // It brings an overflow forward.
-  pub has_hidden_change: Bool = false,  // Its flows differ in a way that its forecast doesn't show.
-  // `after` reads as `before` does, and at most adds more of the same to where that stopped.
-  pub only_reaches_further: Bool = false,
-  // This station made the change, and only its own posts affect it.
-  pub is_own_doing: Bool = false,
+  found: Findings,
+  is_sooner: Bool,  // It brings an overflow forward.
+  verdict: Verdict,
 }
   claim @is_sooner == any new in @after.overflows { is_surprise(new, @before) }
+  claim @verdict == news.judge(@before, @after, @is_sooner, @found)
   claim every warning in @warnings { is_true(warning, @after) }
   claim if @is_sooner { begins_with_soonest(@warnings, @before, @after) }
 
@@ -57,10 +56,11 @@ spec fn is_true(warning: Warning, ahead: Timeline) -> Bool {
 pub fn Shift.new(
   take before: Timeline,
   take after: Timeline,
+  found: Findings,
   earlier: [Warning],
   revision: Int,
 ) -> Shift {
-  claim result.before == before and result.after == after
+  claim result.before == before and result.after == after and result.found == found
 
   // Each overflow that's brought forward has a new warning of its own.
   claim every overflow in result.after.overflows {
@@ -98,7 +98,9 @@ pub fn Shift.new(
   })
 
   warnings = new + earlier.filter_map(warning => warning.follow(before, after))
-  Shift { before, after, warnings, is_sooner: not sooner.is_empty() }
+  is_sooner = not sooner.is_empty()
+  verdict = news.judge(before, after, is_sooner, found)
+  Shift { before, after, warnings, found, is_sooner, verdict }
 }
 
 pub fn Shift.set_causes(edit self, at: Int, take causes: Causes) {
@@ -185,25 +187,32 @@ spec fn Shift.is_next_expected(self, was: Minute?, minute: Minute) -> Bool {
     }
 }
 
+spec fn Shift.has_hidden_change(self) -> Bool { @found.likeness is :hides_new_flows }
+
+// `after` reads as `before` does, and at most adds more of the same beyond where that stopped.
+spec fn Shift.shows_nothing_new(self) -> Bool {
+  @found.likeness is :reads_the_same and @before.has_each_kind_in(@after)
+}
+
 spec fn Shift.is_different(self) -> Bool {
-  @has_hidden_change or (@before != @after and (@has_surprise() or not @only_reaches_further))
+  @has_hidden_change() or (@before != @after and (@has_surprise() or not @shows_nothing_new()))
 }
 
 // Returns the notice that a station has after a change, given the one that it had.
 pub fn revise(earlier: Notice?, shift: Shift, revision: Revision) -> Notice? {
   // A station whose flows are the same hears nothing, and any other does, unless it's its own
   // doing.
-  claim if shift.before == shift.after and not shift.has_hidden_change {
+  claim if shift.before == shift.after and not shift.has_hidden_change() {
     result?.revision == earlier?.revision
       and result?.acknowledgment == earlier?.acknowledgment
       and result?.expires == earlier?.expires
   }
 
-  claim if shift.only_reaches_further and not shift.has_hidden_change and not shift.has_surprise() {
+  claim if shift.shows_nothing_new() and not shift.has_surprise() {
     result?.revision == earlier?.revision and result?.acknowledgment == earlier?.acknowledgment
   }
 
-  claim if shift.is_different() and not shift.is_own_doing { result?.revision == revision }
+  claim if shift.is_different() and not shift.found.is_own_doing { result?.revision == revision }
 
   // A notice doesn't run out before the trouble does.
   claim if shift.before != shift.after
@@ -249,25 +258,27 @@ pub fn revise(earlier: Notice?, shift: Shift, revision: Revision) -> Notice? {
   }
 
   warnings = shift.warnings
-  if shift.before == shift.after and not shift.has_hidden_change {
-    notice = try earlier
-    return Notice { ..notice, warnings }
+  match shift.verdict {
+    :unchanged => Notice { ..(try earlier), warnings }
+    :nothing_to_tell => Notice {
+      ..(try earlier),
+      expires: shift.expiry(earlier, revision.at),
+      warnings,
+    }
+    :own_news if earlier is none => none
+    :own_news | :news => {
+      // To acknowledge an all-clear isn't to agree to new trouble.
+      is_cleared = shift.before.is_normal() or shift.is_sooner
+      acknowledgment = if is_cleared { none } else { earlier?.acknowledgment }
+      Notice { revision, expires: shift.expiry(earlier, revision.at), acknowledgment, warnings }
+    }
   }
+}
 
-  // If the trouble is called off, the notice stays as an all-clear until it would have ended.
-  trouble_ends = max(shift.before.end() else revision.at, shift.after.end() else revision.at)
-  expires = max(trouble_ends, earlier?.expires else trouble_ends)
-  if shift.only_reaches_further and not shift.has_hidden_change and not shift.is_sooner {
-    notice = try earlier
-    return Notice { ..notice, expires, warnings }
-  }
-
-  if earlier is none and shift.is_own_doing { return none }
-
-  // To acknowledge an all-clear isn't to agree to new trouble.
-  is_cleared = shift.before.is_normal() or shift.is_sooner
-  acknowledgment = if is_cleared { none } else { earlier?.acknowledgment }
-  Notice { revision, expires, acknowledgment, warnings }
+// If the trouble is called off, the notice stays as an all-clear until it would have ended.
+fn Shift.expiry(self, earlier: Notice?, now: Minute) -> Minute {
+  trouble_ends = max(@before.end() else now, @after.end() else now)
+  max(trouble_ends, earlier?.expires else trouble_ends)
 }
 
 pub fn Notice.is_live(self, now: Minute) -> Bool { now < @expires }

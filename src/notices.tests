@@ -1,6 +1,8 @@
 const first = Revision { number: 1, at: 0, reason: :posted("a") }
 const second = Revision { number: 2, at: 0, reason: :posted("b") }
 
+const by_neighbor = Findings { likeness: :reads_differently, is_own_doing: false }
+
 fn overflowing(spans: List<(Minute, Minute)>) -> Timeline {
   Timeline {
     storing: [Spell { from: 10, until: 900, least: 1, most: 1, total: 890 }],
@@ -18,8 +20,7 @@ fn overflowing(spans: List<(Minute, Minute)>) -> Timeline {
 fn status_after(before: Timeline, after: Timeline, is_own_doing: Bool = false) -> Status? {
   acknowledgment = Acknowledgment { by: "ann", at: 0, revision: 1 }
   earlier = Notice { revision: first, expires: 900, acknowledgment }
-  var shift = Shift(before, after, [], second.number)
-  shift.is_own_doing = is_own_doing
+  shift = Shift(before, after, Findings { ..by_neighbor, is_own_doing }, [], second.number)
   revise(earlier, shift, second)?.status()
 }
 
@@ -48,8 +49,8 @@ test "an acknowledged all-clear doesn't cover new trouble" {
 }
 
 test "a station's own post doesn't open a notice" {
-  var shift = Shift(Timeline {}, overflowing([(100, 200)]), [], first.number)
-  shift.is_own_doing = true
+  own = Findings { ..by_neighbor, is_own_doing: true }
+  shift = Shift(Timeline {}, overflowing([(100, 200)]), own, [], first.number)
   expect revise(none, shift, first) is none
 }
 
@@ -66,7 +67,8 @@ test "a warning lasts until its overflow is called off or brought forward again"
   ]
   for (overflows, warned) in steps {
     after = overflowing(overflows)
-    notice = revise(notice, Shift(before, after, notice?.warnings else [], first.number), first)
+    shift = Shift(before, after, by_neighbor, notice?.warnings else [], first.number)
+    notice = revise(notice, shift, first)
     expect notice?.warnings.map(warning => (warning.overflow.from, warning.was)) == warned
     before = after
   }
@@ -81,6 +83,7 @@ test "a warning follows its overflow as that last stood, even if it was saved wi
   }
 
   (from, was) = each((299, some(300)), (300, none))
-  shift = Shift(overflowing([(150, 600)]), overflowing([(from, 400), (500, 600)]), [saved], 2)
+  (before, after) = (overflowing([(150, 600)]), overflowing([(from, 400), (500, 600)]))
+  shift = Shift(before, after, by_neighbor, [saved], 2)
   expect shift.warnings == [Warning { ..saved, overflow: shift.after.overflows[0], was }]
 }

@@ -4,6 +4,7 @@ import ./causes { Limits, Search }
 import ./forecast { AssumedHold, Change, Outage, Snapshot }
 import ./minutes { Minute }
 import ./network { Network, StationId }
+import ./news { Findings, Likeness }
 import ./notices { Revision, Shift, Warning }
 import ./timeline { Timeline }
 
@@ -65,18 +66,16 @@ pub fn Replay.run(self) -> Outcome {
   as_far = fork.run(@network, outages, old_horizon)
   end = as_far.run(@network, outages, @horizon(settled))
 
-  alike =
-    as_far.stations.keys().filter(id => as_far.timeline(id).ahead_of(@now()).reads_as(@told(id)))
-  hidden = @hidden_changes(fork, alike, end.minute)
-
+  likenesses = @compare(fork, as_far, end.minute)
   var shifts = Map<StationId, Shift>()
   for id, progress in end.stations {
     after = progress.timeline.ahead_of(@now())
-    var shift = Shift(@told(id), after, @warnings.get(id) else [], @revision.number)
-    shift.has_hidden_change = hidden.has(id)
-    shift.only_reaches_further = alike.has(id) and shift.before.has_each_kind_in(shift.after)
-    shift.is_own_doing = @change.station() == id and @is_own_doing(settled, id, shift.after)
-    shifts[id] = shift
+    found = Findings {
+      likeness: likenesses.get(id) else panic("each station is compared"),
+      is_own_doing: @is_own_doing(settled, id, after),
+    }
+
+    shifts[id] = Shift(@told(id), after, found, @warnings.get(id) else [], @revision.number)
   }
 
   @explain(edit shifts, settled)
@@ -147,20 +146,33 @@ fn Replay.told(self, station: StationId) -> Timeline {
   (@before.get(station) else Timeline {}).ahead_of(@now())
 }
 
-// Of the stations whose forecasts read `alike`, returns those whose flows the post changes all the
-// same. That happens within a period, which doesn't show the liters in each of its minutes.
-fn Replay.hidden_changes(
+// Compares each station's forecast with its last one, which stopped where `as_far` does. A period
+// doesn't show the liters in each of its minutes, so where the two read alike, this also compares
+// the flows, from `fork` up to `until`.
+fn Replay.compare(
   self,
   fork: Snapshot,
-  alike: [StationId],
+  as_far: Snapshot,
   until: Minute,
-) -> Set<StationId> {
-  suspects = alike.filter(id => not @told(id).is_normal())
-  fork.changed_by(@change, @network, @other_outages(), suspects, @now(), until)
+) -> Map<StationId, Likeness> {
+  stations = as_far.stations.keys()
+  alike = stations.filter(id => as_far.timeline(id).ahead_of(@now()).reads_as(@told(id)))
+  troubled = alike.filter(id => not @told(id).is_normal())
+  changed = fork.changed_by(@change, @network, @other_outages(), troubled, @now(), until)
+
+  var likenesses = Map.of(stations, id => (id, Likeness.reads_differently))
+  for id in alike {
+    likenesses[id] = if changed.has(id) { :hides_new_flows } else { :reads_the_same }
+  }
+
+  likenesses
 }
 
-// Whether the station would have the same forecast without its neighbors' posts.
+// Whether the station made the change, and would have the very same timeline without its neighbors'
+// posts. Unlike `reads_as`, this compares even the amounts that no forecast lists, so a neighbor
+// that only alters the total liters of a surge still counts.
 fn Replay.is_own_doing(self, settled: Snapshot, station: StationId, ahead: Timeline) -> Bool {
+  if @change.station() != station { return false }
   own = @posts.map(((_, outage)) => outage).filter(outage => outage.station == station)
   own.size == @posts.size
     or settled.run(@network, own, @horizon(settled)).timeline(station).ahead_of(@now()) == ahead
