@@ -1,4 +1,5 @@
 // Finds the posts that combine to cause an overflow, by running the forecast without some of them.
+// Each such run is a rerun.
 import ./forecast { Outage, Progress, Snapshot }
 import ./minutes { Minute }
 import ./network { Network, StationId }
@@ -18,10 +19,10 @@ pub data Limits {
   names: Int = 500_000,
 }
 
-// The cost of setting a trial up, for each station, in the units of `Snapshot.work`.
+// The cost of setting a rerun up, for each station, in the units of `Snapshot.work`.
 const work_to_start = 50
 
-// The cost of looking a trial up, besides one for each of its posts.
+// The cost of looking a rerun up, besides one for each of its posts.
 const work_to_look_up = 20
 
 // The stations in one change share a search, since they mostly try the same sets of posts.
@@ -29,12 +30,13 @@ pub type Search {
   network: Network,
   start: Snapshot,
   posts: List<(Text, Outage)>,
+  changed: Text?,             // the id of the post that the change is about
   positions: Map<Text, Int>,  // in `posts`
   outlets: Map<StationId, Int?>,
   post_outlets: List<Int?>,
-  trials: Map<List<Int>, Snapshot> = Map(),  // by the positions of the posts that were run
+  reruns: Map<List<Int>, Snapshot> = Map(),  // by the positions of the posts that were run
   work_left: Int,
-  // This is counted apart, so that one long trial can still answer for every station.
+  // This is counted apart, so that one long rerun can still answer for every station.
   lookup_work_left: Int,
   share: Int,        // how many posts any list may name
   spare_names: Int,  // for the minimal lists that are longer than that
@@ -45,10 +47,11 @@ pub fn Search.new(
   network: Network,
   start: Snapshot,
   posts: [(Text, Outage)],
+  changed: Text?,
   limits: Limits,
   list_count: Int,
 ) -> Search {
-  // Only the levels matter, and each trial would copy the timelines.
+  // Only the levels matter, and each rerun would copy the timelines.
   stations =
     Map.of_pairs(start.stations.map((id, progress) => (id, Progress { stored: progress.stored })))
   outlets = Map.of(network.nodes, node => (node.id, network.outlet(node.id)))
@@ -57,6 +60,7 @@ pub fn Search.new(
     network,
     start: Snapshot { minute: start.minute, stations },
     posts: sorted,
+    changed,
     positions: Map.of_pairs(List.filled_by(sorted.size, at => (sorted[at].0, at))),
     outlets,
     post_outlets: sorted.map(((_, outage)) => outlets.get(outage.station) else none),
@@ -67,84 +71,131 @@ pub fn Search.new(
   }
 }
 
-// The station has to overflow throughout `first..=last` under all of the posts. `changed` is always
-// named, since it's what made the difference. `last_resort` isn't named if the others are enough.
+// When the post that changed is named. For an overflow that it brought forward, it always is, since
+// it's what made the difference.
+pub type Blame = always | only_if_needed
+
+// What the causes have to explain: that the station overflows throughout `from..=through`.
+data Spill { station: StationId, from: Minute, through: Minute }
+
+// What's before the start can't be run again.
+fn Search.spill(self, station: StationId, first: Minute, last: Minute) -> Spill {
+  Spill { station, from: max(first, @start.minute), through: max(last, @start.minute) }
+}
+
+// Positions in `Search.posts`. Only the suspects can be left out.
+data Lineup { blamed: List<Int>, suspects: List<Int> }
+
+// The station has to overflow throughout `first..=last` under all of the posts.
 pub fn Search.causes(
   edit self,
   station: StationId,
   first: Minute,
   last: Minute,
-  changed: Text?,
-  last_resort: Text? = none,
+  blame: Blame,
 ) -> Causes {
   claim every post in old @posts {
-    if changed == post.0 { result.post_ids.has(post.0) }
+    if (old self).is_blamed(post.0, blame) { result.post_ids.has(post.0) }
   }
 
   // Any other post that's named had begun by then.
   claim every id in result.post_ids {
     any post in old @posts {
-      post.0 == id and (changed == id or post.1.from <= max(last, old @start.minute))
+      post.0 == id
+        and ((old self).is_blamed(id, blame) or post.1.from <= max(last, old @start.minute))
     }
   }
 
   // A list that's cut short keeps to its share, or has only the post that changed.
   claim result.is_minimal
     or result.post_ids.size <= old @share
-    or every id in result.post_ids { changed == id }
+    or every id in result.post_ids { (old self).is_blamed(id, blame) }
 
-  // What's before the start can't be run again.
-  (from, through) = (max(first, @start.minute), max(last, @start.minute))
+  spill = @spill(station, first, last)
+  var lineup = @line_up(spill, blame)
+  if blame is :only_if_needed { @excuse_changed_post(edit lineup, spill) }
 
-  // An outage can't reach a station whose sewage leaves by another outlet.
-  outlet = @outlets.get(station) else panic("the station isn't in the network")
-  var named = List<Int>(), suspects = List<Int>()
+  is_narrowed = @narrow(edit lineup, spill)
+  fits = @make_room(lineup.blamed.size + lineup.suspects.size, is_narrowed)
+  if not fits {
+    lineup.suspects = @likeliest(lineup.suspects, spill.from, @share - lineup.blamed.size)
+  }
+
+  Causes {
+    post_ids: lineup.with_only(lineup.suspects).map(at => @posts[at].0),
+    is_minimal: is_narrowed and fits,
+  }
+}
+
+spec fn Search.is_blamed(self, id: Text, blame: Blame) -> Bool {
+  blame is :always and @changed == id
+}
+
+// The blamed posts and these suspects, in order.
+fn Lineup.with_only(self, suspects: [Int]) -> List<Int> { (copy @blamed + suspects).sorted() }
+
+// The suspects are the posts that had begun by then, at stations connected to this one.
+fn Search.line_up(self, spill: Spill, blame: Blame) -> Lineup {
+  claim every at in 0..@posts.size {
+    if @is_blamed(@posts[at].0, blame) { result.blamed.has(at) }
+  }
+
+  claim every n in result.blamed { 0 <= n < @posts.size and @is_blamed(@posts[n].0, blame) }
+  claim every n in result.suspects { 0 <= n < @posts.size and @posts[n].1.from <= spill.through }
+
+  outlet = @outlets.get(spill.station) else panic("the station isn't in the network")
+  var blamed = List<Int>(), suspects = List<Int>()
   for at, (id, outage) in @posts {
     invariant every done in 0..at {
-      if changed == @posts[done].0 { named.has(done) }
+      if @is_blamed(@posts[done].0, blame) { blamed.has(done) }
     }
 
-    invariant every n in named { 0 <= n < at and changed == @posts[n].0 }
+    invariant every n in blamed { 0 <= n < at and @is_blamed(@posts[n].0, blame) }
 
-    if changed == id {
-      named.push(at)
-    } else if outage.from <= through and @post_outlets[at] == outlet {
+    if blame is :always and @changed == id {
+      blamed.push(at)
+    } else if outage.from <= spill.through and @post_outlets[at] == outlet {
       suspects.push(at)
     }
   }
 
-  others = suspects.filter(at => last_resort != @posts[at].0)
-  if others.size < suspects.size
-      and @overflows_with((copy named + others).sorted(), station, from, through) == true {
-    suspects = others
+  Lineup { blamed, suspects }
+}
+
+// Leaves out the post that changed, if the other suspects are enough.
+fn Search.excuse_changed_post(edit self, edit lineup: Lineup, spill: Spill) {
+  claim lineup.blamed == old lineup.blamed
+  claim every n in lineup.suspects { (old lineup.suspects).has(n) }
+
+  others = lineup.suspects.filter(at => @changed != @posts[at].0)
+  if others.size < lineup.suspects.size
+      and @overflows_with(lineup.with_only(others), spill) == true {
+    lineup.suspects = others
   }
+}
 
-  // Try leaving out all of them, then each half, and so on. An outage upstream can mask one
-  // downstream, so leaving out one post may free another, and the last round is repeated.
-  var group = suspects.size, is_minimal = true
-  while group > 0 and is_minimal {
-    invariant every n in suspects { 0 <= n < @posts.size and @posts[n].1.from <= through }
+// Leaves out each suspect that isn't needed. Returns false if the work runs out first.
+//
+// It tries leaving out all of them, then each half, and so on. An outage upstream can mask one
+// downstream, so leaving out one post may free another, and the last round is repeated.
+fn Search.narrow(edit self, edit lineup: Lineup, spill: Spill) -> Bool {
+  claim lineup.blamed == old lineup.blamed
+  claim every n in lineup.suspects { (old lineup.suspects).has(n) }
 
-    count_before = suspects.size
+  var group = lineup.suspects.size
+  while group > 0 {
+    count_before = lineup.suspects.size
     var at = 0
-    while at < suspects.size and is_minimal {
-      rest = suspects[..at] + suspects[min(at + group, suspects.size)..]
-      match @overflows_with((copy named + rest).sorted(), station, from, through) {
-        some(true) => suspects = rest
-        some(false) => at += group
-        none => is_minimal = false
-      }
+    while at < lineup.suspects.size {
+      rest = lineup.suspects[..at] + lineup.suspects[min(at + group, lineup.suspects.size)..]
+      are_enough = @overflows_with(lineup.with_only(rest), spill) else return false
+      if are_enough { lineup.suspects = rest } else { at += group }
     }
 
-    if group > 1 or suspects.size == count_before { group /= 2 }
+    if group > 1 or lineup.suspects.size == count_before { group /= 2 }
   }
 
-  if not @make_room(named.size + suspects.size, is_minimal) {
-    suspects = @likeliest(suspects, from, @share - named.size)
-    is_minimal = false
-  }
-
-  Causes { post_ids: (named + suspects).sorted().map(at => @posts[at].0), is_minimal }
+  true
 }
 
 // Whether an earlier search's causes can stay, since they alone still make the station overflow in
@@ -158,8 +209,8 @@ pub fn Search.keeps(
   is_replanned: Bool,
 ) -> Bool {
   chosen = causes.post_ids.map(id => @positions.get(id) else panic("a post isn't in the search"))
-  from = max(minute, @start.minute)
-  are_enough = @overflows_with(chosen.sorted(), station, from, from) else (not is_replanned)
+  spill = @spill(station, minute, minute)
+  are_enough = @overflows_with(chosen.sorted(), spill) else (not is_replanned)
   are_enough and @make_room(chosen.size, causes.is_minimal)
 }
 
@@ -186,35 +237,29 @@ fn Search.likeliest(self, suspects: [Int], minute: Minute, count: Int) -> List<I
   picked
 }
 
-// Returns none if the search has used up its work.
-fn Search.overflows_with(
-  edit self,
-  chosen: List<Int>,
-  station: StationId,
-  from: Minute,
-  through: Minute,
-) -> Bool? {
+// Whether these posts alone cause the spill, or none if the search has used up its work.
+fn Search.overflows_with(edit self, chosen: List<Int>, spill: Spill) -> Bool? {
   if @lookup_work_left <= 0 { return none }
   @lookup_work_left -= work_to_look_up + chosen.size
 
-  if (@trials.get(chosen)?.minute else @start.minute) <= through {
+  if (@reruns.get(chosen)?.minute else @start.minute) <= spill.through {
     if @work_left <= 0 { return none }
-    paused = @trials.swap_remove(chosen) else @start
+    paused = @reruns.swap_remove(chosen) else @start
     work_before = paused.work
-    var further = paused.run(@network, chosen.map(at => @posts[at].1), through + 1)
+    var further = paused.run(@network, chosen.map(at => @posts[at].1), spill.through + 1)
     @work_left -= further.work - work_before + work_to_start * @network.nodes.size
 
-    // Only the overflows are kept, which saves most of a trial's memory.
+    // Only the overflows are kept, which saves most of a rerun's memory.
     for _, edit it in further.stations {
       it.timeline = Timeline { overflows: replace(edit it.timeline.overflows, []) }
     }
 
-    @trials[chosen] = further
+    @reruns[chosen] = further
   }
 
-  trial = @trials.get(chosen) else panic("the trial has been run")
-  progress = trial.stations.get(station) else panic("the station isn't in the network")
-  progress.timeline.next_overflow(from) is some(spell)
-    and spell.from <= from
-    and through < spell.until
+  rerun = @reruns.get(chosen) else panic("it has just been run")
+  progress = rerun.stations.get(spill.station) else panic("the station isn't in the network")
+  progress.timeline.next_overflow(spill.from) is some(spell)
+    and spell.from <= spill.from
+    and spill.through < spell.until
 }

@@ -6,8 +6,8 @@ const start = Snapshot { minute: 0 }
 // Explains the first overflow at hill, after the post called "new".
 fn hill_causes(posts: List<(Text, Outage)>, max_work: Int = 1_000_000) -> Causes {
   overflows = start.run(town(), posts.map(post => post.1), 9000).timeline("hill").overflows
-  var search = Search(town(), start, posts, Limits { work: max_work }, 1)
-  search.causes("hill", overflows[0].from, overflows[0].from, "new")
+  var search = Search(town(), start, posts, "new", Limits { work: max_work }, 1)
+  search.causes("hill", overflows[0].from, overflows[0].from, :always)
 }
 
 test "posts that play no part aren't named" {
@@ -55,18 +55,18 @@ test "a list that's cut short keeps to its share, and has the likeliest posts" {
     (4, ["long", "new", "lately", "short"]),
     (9, ["long ago", "long", "new", "lately", "short"]),
   )
-  var search = Search(town(), start, busy_day, Limits { work: 0, names: share * 10 }, 10)
-  expect search.causes("hill", 190, 190, "new") == Causes { post_ids: named, is_minimal: false }
+  var search = Search(town(), start, busy_day, "new", Limits { work: 0, names: share * 10 }, 10)
+  expect search.causes("hill", 190, 190, :always) == Causes { post_ids: named, is_minimal: false }
 }
 
 test "a minimal list may go over its share, until the spare names are used up" {
-  var search = Search(town(), start, busy_day, Limits { names: 4 }, 4)
-  whole = search.causes("hill", 190, 190, "new")
+  var search = Search(town(), start, busy_day, "new", Limits { names: 4 }, 4)
+  whole = search.causes("hill", 190, 190, :always)
   expect whole == Causes { post_ids: ["long", "new"], is_minimal: true }
   expect search.keeps(whole, "hill", 190, false)
 
   expect not search.keeps(whole, "hill", 190, false)
-  expect search.causes("hill", 190, 190, "new") == Causes { post_ids: ["new"], is_minimal: false }
+  expect search.causes("hill", 190, 190, :always) == Causes { post_ids: ["new"], is_minimal: false }
 }
 
 test "the posts that are named cause the overflow, and each is needed" (
@@ -75,10 +75,10 @@ test "the posts that are named cause the overflow, and each is needed" (
 ) {
   (net, outages) = (network_of(stations), outages_of(sketches))
   posts = List.filled_by(outages.size, at => ("{at}", outages[at]))
-  var search = Search(net, start, posts, Limits { work: 1_000_000_000 }, 1)
+  var search = Search(net, start, posts, none, Limits { work: 1_000_000_000 }, 1)
   for station, progress in start.run(net, outages, 400).stations {
     minute = progress.timeline.overflows.last()?.from else continue
-    found = search.causes(station, minute, minute, none)
+    found = search.causes(station, minute, minute, :only_if_needed)
     named = posts.filter(((id, _)) => found.post_ids.has(id)).map(post => post.1)
     expect found.is_minimal and start.run(net, named, 400).timeline(station).overflows_at(minute)
     for at in 0..named.size {
@@ -109,10 +109,10 @@ test "the post that changed is named, with enough others, and each of those is n
   plain_start = Diary { minute: 0 }.run(net, outages, settled.minute)
 
   for work in [Int(max_work), 1_000_000_000] {
-    var search = Search(net, settled, posts, Limits { work }, 1)
+    var search = Search(net, settled, posts, changed, Limits { work }, 1)
     for station, progress in settled.run(net, outages, 400).stations {
       for overflow in progress.timeline.ahead_of(settled.minute).overflows {
-        found = search.causes(station, overflow.from, overflow.from, changed)
+        found = search.causes(station, overflow.from, overflow.from, :always)
         expect found.post_ids.has(changed) == (changed != "6")
         expect found.is_minimal or work == max_work
 

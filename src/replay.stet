@@ -107,19 +107,16 @@ fn Replay.explain(self, edit shifts: Map<StationId, Shift>, settled: Snapshot) {
   queue.sort_by(((need, at, _)) => (Int(need), at))
 
   replanned = @replanned()
-  var search = Search(@network, settled, unsettled, @limits, queue.size)
+  var search = Search(@network, settled, unsettled, changed, @limits, queue.size)
   for (need, at, station) in queue {
     edit shift = shifts.get(station) else panic("each station has a shift")
     Warning { overflow, causes, .. } = shift.warnings[at]
     if need is :first_causes {
       last = shift.last_to_explain(overflow)
-      shift.set_causes(at, search.causes(station, overflow.from, last, changed))
+      shift.set_causes(at, search.causes(station, overflow.from, last, :always))
     } else if need is :fresh_causes
         or not search.keeps(causes, station, overflow.from, replanned.has(station)) {
-      shift.set_causes(
-        at,
-        search.causes(station, overflow.from, overflow.from, none, last_resort: changed),
-      )
+      shift.set_causes(at, search.causes(station, overflow.from, overflow.from, :only_if_needed))
     }
   }
 }
