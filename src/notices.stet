@@ -24,6 +24,14 @@ pub data Acknowledgment { by: Text, at: Minute, revision: Int }
 // Each later change corrects all but `revision`.
 pub data Warning { revision: Int, overflow: Spell, was: Minute?, causes: Causes }
 
+// A warning while a change is being worked out. `causes` is none until the search has found them.
+pub data Draft { revision: Int, overflow: Spell, was: Minute?, causes: Causes? }
+
+fn Draft.finished(self) -> Warning {
+  causes = @causes else panic("the search gives each warning its causes")
+  Warning { revision: @revision, overflow: @overflow, was: @was, causes }
+}
+
 pub data Notice {
   revision: Revision,
   expires: Minute,
@@ -35,20 +43,21 @@ pub data Notice {
 pub type Shift {
   pub readonly before: Timeline,
   pub readonly after: Timeline,
-  pub readonly warnings: List<Warning>,
+  pub readonly warnings: List<Draft>,
   found: Findings,
   is_sooner: Bool,  // It brings an overflow forward.
   verdict: Verdict,
 }
   claim @is_sooner == any new in @after.overflows { is_surprise(new, @before) }
   claim @verdict == news.judge(@before, @after, @is_sooner, @found)
-  claim every warning in @warnings { is_true(warning, @after) }
-  claim if @is_sooner { begins_with_soonest(@warnings, @before, @after) }
+  claim every warning in @warnings { is_true(warning.overflow, warning.was, @after) }
+  claim if @is_sooner {
+    is_soonest_surprise(@warnings.first()?.overflow, @before, @after)
+  }
 
-// It's about an overflow that's in the forecast, and any `was` is later than that starts.
-spec fn is_true(warning: Warning, ahead: Timeline) -> Bool {
-  ahead.overflows.has(warning.overflow)
-    and if warning.was is some(was) { warning.overflow.from < was }
+// A warning is about an overflow that's in the forecast, and any `was` is later than that starts.
+spec fn is_true(overflow: Spell, was: Minute?, ahead: Timeline) -> Bool {
+  ahead.overflows.has(overflow) and if was is some(minute) { overflow.from < minute }
 }
 
 // `earlier` are the station's warnings from before the change. A warning that's new or has a new
@@ -75,7 +84,8 @@ pub fn Shift.new(
 
   // The soonest of those is listed first.
   claim if result.has_surprise() {
-    begins_with_soonest(result.warnings, before, after) and result.warnings[0].revision == revision
+    is_soonest_surprise(result.warnings.first()?.overflow, before, after)
+      and result.warnings[0].revision == revision
   }
 
   // No other warning is made up.
@@ -90,11 +100,11 @@ pub fn Shift.new(
   }
 
   sooner = after.overflows.filter(overflow => is_brought_forward(overflow, before))
-  new = sooner.map(overflow => Warning {
+  new = sooner.map(overflow => Draft {
     revision,
     overflow,
     was: next_expected(overflow, before),
-    causes: Causes {},
+    causes: none,
   })
 
   warnings = new + earlier.filter_map(warning => warning.follow(before, after))
@@ -106,7 +116,7 @@ pub fn Shift.new(
 pub fn Shift.set_causes(edit self, at: Int, take causes: Causes) {
   claim @warnings.size == (old @warnings).size
   claim every n, had in old @warnings {
-    @warnings[n] == if n == at { Warning { ..had, causes } } else { had }
+    @warnings[n] == if n == at { Draft { ..had, causes } } else { had }
   }
 
   @warnings[at].causes = causes
@@ -137,17 +147,17 @@ pub fn Shift.last_to_explain(self, overflow: Spell) -> Minute {
 
 // Moves a warning to the first overflow that shares a minute with its own. Returns none if there
 // isn't one, or if that gets a new warning.
-fn Warning.follow(self, before: Timeline, after: Timeline) -> Warning? {
+fn Warning.follow(self, before: Timeline, after: Timeline) -> Draft? {
   // Earlier versions saved warnings whose overflows had since moved or grown.
   own = try before.first_overflow_during(@overflow)
   overflow = try after.first_overflow_during(own)
   if is_brought_forward(overflow, before) { return none }
 
-  Warning {
+  Draft {
     revision: @revision,
     overflow,
     was: if @was is some(was) and was > overflow.from { was } else { none },
-    causes: if overflow.from == @overflow.from { @causes } else { Causes {} },
+    causes: if overflow.from == @overflow.from { @causes } else { none },
   }
 }
 
@@ -166,14 +176,12 @@ spec fn in_order(spells: [Spell]) -> Bool {
   }
 }
 
-// The first warning is about an overflow that's brought forward, and no sooner one is.
-spec fn begins_with_soonest(warnings: [Warning], before: Timeline, after: Timeline) -> Bool {
-  warnings.first() is some(warning)
-    and is_surprise(warning.overflow, before)
+// It's an overflow that's brought forward, and no sooner one is.
+spec fn is_soonest_surprise(overflow: Spell?, before: Timeline, after: Timeline) -> Bool {
+  overflow is some(soonest)
+    and is_surprise(soonest, before)
     and if in_order(after.overflows) {
-      every new in after.overflows {
-        new.from >= warning.overflow.from or not is_surprise(new, before)
-      }
+      every new in after.overflows { new.from >= soonest.from or not is_surprise(new, before) }
     }
 }
 
@@ -198,7 +206,12 @@ spec fn Shift.is_different(self) -> Bool {
   @has_hidden_change() or (@before != @after and (@has_surprise() or not @shows_nothing_new()))
 }
 
-// Returns the notice that a station has after a change, given the one that it had.
+spec fn Warning.is_as_drafted(self, draft: Draft) -> Bool {
+  draft == Draft { revision: @revision, overflow: @overflow, was: @was, causes: @causes }
+}
+
+// Returns the notice that a station has after a change, given the one that it had. The shift's
+// warnings have to have their causes.
 pub fn revise(earlier: Notice?, shift: Shift, revision: Revision) -> Notice? {
   // A station whose flows are the same hears nothing, and any other does, unless it's its own
   // doing.
@@ -234,13 +247,14 @@ pub fn revise(earlier: Notice?, shift: Shift, revision: Revision) -> Notice? {
 
   // Revised or not, it has the shift's warnings, each about an overflow that's in the forecast.
   claim if result is some(notice) {
-    notice.warnings == shift.warnings
-      and every warning in notice.warnings { is_true(warning, shift.after) }
+    notice.warnings.size == shift.warnings.size
+      and (every at, warning in notice.warnings { warning.is_as_drafted(shift.warnings[at]) })
+      and every warning in notice.warnings { is_true(warning.overflow, warning.was, shift.after) }
   }
 
   // The soonest new warning is still the first, whatever causes they've been given.
   claim if result is some(notice) and shift.has_surprise() {
-    begins_with_soonest(notice.warnings, shift.before, shift.after)
+    is_soonest_surprise(notice.warnings.first()?.overflow, shift.before, shift.after)
   }
 
   // Nobody counts as having agreed to an overflow that's sooner than any they were told of.
@@ -257,7 +271,7 @@ pub fn revise(earlier: Notice?, shift: Shift, revision: Revision) -> Notice? {
     }
   }
 
-  warnings = shift.warnings
+  warnings = shift.warnings.map(draft => draft.finished())
   match shift.verdict {
     :unchanged => Notice { ..(try earlier), warnings }
     :nothing_to_tell => Notice {

@@ -1,6 +1,7 @@
 const first = Revision { number: 1, at: 0, reason: :posted("a") }
 const second = Revision { number: 2, at: 0, reason: :posted("b") }
 
+const by_first = Causes { post_ids: ["a"], is_minimal: true }
 const by_neighbor = Findings { likeness: :reads_differently, is_own_doing: false }
 
 fn overflowing(spans: List<(Minute, Minute)>) -> Timeline {
@@ -16,12 +17,19 @@ fn overflowing(spans: List<(Minute, Minute)>) -> Timeline {
   }
 }
 
+// Gives each warning causes, as the search would.
+fn explained(take shift: Shift) -> Shift {
+  for at in 0..shift.warnings.size { shift.set_causes(at, by_first) }
+
+  shift
+}
+
 // Returns the status of a notice that was acknowledged, once its forecast has changed.
 fn status_after(before: Timeline, after: Timeline, is_own_doing: Bool = false) -> Status? {
   acknowledgment = Acknowledgment { by: "ann", at: 0, revision: 1 }
   earlier = Notice { revision: first, expires: 900, acknowledgment }
   shift = Shift(before, after, Findings { ..by_neighbor, is_own_doing }, [], second.number)
-  revise(earlier, shift, second)?.status()
+  revise(earlier, explained(shift), second)?.status()
 }
 
 test "an overflow that's sooner, or new, clears the acknowledgment" {
@@ -51,7 +59,7 @@ test "an acknowledged all-clear doesn't cover new trouble" {
 test "a station's own post doesn't open a notice" {
   own = Findings { ..by_neighbor, is_own_doing: true }
   shift = Shift(Timeline {}, overflowing([(100, 200)]), own, [], first.number)
-  expect revise(none, shift, first) is none
+  expect revise(none, explained(shift), first) is none
 }
 
 test "a warning lasts until its overflow is called off or brought forward again" {
@@ -68,7 +76,7 @@ test "a warning lasts until its overflow is called off or brought forward again"
   for (overflows, warned) in steps {
     after = overflowing(overflows)
     shift = Shift(before, after, by_neighbor, notice?.warnings else [], first.number)
-    notice = revise(notice, shift, first)
+    notice = revise(notice, explained(shift), first)
     expect notice?.warnings.map(warning => (warning.overflow.from, warning.was)) == warned
     before = after
   }
@@ -79,11 +87,11 @@ test "a warning follows its overflow as that last stood, even if it was saved wi
     revision: 1,
     overflow: overflowing([(100, 200)]).overflows[0],
     was: 300,
-    causes: Causes {},
+    causes: by_first,
   }
 
   (from, was) = each((299, some(300)), (300, none))
   (before, after) = (overflowing([(150, 600)]), overflowing([(from, 400), (500, 600)]))
   shift = Shift(before, after, by_neighbor, [saved], 2)
-  expect shift.warnings == [Warning { ..saved, overflow: shift.after.overflows[0], was }]
+  expect shift.warnings == [Draft { revision: 1, overflow: after.overflows[0], was, causes: none }]
 }

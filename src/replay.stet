@@ -5,7 +5,7 @@ import ./forecast { AssumedHold, Change, Outage, Snapshot }
 import ./minutes { Minute }
 import ./network { Network, StationId }
 import ./news { Findings, Likeness }
-import ./notices { Revision, Shift, Warning }
+import ./notices { Draft, Revision, Shift, Warning }
 import ./timeline { Timeline }
 
 // How far back a post may reach. What happened before that is settled, and isn't run again.
@@ -110,20 +110,29 @@ fn Replay.explain(self, edit shifts: Map<StationId, Shift>, settled: Snapshot) {
   var search = Search(@network, settled, unsettled, changed, @limits, queue.size)
   for (need, at, station) in queue {
     edit shift = shifts.get(station) else panic("each station has a shift")
-    Warning { overflow, causes, .. } = shift.warnings[at]
-    if need is :first_causes {
-      last = shift.last_to_explain(overflow)
-      shift.set_causes(at, search.causes(station, overflow.from, last, :always))
-    } else if need is :fresh_causes
-        or not search.keeps(causes, station, overflow.from, replanned.has(station)) {
-      shift.set_causes(at, search.causes(station, overflow.from, overflow.from, :only_if_needed))
+    Draft { overflow, causes, .. } = shift.warnings[at]
+    if need is :check
+        and causes is some(named)
+        and search.keeps(named, station, overflow.from, replanned.has(station)) {
+      continue
     }
+
+    found = if need is :first_causes {
+      search.causes(station, overflow.from, shift.last_to_explain(overflow), :always)
+    } else {
+      search.causes(station, overflow.from, overflow.from, :only_if_needed)
+    }
+
+    shift.set_causes(at, found)
   }
 }
 
-fn Replay.need_of(self, warning: Warning, unchanged: Set<Text>) -> Need {
+fn Replay.need_of(self, warning: Draft, unchanged: Set<Text>) -> Need {
   if warning.revision == @revision.number { return :first_causes }
-  named = warning.causes.post_ids
+  causes = warning.causes else return :fresh_causes
+  named = causes.post_ids
+
+  // A search names nobody if a settled backlog is the whole cause, which leaves nothing to check.
   if not named.is_empty() and named.all(id => unchanged.has(id)) { :check } else { :fresh_causes }
 }
 
