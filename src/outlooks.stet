@@ -34,12 +34,12 @@ pub fn publish(
   in_turn(now => {
     rehearsed = rehearse(request, member_id, reason, now, make_edit)
     database.write(request, author, (state, tx) => {
-      make_edit(edit state, tx.user_id, now)
-      outcome = rehearsed.value else fail busy()
-      if outcome.revision.number != state.last_revision + 1 { fail busy() }
+      next_revision = state.last_revision + 1
+      impact = carry_out(edit state, tx.user_id, now, make_edit, rehearsed)
 
-      notified = apply(edit state, outcome)
-      respond(state, Impact { notified, assumed_holds: outcome.assumed_holds }, now)
+      // The rehearsal has to have started from this state. Failing here undoes the edit.
+      if state.last_revision != next_revision { fail busy() }
+      respond(state, impact, now)
     })
   })
 }
@@ -59,10 +59,8 @@ pub fn try_out(
       var draft = copy state
 
       // allow(lost-edit): a trial saves nothing.
-      make_edit(edit draft, member_id, now)
-      outcome = rehearsed.value else fail busy()
-      notified = apply(edit draft, outcome)
-      respond(state, draft, Impact { notified, assumed_holds: outcome.assumed_holds }, now)
+      impact = carry_out(edit draft, member_id, now, make_edit, rehearsed)
+      respond(state, draft, impact, now)
     })
   })
 }
@@ -91,6 +89,21 @@ fn rehearse(
   })
 
   request.compute(() => Frozen.of(prepared.map(it => it.run())))
+}
+
+// Makes the edit, and applies what its rehearsal found.
+fn carry_out(
+  edit state: State,
+  member_id: Str,
+  now: Minute,
+  make_edit: pure fn(edit State, Str, Minute) fails error.Error,
+  rehearsed: Frozen<Outcome?>,
+) -> Impact {
+  make_edit(edit state, member_id, now)
+
+  // If only the rehearsal was refused, the operators have changed since, and a retry can work.
+  outcome = rehearsed.value else fail busy()
+  Impact { notified: apply(edit state, outcome), assumed_holds: outcome.assumed_holds }
 }
 
 fn busy() -> error.Error { error.new(503, code: "busy") }
@@ -123,16 +136,20 @@ fn outage_of(state: State, reason: Reason) -> Outage? {
   if post.is_withdrawn { none } else { post.outage }
 }
 
+// Where a replay starts: the levels and periods that the last one settled.
 fn last_settled(state: State, now: Minute, window: Window) -> Snapshot {
   // The clock was far ahead, and has been put right. What was settled then hasn't happened yet.
   if state.settled_until > now { return Snapshot { minute: now - window.back } }
 
-  stations = Map.of(state.outlooks.all().to_list(), ((id, outlook)) => {
-    Progress { stored, timeline } = outlook.settled
-    (id, Progress { stored, timeline: timeline.without_empty_releases() })
-  })
-
+  stations = Map.of(state.outlooks.all().to_list(), ((id, it)) => (id, repaired(it.settled)))
   Snapshot { minute: state.settled_until, stations }
+}
+
+// Earlier versions recorded a minute in which a held station may pump nothing as a paced release,
+// where it's now a hold. A replay corrects the minutes that it runs again, but not those that are
+// settled, so they're repaired as they're read. This leaves what this version saves as it is.
+fn repaired(settled: Progress) -> Progress {
+  Progress { stored: settled.stored, timeline: settled.timeline.without_empty_releases() }
 }
 
 // The notices are revised here, and not in the replay, since one may have been acknowledged since.

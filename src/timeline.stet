@@ -76,9 +76,9 @@ fn extend(edit spells: List<Spell>, from: Minute, until: Minute, amount: Int) {
   last.total += amount * (until - from)
 }
 
-// Earlier versions settled some minutes of pumping nothing as paced releases, and those can't be
-// run again. This is for what's kept of them, which is one hold or release at most. A release that
-// has both kinds of minute can't be split, so it's dropped.
+// Makes a hold of a paced release in which nothing is pumped. It's for a settled timeline, which
+// has one hold or release at most. A release that has both kinds of minute can't be split, so it's
+// dropped.
 pub fn Timeline.without_empty_releases(self) -> Timeline {
   Timeline {
     ..self,
