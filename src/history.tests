@@ -158,7 +158,7 @@ pub fn History.write_to(self, edit state: State) {
   for id, post in @posts { state.posts.put(id, post) }
 }
 
-// Rule 1: no liter is gained or lost where the past is settled, or in what's forecast from there.
+// No liter is gained or lost where the past is settled, or in what's forecast from there.
 pub fn History.expect_inboxes(self, state: State) {
   for node in @network().nodes {
     readings = @diary.at(node.id)
@@ -178,13 +178,14 @@ pub fn History.expect_inboxes(self, state: State) {
   expect state.notices.all().keys().all(station => state.stations.has(station))
 }
 
-// Rule 14, for the change to a post that led from `earlier` to this.
+// Checks the holds assumed by the change to a post that led from `earlier` to this.
 pub fn History.expect_assumed(self, earlier: History, found: [AssumedHold]) {
   expect found.map(it => (it.station, it.from, it.liters))
     == @diary.assumed_holds(earlier.run(@now), @now)
 }
 
-// Rules 4, 5 and 8, for the change that led from `earlier` and `saved` to this and `state`.
+// Checks the notices, acknowledgments and warnings, after the change that led from `earlier` and
+// `saved` to this and `state`.
 pub fn History.expect_change(
   self,
   earlier: History,
