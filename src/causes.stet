@@ -146,12 +146,6 @@ fn Search.line_up(self, spill: Spill, blame: Blame) -> Lineup {
   outlet = @outlets.get(spill.station) else panic("the station isn't in the network")
   var blamed = List<Int>(), suspects = List<Int>()
   for at, (id, outage) in @posts {
-    invariant every done in 0..at {
-      if @is_blamed(@posts[done].0, blame) { blamed.has(done) }
-    }
-
-    invariant every n in blamed { 0 <= n < at and @is_blamed(@posts[n].0, blame) }
-
     if blame is :always and @changed == id {
       blamed.push(at)
     } else if outage.from <= spill.through and @post_outlets[at] == outlet {

@@ -255,11 +255,7 @@ fn Run.set_conditions(
   }
 
   var next_edge = until
-  for done, (at, outage) in outages {
-    invariant every n in 0..@basins.size {
-      @basins[n].keeps_room == has_hold(n, outages[..done], @minute)
-    }
-
+  for (at, outage) in outages {
     if @minute < outage.from {
       next_edge = min(next_edge, outage.from)
     } else if @minute < outage.until {

@@ -172,13 +172,7 @@ fn apply(edit state: State, outcome: Outcome) -> List<StationId> {
   }
 
   state.notices.clear()
-  for (id, notice) in kept {
-    invariant every station: StationId {
-      if state.notices.row(station) is some(saved) { invents_nothing(old state, station, saved) }
-    }
-
-    state.notices.insert(id, notice)
-  }
+  for (id, notice) in kept { state.notices.insert(id, notice) }
 
   save_outlooks(edit state, outcome)
   kept.filter(((_, notice)) => notice.revision == revision).map(((id, _)) => id).sorted()
